@@ -1,0 +1,21 @@
+# Notes
+
+## Open questions about the spec
+- **Which loops "would restart endlessly"?** Once a loop can test data, that can't be decided in
+  general. A step is refused as soon as one pass of a `forever` starts and finishes in the same
+  instant, even if a variable would have ended the loop a few passes later. `repeat` has a count,
+  so it may make many passes in one instant, and is the way to write such a loop.
+
+## Rules that must always hold
+1. Within an instant, all my branches see the same presence and the same value for a signal.
+2. A signal is never taken as absent while something could still emit it, and I never read a value
+   that is missing one of the instant's emissions.
+3. Reordering my parallel branches changes nothing, as long as my merge is associative and
+   commutative.
+4. A step never guesses and never spins. If it can't go on, it tells me why, and if it can go on
+   without guessing, it does.
+5. A step that is refused leaves my machine exactly as it was.
+6. A strong abort or a suspension keeps its body from doing anything in that instant, and a weak
+   abort or an exit lets the instant's work finish first.
+7. A local signal or variable is seen only inside its scope, and starts afresh each time that the
+   scope is entered.

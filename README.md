@@ -1,0 +1,3 @@
+# lockstep
+
+Synchronous reactive programs for Stet. SPEC.md says what it's for.
