@@ -1,0 +1,246 @@
+// A circuit in three-valued logic, which settles without guessing.
+//
+// A wire starts out unknown, and is decided only when the wires that feed its gate leave no choice.
+// It never changes after that. So the circuit settles to the same levels whatever order its gates
+// are added or visited in, and each gate is visited at most once for each of its inputs.
+import graph
+
+pub type Level = low | unknown | high
+
+// The output of a gate.
+pub type Wire = index of Circuit.gates
+
+pub const off = Wire(0)
+pub const on = Wire(1)
+
+type Gate =
+  | constant(Level)
+  | both(Wire, Wire)
+  | either(Wire, Wire)
+  | opposite(Wire)
+  | decided(Wire)
+  | loose
+  | follows(Wire)
+  | question(trigger: Wire)
+
+// The gates that are waiting for a wire make a linked list, so that a wire needs no allocation.
+type ListenerId = index of Circuit.listeners
+type Listener { gate: Wire, next: ListenerId? }
+
+pub type Circuit {
+  gates: List<Gate>,
+  levels: List<Level>,
+  first_listeners: List<ListenerId?>,
+  listeners: List<Listener> = [],
+  // The gates that have to be looked at again, because one of their inputs has been decided.
+  agenda: List<Wire> = [],
+}
+  // Nothing is guessed.
+  claim @levels.size == @gates.size
+  claim every at, gate in @gates { is_justified(@levels[at], gate, @levels) }
+  // Nothing is taken back.
+  claim every pub method { keeps_decisions(old @levels, @levels) }
+
+pub fn Circuit.new() -> Circuit {
+  Circuit {
+    gates: [:constant(:low), :constant(:high)],
+    levels: [:low, :high],
+    first_listeners: [none, none],
+  }
+}
+
+pub fn Circuit.level(self, wire: Wire) -> Level { @levels[Int(wire)] }
+pub fn Circuit.is_on(self, wire: Wire) -> Bool { @level(wire) == :high }
+pub fn Circuit.is_off(self, wire: Wire) -> Bool { @level(wire) == :low }
+
+// The next four add a gate only if their answer isn't one of the wires that are already there.
+
+pub fn Circuit.both(edit self, a: Wire, b: Wire) -> Wire {
+  if @is_off(a) or @is_on(b) { return a }
+  if @is_off(b) or @is_on(a) { return b }
+  @add(:both(a, b))
+}
+
+pub fn Circuit.either(edit self, a: Wire, b: Wire) -> Wire {
+  if @is_on(a) or @is_off(b) { return a }
+  if @is_on(b) or @is_off(a) { return b }
+  @add(:either(a, b))
+}
+
+pub fn Circuit.opposite(edit self, wire: Wire) -> Wire {
+  match @level(wire) {
+    :low => on
+    :high => off
+    :unknown => @add(:opposite(wire))
+  }
+}
+
+// Returns a wire that goes on once this one is decided, either way.
+pub fn Circuit.decided(edit self, wire: Wire) -> Wire {
+  if @level(wire) == :unknown { @add(:decided(wire)) } else { on }
+}
+
+// Returns a wire that stays unknown until it's connected. This is the only way to make a cycle.
+pub fn Circuit.loose(edit self) -> Wire { @add(:loose) }
+
+pub fn Circuit.connect(edit self, wire: Wire, source: Wire) {
+  require @gates[wire] is :loose
+
+  @gates[wire] = :follows(source)
+  @listen(wire, source)
+  @agenda.push(wire)
+}
+
+// Returns a wire that goes off if the trigger does. If the trigger goes on, `next_question` returns
+// the wire, and it stays unknown until it's given an answer.
+pub fn Circuit.question(edit self, trigger: Wire) -> Wire {
+  wire = @add(:question(trigger))
+  if @level(trigger) != :unknown { @agenda.push(wire) }
+  wire
+}
+
+pub fn Circuit.answer(edit self, question: Wire, is_yes: Bool) {
+  require @gates[question] is :question(trigger) and @is_on(trigger)
+  require @level(question) == :unknown
+
+  @decide(question, if is_yes { :high } else { :low })
+}
+
+// Settles the circuit until a question needs an answer, and returns that question, once. Returns
+// none when nothing more can be decided.
+pub fn Circuit.next_question(edit self) -> Wire? {
+  while @agenda.pop() is some(wire) {
+    invariant keeps_decisions(old @levels, @levels)
+
+    if @level(wire) != :unknown { continue }
+    gate = @gates[wire]
+    if gate is :question(trigger) and @is_on(trigger) { return wire }
+    level = @output(gate)
+    if level != :unknown { @decide(wire, level) }
+  }
+
+  none
+}
+
+fn Circuit.output(self, gate: Gate) -> Level {
+  match gate {
+    :constant(level) => level
+    :both(a, b) => conjunction(@level(a), @level(b))
+    :either(a, b) => negation(conjunction(negation(@level(a)), negation(@level(b))))
+    :opposite(a) => negation(@level(a))
+    :decided(a) => if @level(a) == :unknown { :unknown } else { :high }
+    :loose => :unknown
+    :follows(source) => @level(source)
+    :question(trigger) => if @is_off(trigger) { :low } else { :unknown }
+  }
+}
+
+table conjunction(a: Level, b: Level) -> Level {
+  :low  | _     => :low
+  _     | :low  => :low
+  :high | :high => :high
+  _     | _     => :unknown
+}
+
+table negation(level: Level) -> Level {
+  :low     => :high
+  :unknown => :unknown
+  :high    => :low
+}
+
+fn Circuit.decide(edit self, wire: Wire, level: Level) {
+  proved require Int(wire) < @levels.size and @levels[Int(wire)] == :unknown
+  proved require is_justified(level, @gates[wire], @levels)
+  claim keeps_decisions(old @levels, @levels)
+
+  @levels[Int(wire)] = level
+  var next = @first_listeners[Int(wire)]
+  while next is some(id) {
+    @agenda.push(@listeners[id].gate)
+    next = @listeners[id].next
+  }
+}
+
+fn Circuit.add(edit self, gate: Gate) -> Wire {
+  wire = Wire(@gates.size)
+  @gates.push(gate)
+  @levels.push(:unknown)
+  @first_listeners.push(none)
+  gate.each_input(input => @listen(wire, input))
+  wire
+}
+
+fn Circuit.listen(edit self, gate: Wire, input: Wire) {
+  id = ListenerId(@listeners.size)
+  @listeners.push(Listener { gate, next: @first_listeners[Int(input)] })
+  @first_listeners[Int(input)] = id
+}
+
+fn Gate.each_input(self, visit: fn(Wire)) {
+  match self {
+    :constant(_) | :loose => {}
+    :opposite(a) | :decided(a) | :follows(a) | :question(a) => visit(a)
+    :both(a, b) | :either(a, b) => {
+      visit(a)
+      visit(b)
+    }
+  }
+}
+
+// Returns the unknown wires that are to blame for a circuit that hasn't settled: those on a cycle
+// that waits for nothing but itself. Wires that only wait for such a cycle, or for a question that
+// got no answer, are left out.
+pub fn Circuit.deadlocked(self) -> Set<Wire> {
+  var wires = Set<Wire>()
+  if not @levels.has(:unknown) { return wires }
+  waits = graph.Graph.filled_by(@gates.size, (edit edges, at) => {
+    if @levels[at] != :unknown { return }
+    @gates[at].each_input(input => if @level(input) == :unknown { edges.add(Int(input)) })
+  })
+
+  groups = waits.strongly_connected_components()
+  for group in 0..groups.count {
+    members = groups.members(group)
+    is_deadlock = members.all(member => {
+      awaited = waits.successors(member)
+      not awaited.is_empty() and awaited.all(other => groups.labels[other] == group)
+    })
+
+    if is_deadlock { wires.extend(members.map(member => Wire(member))) }
+  }
+
+  wires
+}
+
+// Whether a gate's inputs leave it no choice but to have this level, if it has one.
+spec fn is_justified(level: Level, gate: Gate, levels: [Level]) -> Bool {
+  if level == :unknown { return true }
+  is_high = level == :high
+  match gate {
+    :constant(fixed) => level == fixed
+    :both(a, b) => if is_high {
+      is_at(levels, a, :high) and is_at(levels, b, :high)
+    } else {
+      is_at(levels, a, :low) or is_at(levels, b, :low)
+    }
+    :either(a, b) => if is_high {
+      is_at(levels, a, :high) or is_at(levels, b, :high)
+    } else {
+      is_at(levels, a, :low) and is_at(levels, b, :low)
+    }
+    :opposite(a) => is_at(levels, a, if is_high { :low } else { :high })
+    :decided(a) => is_high and (is_at(levels, a, :high) or is_at(levels, a, :low))
+    :loose => false
+    :follows(source) => is_at(levels, source, level)
+    :question(trigger) => is_at(levels, trigger, :high) or is_at(levels, trigger, level)
+  }
+}
+
+spec fn is_at(levels: [Level], wire: Wire, level: Level) -> Bool {
+  Int(wire) < levels.size and levels[Int(wire)] == level
+}
+
+spec fn keeps_decisions(before: [Level], after: [Level]) -> Bool {
+  after.size >= before.size
+    and every at, level in before { level == :unknown or after[at] == level }
+}
