@@ -1,0 +1,102 @@
+// Checks a program, and turns it into numbered nodes whose names have been resolved.
+import ../lockstep { Condition, Mistake, Program, Signal }
+
+pub type NodeId = index of Code.nodes
+
+// One declaration of a signal. Two scopes that declare the same name have different ids.
+pub type SignalId = index of Code.signals
+
+// These mirror the cases of Program and Condition.
+pub type Node<V, A> =
+  | pause
+  | emit(SignalId)
+  // The steps' ids are in ascending order.
+  | sequence(List<NodeId>)
+  | when(Test<V, A>, NodeId, NodeId)
+  | forever(NodeId, name: Text)
+
+pub type Test<V, A> =
+  | present(SignalId)
+  | negated(Test<V, A>)
+  | all_of(List<Test<V, A>>)
+  | any_of(List<Test<V, A>>)
+
+pub data Code<S: Key + Copy + Owned, V: Copy + Owned, A: Copy + Owned> {
+  // Each node comes after its children, so the last is the whole program.
+  nodes: List<Node<V, A>> = [],
+  signals: List<Signal<S, V>> = [],
+  inputs: Map<S, SignalId> = Map(),
+  outputs: List<SignalId> = [],
+}
+
+pub fn Code.new(
+  program: Program<S, V, A>,
+  inputs: [Signal<S, V>],
+  outputs: [Signal<S, V>],
+) -> Code<S, V, A> fails Mistake<S> {
+  var compiler = Compiler<S, V, A> { code: Code {} }
+  ids = compiler.declare(inputs + outputs)
+  for at, input in inputs { compiler.code.inputs[input.id()] = ids[at] }
+  compiler.code.outputs.extend(ids[inputs.size..])
+  _ = compiler.compile(program)
+  compiler.code
+}
+
+pub fn Code.root(self) -> NodeId { NodeId(@nodes.size - 1) }
+
+type Compiler<S: Key + Copy + Owned, V: Copy + Owned, A: Copy + Owned> {
+  code: Code<S, V, A>,
+  // The declarations that are in scope for each name, with the innermost last.
+  signals: Map<S, List<SignalId>> = Map(),
+}
+
+fn Compiler.compile(edit self, program: Program<S, V, A>) -> NodeId fails Mistake<S> {
+  node: Node<V, A> = match program {
+    :pause => :pause
+    :emit(signal) => :emit(@emitted_signal(signal))
+    :sequence(steps) => :sequence(steps.map(step => @compile(step)))
+    :when(condition, then, otherwise) => {
+      :when(@compile_test(condition), @compile(then), @compile(otherwise))
+    }
+    :forever(body, name) => :forever(@compile(body), name)
+  }
+
+  @code.nodes.push(node)
+  NodeId(@code.nodes.size - 1)
+}
+
+fn Compiler.compile_test(edit self, condition: Condition<S, V, A>) -> Test<V, A> fails Mistake<S> {
+  match condition {
+    :present(signal) => :present(@signal(signal))
+    :absent(signal) => :negated(:present(@signal(signal)))
+    :negated(inner) => :negated(@compile_test(inner))
+    :all_of(parts) => :all_of(parts.map(part => @compile_test(part)))
+    :any_of(parts) => :any_of(parts.map(part => @compile_test(part)))
+  }
+}
+
+// Brings the signals of one scope into view.
+fn Compiler.declare(edit self, signals: [Signal<S, V>]) -> List<SignalId> fails Mistake<S> {
+  first = SignalId(@code.signals.size)
+  signals.map(signal => {
+    edit visible = @signals.get_or_insert(signal.id(), [])
+    if visible.last() is some(other) and other >= first {
+      fail Mistake<S>.declared_twice(signal.id())
+    }
+
+    id = SignalId(@code.signals.size)
+    @code.signals.push(signal)
+    visible.push(id)
+    id
+  })
+}
+
+fn Compiler.signal(self, name: S) -> SignalId fails Mistake<S> {
+  @signals.get(name)?.last() else fail :undeclared_signal(name)
+}
+
+fn Compiler.emitted_signal(self, name: S) -> SignalId fails Mistake<S> {
+  id = @signal(name)
+  if @code.inputs.get(name) == id { fail :emits_input(name) }
+  id
+}
