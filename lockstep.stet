@@ -1,4 +1,42 @@
 // Synchronous reactive programs, which advance one instant at a time.
+//
+// Build a Program from the combinators in program.stet, give it to `Machine.new` with its inputs
+// and outputs, and call `step` once for each instant.
 pub module
 
 part program, problems
+
+import ./engine/code { Code }
+import ./engine/instant
+import ./engine/memory { Memory }
+
+// A program and the point that it has reached. A copy runs on by itself, and shares the program, so
+// copy one machine to make many that behave alike, or to go back to an earlier instant.
+pub type Machine<S: Key + Copy + Owned + Shown, V: Copy + Owned, A: Equal + Copy + Owned + Shown> {
+  code: Frozen<Code<S, V, A>>,
+  memory: Memory<V>,
+}
+
+// Checks a program, and returns a machine that will start it at its first step.
+pub fn Machine.new(
+  program: Program<S, V, A>,
+  inputs: [Signal<S, V>],
+  outputs: [Signal<S, V>],
+) -> Machine<S, V, A> fails Mistake<S> {
+  code = Code.new(program, inputs, outputs)
+  memory = Memory<V>.new(code)
+  Machine { code: Frozen.of(code), memory }
+}
+
+// Runs one instant, in which the given inputs are present and the others are absent. Returns the
+// outputs that were emitted, in the order of their declarations.
+pub fn Machine.step(edit self, inputs: [Signal<S, V>]) -> List<Signal<S, V>> fails Refusal<S, A> {
+  claim if fails { identical(self, old self) }
+
+  instant.Reaction { outputs, changes } = instant.react(@code.value, @memory, inputs)
+  for change in take changes { @memory.apply(change) }
+  outputs
+}
+
+// Whether the program has run to its end. Further steps are allowed, and emit nothing.
+pub fn Machine.is_finished(self) -> Bool { @memory.phase == :finished }

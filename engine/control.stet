@@ -1,0 +1,99 @@
+// Unfolds statements into the circuit. Throughout, `go` is the wire that's on if control gets here.
+part of instant
+
+// Whether a node runs from its beginning, or from where it paused.
+type Entry = start | resume
+
+// One possible run of a node in this instant. A node in a loop can have several: the pass that is
+// ending, and one that is starting. The visits inside this one come after it, up to `end`.
+type Visit { node: NodeId, paused: Wire = off, end: Size = 0 }
+
+fn Instant.run(edit self, node: NodeId, entry: Entry, go: Wire) -> Ends {
+  if @circuit.is_off(go) { return Ends {} }
+  visit = @visits.size
+  @visits.push(Visit { node })
+  ends = match @code.nodes[node] {
+    :pause => if entry == :start { Ends { paused: go } } else { Ends { finished: go } }
+    :emit(signal) => {
+      @emit(signal, go)
+      Ends { finished: go }
+    }
+    :sequence(steps) => @run_sequence(node, steps, entry, go)
+    :when(test, then, otherwise) => match entry {
+      :start => @start_when(test, then, otherwise, go)
+      :resume => @run(@paused_child(node), :resume, go)
+    }
+    :forever(body, name) => @run_forever(body, name, entry, go)
+  }
+
+  @visits[visit].paused = ends.paused
+  @visits[visit].end = @visits.size
+  ends
+}
+
+// Returns the child that a node paused in, if it's a kind that runs one child at a time.
+fn Instant.paused_child(self, node: NodeId) -> NodeId { @memory.paused_children[node][0] }
+
+// Starts a node if what came before it finishes, and makes `ends` cover them both.
+fn Instant.continue_with(edit self, edit ends: Ends, node: NodeId) {
+  ends.include(@run(node, :start, ends.take_finished()), edit @circuit)
+}
+
+fn Instant.run_sequence(edit self, node: NodeId, steps: [NodeId], entry: Entry, go: Wire) -> Ends {
+  var ends = Ends { finished: go }, first = 0
+  if entry == :resume {
+    current = @paused_child(node)
+    ends = @run(current, :resume, go)
+    first = steps.partition_point(step => step <= current)
+  }
+
+  for step in steps[first..] {
+    if @circuit.is_off(ends.finished) { break }
+    @continue_with(edit ends, step)
+  }
+
+  ends
+}
+
+fn Instant.start_when(
+  edit self,
+  test: Test<V, A>,
+  then: NodeId,
+  otherwise: NodeId,
+  go: Wire,
+) -> Ends {
+  (yes, no) = @split(go, @truth(test))
+  var ends = @run(then, :start, yes)
+  ends.include(@run(otherwise, :start, no), edit @circuit)
+  ends
+}
+
+// Returns the wires for control going on when a condition is true, and when it's false.
+fn Instant.split(edit self, go: Wire, truth: Wire) -> (Wire, Wire) {
+  falsehood = @circuit.opposite(truth)
+  (@circuit.both(go, truth), @circuit.both(go, falsehood))
+}
+
+fn Instant.run_forever(edit self, body: NodeId, name: Str, entry: Entry, go: Wire) -> Ends {
+  var ends = if entry == :start { Ends { finished: go } } else { @run(body, :resume, go) }
+  @continue_with(edit ends, body)
+  @add_fault(ends.take_finished(), :instant_loop(name))
+  ends
+}
+
+fn Instant.truth(edit self, test: Test<V, A>) -> Wire {
+  match test {
+    :present(signal) => @presence(signal)
+    :negated(inner) => @circuit.opposite(@truth(inner))
+    :all_of(parts) => {
+      var truth = on
+      for part in parts { truth = @circuit.both(truth, @truth(part)) }
+      truth
+    }
+    :any_of(parts) => {
+      var truth = off
+      for part in parts { truth = @circuit.either(truth, @truth(part)) }
+      truth
+    }
+  }
+}

@@ -1,0 +1,101 @@
+// Works out one instant, without changing the machine.
+//
+// First it unfolds everything that the program might do in this instant into a circuit, with a wire
+// for each point that control might reach. Then the circuit settles. A signal's wire goes on when
+// any of its emitters is reached, and off when the last of them is ruled out. If wires are left
+// unknown, going on would take a guess.
+//
+// control.stet unfolds the statements, and signals.stet wires up their signals.
+part control, signals
+
+import ../lockstep { Cause, Refusal, Signal }
+import ./circuit { Circuit, Wire, off, on }
+import ./code { Code, NodeId, SignalId, Test }
+import ./ends { Ends }
+import ./memory { Change, Memory }
+
+pub data Reaction<S, V> { outputs: List<Signal<S, V>>, changes: List<Change<V>> }
+
+type Instant<S: Key + Copy + Owned + Shown, V: Copy + Owned, A: Equal + Copy + Owned + Shown> {
+  code: read Code<S, V, A>,
+  memory: read Memory<V>,
+  circuit: Circuit = Circuit.new(),
+  visits: List<Visit> = [],
+  nets: List<Net> = [],
+  // The net that each signal stands for in the code that's being unfolded.
+  nets_in_scope: Map<SignalId, NetId> = Map(),
+  // Each is the cause of a refusal if its wire goes on.
+  faults: List<(Wire, Cause<S, A>)> = [],
+}
+
+pub fn react<S: Key + Copy + Owned + Shown, V: Copy + Owned, A: Equal + Copy + Owned + Shown>(
+  code: Code<S, V, A>,
+  memory: Memory<V>,
+  inputs: [Signal<S, V>],
+) -> Reaction<S, V> fails Refusal<S, A> {
+  var instant = Instant<S, V, A> { code, memory }
+  instant.receive(inputs)
+  instant.refuse_for(instant.reached_faults())
+
+  for output in code.outputs { _ = instant.open_net(output) }
+  ends = match memory.phase {
+    :unstarted => instant.run(code.root(), :start, on)
+    :paused => instant.run(code.root(), :resume, on)
+    :finished => Ends { finished: on }
+  }
+
+  for output in code.outputs { instant.close_net(instant.net_of(output)) }
+  instant.settle()
+  instant.refuse_for(instant.reached_faults() + instant.paradoxes())
+  Reaction { outputs: instant.outputs(), changes: instant.changes(ends) }
+}
+
+fn Instant.settle(edit self) {
+  if @circuit.next_question() is not none { panic("nothing asks a question") }
+}
+
+// Reads a wire once the circuit has settled with nothing to refuse.
+fn Instant.is_set(self, wire: Wire) -> Bool {
+  match @circuit.level(wire) {
+    :high => true
+    :low => false
+    :unknown => panic("a wire is only left unknown by a paradox or a fault")
+  }
+}
+
+fn Instant.add_fault(edit self, wire: Wire, take cause: Cause<S, A>) {
+  if not @circuit.is_off(wire) { @faults.push((wire, cause)) }
+}
+
+fn Instant.reached_faults(self) -> List<Cause<S, A>> {
+  @faults.filter(((wire, _)) => @circuit.is_on(wire)).map(((_, cause)) => cause)
+}
+
+fn Instant.refuse_for(self, take causes: List<Cause<S, A>>) fails Refusal<S, A> {
+  if causes.is_empty() { return }
+  causes.sort_by(cause => "{cause}")
+  causes.dedup()
+  fail Refusal { causes }
+}
+
+fn Instant.changes(self, ends: Ends) -> List<Change<V>> {
+  if @is_set(ends.finished) { return [:phase(:finished)] }
+  var changes: List<Change<V>> = [:phase(:paused)]
+  @keep_paused(0, @visits.size, none, edit changes)
+  changes
+}
+
+// Adds the changes for the visits in a range that end the instant paused. A visit that doesn't is
+// skipped along with all that's inside it, which is how an abort or an exit discards its body.
+fn Instant.keep_paused(self, from: Size, to: Size, parent: NodeId?, edit changes: List<Change<V>>) {
+  var at = from
+  while at < to {
+    visit = @visits[at]
+    if @is_set(visit.paused) {
+      changes.push(:paused(visit.node, parent))
+      @keep_paused(at + 1, visit.end, visit.node, edit changes)
+    }
+
+    at = visit.end
+  }
+}

@@ -1,0 +1,33 @@
+// What a machine remembers from one instant to the next.
+import ./code { Code, NodeId }
+
+pub type Phase = unstarted | paused | finished
+
+// An instant only looks at the entries for the nodes that it reaches from the root through
+// `paused_children`. So when a node ends or is aborted, nothing inside it has to be cleared.
+pub type Memory<V: Copy + Owned> {
+  pub readonly phase: Phase = :unstarted,
+  pub readonly paused_children: SideTable<NodeId, List<NodeId>>,
+}
+
+// An instant lists its changes, and they're only made once it's known to have succeeded.
+pub type Change<V> =
+  | phase(Phase)
+  // A parent's change comes before its children's, which are in the program's order.
+  | paused(NodeId, parent: NodeId?)
+
+pub fn Memory.new<V: Copy + Owned, S: Key + Copy + Owned, A: Copy + Owned>(
+  code: Code<S, V, A>,
+) -> Memory<V> {
+  Memory { paused_children: SideTable.filled(code.nodes, []) }
+}
+
+pub fn Memory.apply(edit self, take change: Change<V>) {
+  match take change {
+    :phase(phase) => @phase = phase
+    :paused(node, parent) => {
+      @paused_children[node].clear()
+      if parent is some(id) { @paused_children[id].push(node) }
+    }
+  }
+}
