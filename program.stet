@@ -27,6 +27,7 @@ pub type Program<S, V, A> =
   | pause
   | emit(S)
   | sequence(List<Program<S, V, A>>)
+  | parallel(List<Program<S, V, A>>)
   | when(Condition<S, V, A>, Program<S, V, A>, Program<S, V, A>)
   | forever(Program<S, V, A>, name: Text)
 
@@ -42,6 +43,12 @@ pub fn emit<S, V, A>(take signal: S) -> Program<S, V, A> { :emit(signal) }
 // Starts each step in the instant that the one before it finishes.
 pub fn sequence<S, V, A>(take steps: List<Program<S, V, A>>) -> Program<S, V, A> {
   :sequence(steps)
+}
+
+// Starts all the branches at once, and finishes when the last of them does. Their order makes no
+// difference.
+pub fn parallel<S, V, A>(take branches: List<Program<S, V, A>>) -> Program<S, V, A> {
+  :parallel(branches)
 }
 
 // Tests the condition in this instant, and runs one of the two programs.

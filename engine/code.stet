@@ -12,6 +12,7 @@ pub type Node<V, A> =
   | emit(SignalId)
   // The steps' ids are in ascending order.
   | sequence(List<NodeId>)
+  | parallel(List<NodeId>)
   | when(Test<V, A>, NodeId, NodeId)
   | forever(NodeId, name: Text)
 
@@ -55,6 +56,7 @@ fn Compiler.compile(edit self, program: Program<S, V, A>) -> NodeId fails Mistak
     :pause => :pause
     :emit(signal) => :emit(@emitted_signal(signal))
     :sequence(steps) => :sequence(steps.map(step => @compile(step)))
+    :parallel(branches) => :parallel(branches.map(branch => @compile(branch)))
     :when(condition, then, otherwise) => {
       :when(@compile_test(condition), @compile(then), @compile(otherwise))
     }

@@ -19,6 +19,10 @@ fn Instant.run(edit self, node: NodeId, entry: Entry, go: Wire) -> Ends {
       Ends { finished: go }
     }
     :sequence(steps) => @run_sequence(node, steps, entry, go)
+    :parallel(branches) => match entry {
+      :start => @run_parallel(branches, :start, go)
+      :resume => @run_parallel(@memory.paused_children[node], :resume, go)
+    }
     :when(test, then, otherwise) => match entry {
       :start => @start_when(test, then, otherwise, go)
       :resume => @run(@paused_child(node), :resume, go)
@@ -50,6 +54,15 @@ fn Instant.run_sequence(edit self, node: NodeId, steps: [NodeId], entry: Entry, 
   for step in steps[first..] {
     if @circuit.is_off(ends.finished) { break }
     @continue_with(edit ends, step)
+  }
+
+  ends
+}
+
+fn Instant.run_parallel(edit self, branches: [NodeId], entry: Entry, go: Wire) -> Ends {
+  var ends = Ends { finished: go }
+  for branch in branches {
+    ends = ends.alongside(@run(branch, entry, go), edit @circuit)
   }
 
   ends
