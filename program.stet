@@ -30,6 +30,23 @@ pub type Program<S, V, A> =
   | parallel(List<Program<S, V, A>>)
   | when(Condition<S, V, A>, Program<S, V, A>, Program<S, V, A>)
   | forever(Program<S, V, A>, name: Text)
+  | abort(Abort<S, V, A>)
+  | suspend(Condition<S, V, A>, Program<S, V, A>)
+
+pub data Abort<S, V, A> {
+  trigger: Condition<S, V, A>,
+  body: Program<S, V, A>,
+  handler: Program<S, V, A>,
+  from: From,
+  strength: Strength,
+}
+
+// The first instant in which a condition is watched. Combinators default to the next one, so that
+// a loop reacts once to each occurrence of a signal.
+pub type From = this_instant | next_instant
+
+// Whether a body still runs in the instant when it's aborted, which it does if the abort is weak.
+pub type Strength = strong | weak
 
 // Finishes at once.
 pub fn nothing<S, V, A>() -> Program<S, V, A> { :sequence([]) }
@@ -72,4 +89,67 @@ pub fn halt<S, V, A>() -> Program<S, V, A> { forever(pause()) }
 // Emits a flag in every instant.
 pub fn sustain<S, V, A>(take signal: S) -> Program<S, V, A> {
   forever(sequence([emit(signal), pause()]))
+}
+
+// Runs the body until the trigger holds, and then runs the handler in its place. The body does
+// nothing in that instant, so it can't emit its own trigger. If the body finishes first, the
+// handler is skipped.
+pub fn abort<S, V, A>(
+  take trigger: Condition<S, V, A>,
+  take body: Program<S, V, A>,
+  take handler: Program<S, V, A> = :sequence([]),
+  from: From = :next_instant,
+) -> Program<S, V, A> {
+  :abort(Abort { trigger, body, handler, from, strength: :strong })
+}
+
+// Like `abort`, but the body runs to the end of that instant first, and may emit the trigger. If it
+// finishes in that instant, the handler is skipped.
+pub fn weak_abort<S, V, A>(
+  take trigger: Condition<S, V, A>,
+  take body: Program<S, V, A>,
+  take handler: Program<S, V, A> = :sequence([]),
+  from: From = :next_instant,
+) -> Program<S, V, A> {
+  :abort(Abort { trigger, body, handler, from, strength: :weak })
+}
+
+// Finishes in the first instant when the condition holds.
+pub fn wait_for<S, V, A>(
+  take condition: Condition<S, V, A>,
+  from: From = :next_instant,
+) -> Program<S, V, A> {
+  abort(condition, halt(), from: from)
+}
+
+// Freezes the body in each instant when the condition holds. It carries on from there afterward.
+pub fn suspend<S: Copy + Owned, V: Copy + Owned, A: Copy + Owned>(
+  take condition: Condition<S, V, A>,
+  take body: Program<S, V, A>,
+  from: From = :next_instant,
+) -> Program<S, V, A> {
+  match from {
+    :next_instant => :suspend(condition, body)
+    :this_instant => {
+      sequence([wait_for(:negated(condition), :this_instant), :suspend(condition, body)])
+    }
+  }
+}
+
+// Starts the body now, and again whenever the trigger holds, strongly aborting it if it's still
+// running. Never finishes.
+pub fn restart_on<S, V, A>(
+  take trigger: Condition<S, V, A>,
+  take body: Program<S, V, A>,
+) -> Program<S, V, A> {
+  forever(abort(trigger, sequence([body, halt()])))
+}
+
+// Like `restart_on`, but it waits for the trigger before the first start too.
+pub fn whenever<S: Copy + Owned, V: Copy + Owned, A: Copy + Owned>(
+  take trigger: Condition<S, V, A>,
+  take body: Program<S, V, A>,
+  from: From = :next_instant,
+) -> Program<S, V, A> {
+  sequence([wait_for(trigger, from), restart_on(trigger, body)])
 }

@@ -1,5 +1,5 @@
 // Checks a program, and turns it into numbered nodes whose names have been resolved.
-import ../lockstep { Condition, Mistake, Program, Signal }
+import ../lockstep { Condition, From, Mistake, Program, Signal, Strength }
 
 pub type NodeId = index of Code.nodes
 
@@ -15,6 +15,16 @@ pub type Node<V, A> =
   | parallel(List<NodeId>)
   | when(Test<V, A>, NodeId, NodeId)
   | forever(NodeId, name: Text)
+  | abort(AbortNode<V, A>)
+  | suspend(Test<V, A>, NodeId)
+
+pub data AbortNode<V, A> {
+  trigger: Test<V, A>,
+  body: NodeId,
+  handler: NodeId,
+  from: From,
+  strength: Strength,
+}
 
 pub type Test<V, A> =
   | present(SignalId)
@@ -61,6 +71,14 @@ fn Compiler.compile(edit self, program: Program<S, V, A>) -> NodeId fails Mistak
       :when(@compile_test(condition), @compile(then), @compile(otherwise))
     }
     :forever(body, name) => :forever(@compile(body), name)
+    :abort(abort) => :abort(AbortNode {
+      trigger: @compile_test(abort.trigger),
+      body: @compile(abort.body),
+      handler: @compile(abort.handler),
+      from: abort.from,
+      strength: abort.strength,
+    })
+    :suspend(condition, body) => :suspend(@compile_test(condition), @compile(body))
   }
 
   @code.nodes.push(node)

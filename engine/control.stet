@@ -28,6 +28,11 @@ fn Instant.run(edit self, node: NodeId, entry: Entry, go: Wire) -> Ends {
       :resume => @run(@paused_child(node), :resume, go)
     }
     :forever(body, name) => @run_forever(body, name, entry, go)
+    :abort(abort) => @run_abort(node, abort, entry, go)
+    :suspend(test, body) => match entry {
+      :start => @run(body, :start, go)
+      :resume => @resume_suspend(test, body, go)
+    }
   }
 
   @visits[visit].paused = ends.paused
@@ -91,6 +96,48 @@ fn Instant.run_forever(edit self, body: NodeId, name: Str, entry: Entry, go: Wir
   var ends = if entry == :start { Ends { finished: go } } else { @run(body, :resume, go) }
   @continue_with(edit ends, body)
   @add_fault(ends.take_finished(), :instant_loop(name))
+  ends
+}
+
+fn Instant.run_abort(
+  edit self,
+  node: NodeId,
+  abort: AbortNode<V, A>,
+  entry: Entry,
+  go: Wire,
+) -> Ends {
+  if entry == :start and abort.from == :next_instant { return @run(abort.body, :start, go) }
+  if entry == :resume and @paused_child(node) == abort.handler {
+    return @run(abort.handler, :resume, go)
+  }
+
+  truth = @truth(abort.trigger)
+  var ends = Ends {}, aborted = off
+  match abort.strength {
+    :strong => {
+      (yes, no) = @split(go, truth)
+      ends = @run(abort.body, entry, no)
+      aborted = yes
+    }
+    :weak => {
+      body_visit = @visits.size
+      ends = @run(abort.body, entry, go)
+      (aborted, ends.paused) = @split(ends.paused, truth)
+
+      // If the handler pauses, this node is kept, and the aborted body mustn't be kept with it.
+      @visits[body_visit].paused = ends.paused
+    }
+  }
+
+  ends.include(@run(abort.handler, :start, aborted), edit @circuit)
+  ends
+}
+
+// A body that's frozen doesn't end the instant paused, so nothing overwrites its memory.
+fn Instant.resume_suspend(edit self, test: Test<V, A>, body: NodeId, go: Wire) -> Ends {
+  (frozen, running) = @split(go, @truth(test))
+  var ends = @run(body, :resume, running)
+  ends.include(Ends { paused: frozen }, edit @circuit)
   ends
 }
 

@@ -10,7 +10,7 @@ part control, signals
 
 import ../lockstep { Cause, Refusal, Signal }
 import ./circuit { Circuit, Wire, off, on }
-import ./code { Code, NodeId, SignalId, Test }
+import ./code { AbortNode, Code, NodeId, SignalId, Test }
 import ./ends { Ends }
 import ./memory { Change, Memory }
 
