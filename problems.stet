@@ -2,7 +2,11 @@
 part of lockstep
 
 // Something that's wrong with a program whatever its inputs are, which `Machine.new` fails with.
-pub type Mistake<S> = undeclared_signal(S) | declared_twice(S) | emits_input(S)
+pub type Mistake<S> =
+  | undeclared_signal(S)
+  | declared_twice(S)
+  | emits_input(S)
+  | exit_outside_trap(Text)
 
 pub Mistake<S: Shown> is Shown {
   fn text(self) -> Text {
@@ -10,6 +14,7 @@ pub Mistake<S: Shown> is Shown {
       :undeclared_signal(signal) => "{signal} is used where it isn't declared"
       :declared_twice(signal) => "{signal} is declared twice in one scope"
       :emits_input(signal) => "{signal} is an input, so the program can't emit it"
+      :exit_outside_trap(label) => "the exit from {label} isn't inside a trap with that label"
     }
   }
 }

@@ -32,6 +32,8 @@ pub type Program<S, V, A> =
   | forever(Program<S, V, A>, name: Text)
   | abort(Abort<S, V, A>)
   | suspend(Condition<S, V, A>, Program<S, V, A>)
+  | trap(Text, Program<S, V, A>)
+  | exit(Text)
 
 pub data Abort<S, V, A> {
   trigger: Condition<S, V, A>,
@@ -153,3 +155,13 @@ pub fn whenever<S: Copy + Owned, V: Copy + Owned, A: Copy + Owned>(
 ) -> Program<S, V, A> {
   sequence([wait_for(trigger, from), restart_on(trigger, body)])
 }
+
+// Runs the body, and finishes early if it reaches an `exit` with this label. That's a weak
+// preemption: the body's other branches run to the end of the instant first.
+pub fn trap<S, V, A>(take label: Text, take body: Program<S, V, A>) -> Program<S, V, A> {
+  :trap(label, body)
+}
+
+// Leaves the nearest enclosing trap with this label. If branches leave different traps in the same
+// instant, the outermost wins.
+pub fn exit<S, V, A>(take label: Text) -> Program<S, V, A> { :exit(label) }

@@ -17,6 +17,8 @@ pub type Node<V, A> =
   | forever(NodeId, name: Text)
   | abort(AbortNode<V, A>)
   | suspend(Test<V, A>, NodeId)
+  | trap(NodeId)
+  | exit(traps_passed: Size)
 
 pub data AbortNode<V, A> {
   trigger: Test<V, A>,
@@ -59,6 +61,7 @@ type Compiler<S: Key + Copy + Owned, V: Copy + Owned, A: Copy + Owned> {
   code: Code<S, V, A>,
   // The declarations that are in scope for each name, with the innermost last.
   signals: Map<S, List<SignalId>> = Map(),
+  traps: List<Text> = [],
 }
 
 fn Compiler.compile(edit self, program: Program<S, V, A>) -> NodeId fails Mistake<S> {
@@ -79,6 +82,18 @@ fn Compiler.compile(edit self, program: Program<S, V, A>) -> NodeId fails Mistak
       strength: abort.strength,
     })
     :suspend(condition, body) => :suspend(@compile_test(condition), @compile(body))
+    :trap(label, body) => {
+      @traps.push(label)
+      compiled = @compile(body)
+      _ = @traps.pop()
+      :trap(compiled)
+    }
+    :exit(label) => {
+      at = @traps.find_last_where(other => other == label)
+        else fail Mistake<S>.exit_outside_trap(label)
+
+      :exit(@traps.size - 1 - at)
+    }
   }
 
   @code.nodes.push(node)

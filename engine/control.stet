@@ -33,6 +33,8 @@ fn Instant.run(edit self, node: NodeId, entry: Entry, go: Wire) -> Ends {
       :start => @run(body, :start, go)
       :resume => @resume_suspend(test, body, go)
     }
+    :trap(body) => @run(body, entry, go).caught(edit @circuit)
+    :exit(traps_passed) => Ends.of_exit(traps_passed, go)
   }
 
   @visits[visit].paused = ends.paused
