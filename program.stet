@@ -30,6 +30,7 @@ pub type Program<S, V, A> =
   | parallel(List<Program<S, V, A>>)
   | when(Condition<S, V, A>, Program<S, V, A>, Program<S, V, A>)
   | forever(Program<S, V, A>, name: Text)
+  | repeat(Size, Program<S, V, A>)
   | abort(Abort<S, V, A>)
   | suspend(Condition<S, V, A>, Program<S, V, A>)
   | trap(Text, Program<S, V, A>)
@@ -83,6 +84,12 @@ pub fn when<S, V, A>(
 // the step is refused with `:instant_loop(name)`.
 pub fn forever<S, V, A>(take body: Program<S, V, A>, take name: Text = "") -> Program<S, V, A> {
   :forever(body, name)
+}
+
+// Runs the body a number of times, one pass after another. The passes may share an instant, and a
+// step takes time and memory for each pass that might start in it.
+pub fn repeat<S, V, A>(count: Size, take body: Program<S, V, A>) -> Program<S, V, A> {
+  :repeat(count, body)
 }
 
 // Never finishes.

@@ -15,6 +15,7 @@ pub type Node<V, A> =
   | parallel(List<NodeId>)
   | when(Test<V, A>, NodeId, NodeId)
   | forever(NodeId, name: Text)
+  | repeat(Size, NodeId)
   | abort(AbortNode<V, A>)
   | suspend(Test<V, A>, NodeId)
   | trap(NodeId)
@@ -74,6 +75,7 @@ fn Compiler.compile(edit self, program: Program<S, V, A>) -> NodeId fails Mistak
       :when(@compile_test(condition), @compile(then), @compile(otherwise))
     }
     :forever(body, name) => :forever(@compile(body), name)
+    :repeat(count, body) => :repeat(count, @compile(body))
     :abort(abort) => :abort(AbortNode {
       trigger: @compile_test(abort.trigger),
       body: @compile(abort.body),

@@ -6,7 +6,13 @@ type Entry = start | resume
 
 // One possible run of a node in this instant. A node in a loop can have several: the pass that is
 // ending, and one that is starting. The visits inside this one come after it, up to `end`.
-type Visit { node: NodeId, paused: Wire = off, end: Size = 0 }
+type Visit {
+  node: NodeId,
+  paused: Wire = off,
+  end: Size = 0,
+  // If this starts a pass of a `repeat`, the number of passes that come after it.
+  passes_after: Size? = none,
+}
 
 fn Instant.run(edit self, node: NodeId, entry: Entry, go: Wire) -> Ends {
   if @circuit.is_off(go) { return Ends {} }
@@ -28,6 +34,7 @@ fn Instant.run(edit self, node: NodeId, entry: Entry, go: Wire) -> Ends {
       :resume => @run(@paused_child(node), :resume, go)
     }
     :forever(body, name) => @run_forever(body, name, entry, go)
+    :repeat(count, body) => @run_repeat(node, count, body, entry, go)
     :abort(abort) => @run_abort(node, abort, entry, go)
     :suspend(test, body) => match entry {
       :start => @run(body, :start, go)
@@ -98,6 +105,30 @@ fn Instant.run_forever(edit self, body: NodeId, name: Str, entry: Entry, go: Wir
   var ends = if entry == :start { Ends { finished: go } } else { @run(body, :resume, go) }
   @continue_with(edit ends, body)
   @add_fault(ends.take_finished(), :instant_loop(name))
+  ends
+}
+
+fn Instant.run_repeat(
+  edit self,
+  node: NodeId,
+  count: Size,
+  body: NodeId,
+  entry: Entry,
+  go: Wire,
+) -> Ends {
+  var ends = Ends { finished: go }, passes_left = count
+  if entry == :resume {
+    ends = @run(body, :resume, go)
+    passes_left = @memory.passes_left[node]
+  }
+
+  while passes_left > 0 and not @circuit.is_off(ends.finished) {
+    passes_left -= 1
+    pass = @visits.size
+    @continue_with(edit ends, body)
+    @visits[pass].passes_after = passes_left
+  }
+
   ends
 }
 

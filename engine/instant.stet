@@ -93,6 +93,10 @@ fn Instant.keep_paused(self, from: Size, to: Size, parent: NodeId?, edit changes
     visit = @visits[at]
     if @is_set(visit.paused) {
       changes.push(:paused(visit.node, parent))
+      if visit.passes_after is some(count) and parent is some(repeat) {
+        changes.push(:passes_left(repeat, count))
+      }
+
       @keep_paused(at + 1, visit.end, visit.node, edit changes)
     }
 

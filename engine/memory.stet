@@ -8,6 +8,8 @@ pub type Phase = unstarted | paused | finished
 pub type Memory<V: Copy + Owned> {
   pub readonly phase: Phase = :unstarted,
   pub readonly paused_children: SideTable<NodeId, List<NodeId>>,
+  // For a `repeat`, the number of passes that haven't started.
+  pub readonly passes_left: SideTable<NodeId, Size>,
 }
 
 // An instant lists its changes, and they're only made once it's known to have succeeded.
@@ -15,11 +17,15 @@ pub type Change<V> =
   | phase(Phase)
   // A parent's change comes before its children's, which are in the program's order.
   | paused(NodeId, parent: NodeId?)
+  | passes_left(NodeId, Size)
 
 pub fn Memory.new<V: Copy + Owned, S: Key + Copy + Owned, A: Copy + Owned>(
   code: Code<S, V, A>,
 ) -> Memory<V> {
-  Memory { paused_children: SideTable.filled(code.nodes, []) }
+  Memory {
+    paused_children: SideTable.filled(code.nodes, []),
+    passes_left: SideTable.filled(code.nodes, 0),
+  }
 }
 
 pub fn Memory.apply(edit self, take change: Change<V>) {
@@ -29,5 +35,6 @@ pub fn Memory.apply(edit self, take change: Change<V>) {
       @paused_children[node].clear()
       if parent is some(id) { @paused_children[id].push(node) }
     }
+    :passes_left(node, count) => @passes_left[node] = count
   }
 }

@@ -1,4 +1,4 @@
-import lockstep { Refusal, emit, forever, halt, nothing, pause, sequence, sustain, when }
+import lockstep { Refusal, emit, forever, halt, nothing, pause, repeat, sequence, sustain, when }
 import ./helpers { play, start }
 
 test "only a pause takes time, and a finished program emits nothing" {
@@ -41,6 +41,18 @@ test "a loop is only refused in an instant when it would spin, and can then be s
   expect machine.step([]) == []
   expect machine.step([:flag(:a)]) fails Refusal { causes: [:instant_loop("poll")] }
   expect machine.step([]) == [:flag(:x)]
+}
+
+test "repeat makes exactly its count of passes, and counts again when it's restarted" {
+  expect play(repeat(0, sustain(:x)), "-") == "- end"
+  expect play(repeat(3, sequence([emit(:x), pause()])), "- - - -") == "x x x - end"
+  expect play(forever(sequence([repeat(2, pause()), emit(:x)])), "- - - - -") == "- - x - x"
+  expect play(repeat(1_000_000_000_000, sequence([emit(:x), pause()])), "- -") == "x x"
+}
+
+test "the passes of a repeat can share an instant" {
+  expect play(repeat(3, when(:absent(:a), pause(), emit(:x))), "- a") == "- x end"
+  expect play(repeat(3, when(:absent(:y), pause(), emit(:x))), "- - - -") == "- - - - end"
 }
 
 test "a signal whose presence depends on itself is a paradox, even if one guess would work" {
