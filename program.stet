@@ -16,6 +16,9 @@ pub fn Signal.id(self) -> read S {
 pub type Condition<S, V, A> =
   | present(S)
   | absent(S)
+  // Whether the signal was present in the previous instant. It's known from the start of this one,
+  // so it can break a cycle.
+  | was_present(S)
   | negated(Condition<S, V, A>)
   // These two are settled as soon as any one part settles them, wherever it is in the list.
   | all_of(List<Condition<S, V, A>>)
@@ -35,6 +38,7 @@ pub type Program<S, V, A> =
   | suspend(Condition<S, V, A>, Program<S, V, A>)
   | trap(Text, Program<S, V, A>)
   | exit(Text)
+  | with_signals(List<Signal<S, V>>, Program<S, V, A>)
 
 pub data Abort<S, V, A> {
   trigger: Condition<S, V, A>,
@@ -172,3 +176,13 @@ pub fn trap<S, V, A>(take label: Text, take body: Program<S, V, A>) -> Program<S
 // Leaves the nearest enclosing trap with this label. If branches leave different traps in the same
 // instant, the outermost wins.
 pub fn exit<S, V, A>(take label: Text) -> Program<S, V, A> { :exit(label) }
+
+// Declares signals that only the body can see, and that hide any outer ones with the same names.
+// They're new each time that this starts, even if a loop ends one pass and starts the next in the
+// same instant. Their previous instant is the last one in which the body ran.
+pub fn with_signals<S, V, A>(
+  take signals: List<Signal<S, V>>,
+  take body: Program<S, V, A>,
+) -> Program<S, V, A> {
+  :with_signals(signals, body)
+}

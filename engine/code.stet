@@ -20,6 +20,7 @@ pub type Node<V, A> =
   | suspend(Test<V, A>, NodeId)
   | trap(NodeId)
   | exit(traps_passed: Size)
+  | with_signals(List<SignalId>, NodeId)
 
 pub data AbortNode<V, A> {
   trigger: Test<V, A>,
@@ -31,6 +32,7 @@ pub data AbortNode<V, A> {
 
 pub type Test<V, A> =
   | present(SignalId)
+  | was_present(SignalId)
   | negated(Test<V, A>)
   | all_of(List<Test<V, A>>)
   | any_of(List<Test<V, A>>)
@@ -96,6 +98,12 @@ fn Compiler.compile(edit self, program: Program<S, V, A>) -> NodeId fails Mistak
 
       :exit(@traps.size - 1 - at)
     }
+    :with_signals(signals, body) => {
+      ids = @declare(signals)
+      compiled = @compile(body)
+      for signal in signals { _ = @signals.get_or_insert(signal.id(), []).pop() }
+      :with_signals(ids, compiled)
+    }
   }
 
   @code.nodes.push(node)
@@ -106,6 +114,7 @@ fn Compiler.compile_test(edit self, condition: Condition<S, V, A>) -> Test<V, A>
   match condition {
     :present(signal) => :present(@signal(signal))
     :absent(signal) => :negated(:present(@signal(signal)))
+    :was_present(signal) => :was_present(@signal(signal))
     :negated(inner) => :negated(@compile_test(inner))
     :all_of(parts) => :all_of(parts.map(part => @compile_test(part)))
     :any_of(parts) => :any_of(parts.map(part => @compile_test(part)))

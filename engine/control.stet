@@ -12,6 +12,8 @@ type Visit {
   end: Size = 0,
   // If this starts a pass of a `repeat`, the number of passes that come after it.
   passes_after: Size? = none,
+  // The nets of the signals that the node declares.
+  nets: List<NetId> = [],
 }
 
 fn Instant.run(edit self, node: NodeId, entry: Entry, go: Wire) -> Ends {
@@ -42,6 +44,12 @@ fn Instant.run(edit self, node: NodeId, entry: Entry, go: Wire) -> Ends {
     }
     :trap(body) => @run(body, entry, go).caught(edit @circuit)
     :exit(traps_passed) => Ends.of_exit(traps_passed, go)
+    :with_signals(signals, body) => {
+      @visits[visit].nets = signals.map(signal => @open_net(signal, entry))
+      inner = @run(body, entry, go)
+      for signal in signals { @close_net(@net_of(signal)) }
+      inner
+    }
   }
 
   @visits[visit].paused = ends.paused
@@ -177,6 +185,7 @@ fn Instant.resume_suspend(edit self, test: Test<V, A>, body: NodeId, go: Wire) -
 fn Instant.truth(edit self, test: Test<V, A>) -> Wire {
   match test {
     :present(signal) => @presence(signal)
+    :was_present(signal) => if @past(@net_of(signal)).was_present { on } else { off }
     :negated(inner) => @circuit.opposite(@truth(inner))
     :all_of(parts) => {
       var truth = on

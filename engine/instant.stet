@@ -12,7 +12,7 @@ import ../lockstep { Cause, Refusal, Signal }
 import ./circuit { Circuit, Wire, off, on }
 import ./code { AbortNode, Code, NodeId, SignalId, Test }
 import ./ends { Ends }
-import ./memory { Change, Memory }
+import ./memory { Change, Memory, Past }
 
 pub data Reaction<S, V> { outputs: List<Signal<S, V>>, changes: List<Change<V>> }
 
@@ -37,7 +37,7 @@ pub fn react<S: Key + Copy + Owned + Shown, V: Copy + Owned, A: Equal + Copy + O
   instant.receive(inputs)
   instant.refuse_for(instant.reached_faults())
 
-  for output in code.outputs { _ = instant.open_net(output) }
+  for output in code.outputs { _ = instant.open_net(output, :resume) }
   ends = match memory.phase {
     :unstarted => instant.run(code.root(), :start, on)
     :paused => instant.run(code.root(), :resume, on)
@@ -79,8 +79,9 @@ fn Instant.refuse_for(self, take causes: List<Cause<S, A>>) fails Refusal<S, A> 
 }
 
 fn Instant.changes(self, ends: Ends) -> List<Change<V>> {
-  if @is_set(ends.finished) { return [:phase(:finished)] }
-  var changes: List<Change<V>> = [:phase(:paused)]
+  var changes: List<Change<V>> = [:phase(if @is_set(ends.finished) { :finished } else { :paused })]
+  for _, input in @code.inputs { changes.push(@remember(@net_of(input))) }
+  for output in @code.outputs { changes.push(@remember(@net_of(output))) }
   @keep_paused(0, @visits.size, none, edit changes)
   changes
 }
@@ -97,6 +98,7 @@ fn Instant.keep_paused(self, from: Size, to: Size, parent: NodeId?, edit changes
         changes.push(:passes_left(repeat, count))
       }
 
+      for net in visit.nets { changes.push(@remember(net)) }
       @keep_paused(at + 1, visit.end, visit.node, edit changes)
     }
 

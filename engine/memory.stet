@@ -1,7 +1,10 @@
 // What a machine remembers from one instant to the next.
-import ./code { Code, NodeId }
+import ./code { Code, NodeId, SignalId }
 
 pub type Phase = unstarted | paused | finished
+
+// How a signal stood at the end of an instant.
+pub data Past { was_present: Bool = false }
 
 // An instant only looks at the entries for the nodes that it reaches from the root through
 // `paused_children`. So when a node ends or is aborted, nothing inside it has to be cleared.
@@ -10,6 +13,7 @@ pub type Memory<V: Copy + Owned> {
   pub readonly paused_children: SideTable<NodeId, List<NodeId>>,
   // For a `repeat`, the number of passes that haven't started.
   pub readonly passes_left: SideTable<NodeId, Size>,
+  pub readonly signals: SideTable<SignalId, Past>,
 }
 
 // An instant lists its changes, and they're only made once it's known to have succeeded.
@@ -18,6 +22,7 @@ pub type Change<V> =
   // A parent's change comes before its children's, which are in the program's order.
   | paused(NodeId, parent: NodeId?)
   | passes_left(NodeId, Size)
+  | signal(SignalId, Past)
 
 pub fn Memory.new<V: Copy + Owned, S: Key + Copy + Owned, A: Copy + Owned>(
   code: Code<S, V, A>,
@@ -25,6 +30,7 @@ pub fn Memory.new<V: Copy + Owned, S: Key + Copy + Owned, A: Copy + Owned>(
   Memory {
     paused_children: SideTable.filled(code.nodes, []),
     passes_left: SideTable.filled(code.nodes, 0),
+    signals: SideTable.filled(code.signals, Past {}),
   }
 }
 
@@ -36,5 +42,6 @@ pub fn Memory.apply(edit self, take change: Change<V>) {
       if parent is some(id) { @paused_children[id].push(node) }
     }
     :passes_left(node, count) => @passes_left[node] = count
+    :signal(signal, past) => @signals[signal] = past
   }
 }

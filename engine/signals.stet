@@ -3,9 +3,11 @@ part of instant
 
 type NetId = index of Instant.nets
 
-// A signal in this instant. It's open while more emitters may yet be unfolded.
+// A signal in one visit to its scope. It's open while more emitters may yet be unfolded.
 type Net {
   signal: SignalId,
+  // How the scope was entered. A signal whose scope has just started has no past.
+  entry: Entry,
   is_open: Bool = true,
   // On if any of the emitters that have been unfolded so far is reached.
   emitted: Wire = off,
@@ -17,9 +19,9 @@ fn Instant.net_of(self, signal: SignalId) -> NetId {
   @nets_in_scope.get(signal) else panic("a signal is only used inside its scope")
 }
 
-fn Instant.open_net(edit self, signal: SignalId) -> NetId {
+fn Instant.open_net(edit self, signal: SignalId, entry: Entry) -> NetId {
   id = NetId(@nets.size)
-  @nets.push(Net { signal })
+  @nets.push(Net { signal, entry })
   @nets_in_scope[signal] = id
   id
 }
@@ -33,7 +35,7 @@ fn Instant.close_net(edit self, id: NetId) {
 // The program can't emit an input, so these nets are closed before it's unfolded. Code that the
 // inputs rule out is then never unfolded at all.
 fn Instant.receive(edit self, inputs: [Signal<S, V>]) {
-  for _, signal in @code.inputs { _ = @open_net(signal) }
+  for _, signal in @code.inputs { _ = @open_net(signal, :resume) }
   for input in inputs {
     match @code.inputs.get(input.id()) {
       some(signal) => @emit(signal, on)
@@ -55,6 +57,16 @@ fn Instant.presence(edit self, signal: SignalId) -> Wire {
   wire = net.awaited_presence else @circuit.loose()
   net.awaited_presence = wire
   wire
+}
+
+fn Instant.past(self, id: NetId) -> Past {
+  net = @nets[id]
+  if net.entry == :start { Past {} } else { @memory.signals[net.signal] }
+}
+
+fn Instant.remember(self, id: NetId) -> Change<V> {
+  net = @nets[id]
+  :signal(net.signal, Past { was_present: @is_set(net.emitted) })
 }
 
 // Every cycle in the circuit goes through a loose wire, so every deadlock has a signal to blame.

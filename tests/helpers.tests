@@ -1,8 +1,8 @@
 // The signals that the examples share, and a short way to write a run.
 import lockstep { Machine, Program, Signal }
 
-// a, b and c are input flags, and x, y and z are output flags.
-pub type Name = a | b | c | x | y | z
+// a, b and c are input flags, and x, y and z are output flags. Only a scope can declare s.
+pub type Name = a | b | c | x | y | z | s
 pub type Sample = Program<Name, Int, Text>
 
 const inputs: List<Signal<Name, Int>> = [:flag(:a), :flag(:b), :flag(:c)]
