@@ -4,7 +4,7 @@
 // and outputs, and call `step` once for each instant.
 pub module
 
-part program, problems
+part program, problems, rules
 
 import ./engine/code { Code }
 import ./engine/instant
@@ -29,11 +29,16 @@ pub fn Machine.new(
 }
 
 // Runs one instant, in which the given inputs are present and the others are absent. Returns the
-// outputs that were emitted, in the order of their declarations.
-pub fn Machine.step(edit self, inputs: [Signal<S, V>]) -> List<Signal<S, V>> fails Refusal<S, A> {
+// outputs that were emitted, in the order of their declarations. An input that's supplied twice
+// is merged. If the step fails, the machine is unchanged, and can be stepped again.
+pub fn Machine.step(
+  edit self,
+  inputs: [Signal<S, V>],
+  rules: Rules<S, V, A> = Rules {},
+) -> List<Signal<S, V>> fails Refusal<S, A> {
   claim if fails { identical(self, old self) }
 
-  instant.Reaction { outputs, changes } = instant.react(@code.value, @memory, inputs)
+  instant.Reaction { outputs, changes } = instant.react(@code.value, @memory, inputs, rules)
   for change in take changes { @memory.apply(change) }
   outputs
 }

@@ -6,6 +6,10 @@ pub type Mistake<S> =
   | undeclared_signal(S)
   | declared_twice(S)
   | emits_input(S)
+  // A valued signal is given to `emit`.
+  | needs_value(S)
+  // A flag is given to `send`, or its value is read.
+  | has_no_value(S)
   | exit_outside_trap(Text)
 
 pub Mistake<S: Shown> is Shown {
@@ -14,6 +18,8 @@ pub Mistake<S: Shown> is Shown {
       :undeclared_signal(signal) => "{signal} is used where it isn't declared"
       :declared_twice(signal) => "{signal} is declared twice in one scope"
       :emits_input(signal) => "{signal} is an input, so the program can't emit it"
+      :needs_value(signal) => "{signal} has to be sent with a value"
+      :has_no_value(signal) => "{signal} is a flag, so it has no value"
       :exit_outside_trap(label) => "the exit from {label} isn't inside a trap with that label"
     }
   }
@@ -31,17 +37,27 @@ pub type Cause<S, A> =
   // Whether the signal is present depends on itself. Each signal on the cycle is reported, and
   // those that only wait for the cycle aren't.
   | presence_paradox(S)
+  // The signal's value has to be read before it's known what will be sent.
+  | value_paradox(S)
   // A pass of the `forever` with this name started and finished in one instant.
   | instant_loop(Text)
   | not_an_input(S)
+  // `Rules.fits` rejected a value, or an input was supplied as a flag when it's valued, or the
+  // reverse.
+  | wrong_type(S)
+  // `Rules.merge` rejected the values that were sent together.
+  | collision(S)
 
 pub Cause<S: Shown, A: Shown> is Shown {
   fn text(self) -> Text {
     match self {
       :presence_paradox(signal) => "whether {signal} is present depends on itself"
+      :value_paradox(signal) => "the value of {signal} depends on itself"
       :instant_loop("") => "a loop would restart without pausing"
       :instant_loop(name) => "the loop {name} would restart without pausing"
       :not_an_input(signal) => "{signal} isn't an input"
+      :wrong_type(signal) => "{signal} was given the wrong type of value"
+      :collision(signal) => "{signal} was sent values that can't be merged"
     }
   }
 }

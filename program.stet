@@ -3,14 +3,25 @@
 // Throughout the package, S is the user's type of signal names, V of values and A of actions.
 part of lockstep
 
-// A signal, as it's declared, supplied to a step or returned by one.
-pub type Signal<S, V> = | flag(S)
+// A signal, as it's declared, supplied to a step or returned by one. A flag is only present or
+// absent. A valued signal also has a value, which it keeps while it's absent. The value in a
+// declaration is the one that it has until it's first sent.
+pub type Signal<S, V> = flag(S) | valued(S, V)
 
 pub fn Signal.id(self) -> read S {
   match self {
-    :flag(id) => id
+    :flag(id) | :valued(id, _) => id
   }
 }
+
+// A way to get a value.
+pub type Expression<S, V, A> =
+  | constant(V)
+  // This waits until everything that might send the signal in this instant has sent it or been
+  // ruled out.
+  | value(S)
+  // The value at the end of the previous instant, which doesn't wait.
+  | previous_value(S)
 
 // A question about the current instant.
 pub type Condition<S, V, A> =
@@ -29,6 +40,7 @@ pub type Condition<S, V, A> =
 pub type Program<S, V, A> =
   | pause
   | emit(S)
+  | send(S, Expression<S, V, A>)
   | sequence(List<Program<S, V, A>>)
   | parallel(List<Program<S, V, A>>)
   | when(Condition<S, V, A>, Program<S, V, A>, Program<S, V, A>)
@@ -63,6 +75,12 @@ pub fn pause<S, V, A>() -> Program<S, V, A> { :pause }
 
 // Makes a flag present for this instant.
 pub fn emit<S, V, A>(take signal: S) -> Program<S, V, A> { :emit(signal) }
+
+// Makes a valued signal present for this instant, and gives it a value. All the values that it's
+// sent in one instant are merged.
+pub fn send<S, V, A>(take signal: S, take value: Expression<S, V, A>) -> Program<S, V, A> {
+  :send(signal, value)
+}
 
 // Starts each step in the instant that the one before it finishes.
 pub fn sequence<S, V, A>(take steps: List<Program<S, V, A>>) -> Program<S, V, A> {

@@ -1,15 +1,16 @@
 // Checks a program, and turns it into numbered nodes whose names have been resolved.
-import ../lockstep { Condition, From, Mistake, Program, Signal, Strength }
+import ../lockstep { Condition, Expression, From, Mistake, Program, Signal, Strength }
 
 pub type NodeId = index of Code.nodes
 
 // One declaration of a signal. Two scopes that declare the same name have different ids.
 pub type SignalId = index of Code.signals
 
-// These mirror the cases of Program and Condition.
+// These mirror the cases of Program, Condition and Expression.
 pub type Node<V, A> =
   | pause
   | emit(SignalId)
+  | send(SignalId, Term<V, A>)
   // The steps' ids are in ascending order.
   | sequence(List<NodeId>)
   | parallel(List<NodeId>)
@@ -36,6 +37,8 @@ pub type Test<V, A> =
   | negated(Test<V, A>)
   | all_of(List<Test<V, A>>)
   | any_of(List<Test<V, A>>)
+
+pub type Term<V, A> = constant(V) | value(SignalId) | previous_value(SignalId)
 
 pub data Code<S: Key + Copy + Owned, V: Copy + Owned, A: Copy + Owned> {
   // Each node comes after its children, so the last is the whole program.
@@ -70,7 +73,8 @@ type Compiler<S: Key + Copy + Owned, V: Copy + Owned, A: Copy + Owned> {
 fn Compiler.compile(edit self, program: Program<S, V, A>) -> NodeId fails Mistake<S> {
   node: Node<V, A> = match program {
     :pause => :pause
-    :emit(signal) => :emit(@emitted_signal(signal))
+    :emit(signal) => :emit(@flag(@emitted_signal(signal)))
+    :send(signal, value) => :send(@valued(@emitted_signal(signal)), @compile_term(value))
     :sequence(steps) => :sequence(steps.map(step => @compile(step)))
     :parallel(branches) => :parallel(branches.map(branch => @compile(branch)))
     :when(condition, then, otherwise) => {
@@ -121,6 +125,15 @@ fn Compiler.compile_test(edit self, condition: Condition<S, V, A>) -> Test<V, A>
   }
 }
 
+fn Compiler.compile_term(edit self, expression: Expression<S, V, A>) -> Term<V, A>
+    fails Mistake<S> {
+  match expression {
+    :constant(value) => :constant(value)
+    :value(signal) => :value(@valued(@signal(signal)))
+    :previous_value(signal) => :previous_value(@valued(@signal(signal)))
+  }
+}
+
 // Brings the signals of one scope into view.
 fn Compiler.declare(edit self, signals: [Signal<S, V>]) -> List<SignalId> fails Mistake<S> {
   first = SignalId(@code.signals.size)
@@ -144,5 +157,15 @@ fn Compiler.signal(self, name: S) -> SignalId fails Mistake<S> {
 fn Compiler.emitted_signal(self, name: S) -> SignalId fails Mistake<S> {
   id = @signal(name)
   if @code.inputs.get(name) == id { fail :emits_input(name) }
+  id
+}
+
+fn Compiler.flag(self, id: SignalId) -> SignalId fails Mistake<S> {
+  if @code.signals[id] is :valued(name, _) { fail Mistake<S>.needs_value(name) }
+  id
+}
+
+fn Compiler.valued(self, id: SignalId) -> SignalId fails Mistake<S> {
+  if @code.signals[id] is :flag(name) { fail Mistake<S>.has_no_value(name) }
   id
 }

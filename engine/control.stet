@@ -26,6 +26,7 @@ fn Instant.run(edit self, node: NodeId, entry: Entry, go: Wire) -> Ends {
       @emit(signal, go)
       Ends { finished: go }
     }
+    :send(signal, term) => Ends { finished: @send(signal, @evaluate(term), go) }
     :sequence(steps) => @run_sequence(node, steps, entry, go)
     :parallel(branches) => match entry {
       :start => @run_parallel(branches, :start, go)
@@ -185,7 +186,7 @@ fn Instant.resume_suspend(edit self, test: Test<V, A>, body: NodeId, go: Wire) -
 fn Instant.truth(edit self, test: Test<V, A>) -> Wire {
   match test {
     :present(signal) => @presence(signal)
-    :was_present(signal) => if @past(@net_of(signal)).was_present { on } else { off }
+    :was_present(signal) => if @was_present(@net_of(signal)) { on } else { off }
     :negated(inner) => @circuit.opposite(@truth(inner))
     :all_of(parts) => {
       var truth = on

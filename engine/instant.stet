@@ -5,12 +5,13 @@
 // any of its emitters is reached, and off when the last of them is ruled out. If wires are left
 // unknown, going on would take a guess.
 //
-// control.stet unfolds the statements, and signals.stet wires up their signals.
-part control, signals
+// control.stet unfolds the statements, signals.stet wires up their signals, and values.stet calls
+// the user's functions as their arguments become known.
+part control, signals, values
 
-import ../lockstep { Cause, Refusal, Signal }
+import ../lockstep { Cause, Refusal, Rules, Signal }
 import ./circuit { Circuit, Wire, off, on }
-import ./code { AbortNode, Code, NodeId, SignalId, Test }
+import ./code { AbortNode, Code, NodeId, SignalId, Term, Test }
 import ./ends { Ends }
 import ./memory { Change, Memory, Past }
 
@@ -19,11 +20,15 @@ pub data Reaction<S, V> { outputs: List<Signal<S, V>>, changes: List<Change<V>> 
 type Instant<S: Key + Copy + Owned + Shown, V: Copy + Owned, A: Equal + Copy + Owned + Shown> {
   code: read Code<S, V, A>,
   memory: read Memory<V>,
+  rules: read Rules<S, V, A>,
   circuit: Circuit = Circuit.new(),
   visits: List<Visit> = [],
   nets: List<Net> = [],
   // The net that each signal stands for in the code that's being unfolded.
   nets_in_scope: Map<SignalId, NetId> = Map(),
+  cells: List<V?> = [],
+  // The jobs that are waiting for their triggers, by the wires of their questions.
+  jobs: Map<Wire, Job<A>> = Map(),
   // Each is the cause of a refusal if its wire goes on.
   faults: List<(Wire, Cause<S, A>)> = [],
 }
@@ -32,8 +37,10 @@ pub fn react<S: Key + Copy + Owned + Shown, V: Copy + Owned, A: Equal + Copy + O
   code: Code<S, V, A>,
   memory: Memory<V>,
   inputs: [Signal<S, V>],
+  rules: Rules<S, V, A>,
 ) -> Reaction<S, V> fails Refusal<S, A> {
-  var instant = Instant<S, V, A> { code, memory }
+  var instant = Instant<S, V, A> { code, memory, rules }
+  if memory.phase == :unstarted { instant.check_initial_values() }
   instant.receive(inputs)
   instant.refuse_for(instant.reached_faults())
 
@@ -51,7 +58,10 @@ pub fn react<S: Key + Copy + Owned + Shown, V: Copy + Owned, A: Equal + Copy + O
 }
 
 fn Instant.settle(edit self) {
-  if @circuit.next_question() is not none { panic("nothing asks a question") }
+  while @circuit.next_question() is some(question) {
+    job = @jobs.swap_remove(question) else panic("each question is asked once, for a job")
+    if @perform(job) is some(answer) { @circuit.answer(question, answer) }
+  }
 }
 
 // Reads a wire once the circuit has settled with nothing to refuse.

@@ -3,8 +3,9 @@ import ./code { Code, NodeId, SignalId }
 
 pub type Phase = unstarted | paused | finished
 
-// How a signal stood at the end of an instant.
-pub data Past { was_present: Bool = false }
+// How a signal stood at the end of an instant. The value is none for a flag, and before the first
+// instant.
+pub data Past<V> { was_present: Bool = false, value: V? = none }
 
 // An instant only looks at the entries for the nodes that it reaches from the root through
 // `paused_children`. So when a node ends or is aborted, nothing inside it has to be cleared.
@@ -13,7 +14,7 @@ pub type Memory<V: Copy + Owned> {
   pub readonly paused_children: SideTable<NodeId, List<NodeId>>,
   // For a `repeat`, the number of passes that haven't started.
   pub readonly passes_left: SideTable<NodeId, Size>,
-  pub readonly signals: SideTable<SignalId, Past>,
+  pub readonly signals: SideTable<SignalId, Past<V>>,
 }
 
 // An instant lists its changes, and they're only made once it's known to have succeeded.
@@ -22,7 +23,7 @@ pub type Change<V> =
   // A parent's change comes before its children's, which are in the program's order.
   | paused(NodeId, parent: NodeId?)
   | passes_left(NodeId, Size)
-  | signal(SignalId, Past)
+  | signal(SignalId, Past<V>)
 
 pub fn Memory.new<V: Copy + Owned, S: Key + Copy + Owned, A: Copy + Owned>(
   code: Code<S, V, A>,
@@ -30,7 +31,7 @@ pub fn Memory.new<V: Copy + Owned, S: Key + Copy + Owned, A: Copy + Owned>(
   Memory {
     paused_children: SideTable.filled(code.nodes, []),
     passes_left: SideTable.filled(code.nodes, 0),
-    signals: SideTable.filled(code.signals, Past {}),
+    signals: SideTable.filled(code.signals, Past<V> {}),
   }
 }
 

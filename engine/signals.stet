@@ -1,4 +1,4 @@
-// Joins each signal's emitters to the code that tests it.
+// Joins each signal's emitters to the code that tests it or reads its value.
 part of instant
 
 type NetId = index of Instant.nets
@@ -11,8 +11,14 @@ type Net {
   is_open: Bool = true,
   // On if any of the emitters that have been unfolded so far is reached.
   emitted: Wire = off,
-  // The loose wire for those that tested the signal while it was open. Closing it connects this.
+  sent: List<Operand> = [],
+  cell: Cell,
+  // On once the cell has the signal's value. It's set when the net is closed.
+  merged: Wire = off,
+  // The loose wires for those that tested or read the signal while it was open. Closing it connects
+  // them.
   awaited_presence: Wire? = none,
+  awaited_value: Wire? = none,
 }
 
 fn Instant.net_of(self, signal: SignalId) -> NetId {
@@ -21,15 +27,25 @@ fn Instant.net_of(self, signal: SignalId) -> NetId {
 
 fn Instant.open_net(edit self, signal: SignalId, entry: Entry) -> NetId {
   id = NetId(@nets.size)
-  @nets.push(Net { signal, entry })
+  @nets.push(Net { signal, entry, cell: @new_cell() })
   @nets_in_scope[signal] = id
   id
 }
 
 fn Instant.close_net(edit self, id: NetId) {
+  if @code.signals[@nets[id].signal] is :valued(_, _) {
+    var all_settled = on
+    for operand in @nets[id].sent {
+      all_settled = @circuit.both(all_settled, @circuit.decided(operand.ready))
+    }
+
+    @nets[id].merged = @schedule(all_settled, :merge(id))
+  }
+
   edit net = @nets[id]
   net.is_open = false
   if net.awaited_presence is some(wire) { @circuit.connect(wire, net.emitted) }
+  if net.awaited_value is some(wire) { @circuit.connect(wire, net.merged) }
 }
 
 // The program can't emit an input, so these nets are closed before it's unfolded. Code that the
@@ -37,9 +53,16 @@ fn Instant.close_net(edit self, id: NetId) {
 fn Instant.receive(edit self, inputs: [Signal<S, V>]) {
   for _, signal in @code.inputs { _ = @open_net(signal, :resume) }
   for input in inputs {
-    match @code.inputs.get(input.id()) {
-      some(signal) => @emit(signal, on)
-      none => @add_fault(on, :not_an_input(input.id()))
+    signal = @code.inputs.get(input.id()) else {
+      @add_fault(on, :not_an_input(input.id()))
+      continue
+    }
+
+    is_flag = @code.signals[signal] is :flag(_)
+    match input {
+      :flag(_) if is_flag => @emit(signal, on)
+      :valued(_, value) if not is_flag => _ = @send(signal, @known(value), on)
+      else => @add_fault(on, :wrong_type(input.id()))
     }
   }
 
@@ -51,6 +74,15 @@ fn Instant.emit(edit self, signal: SignalId, go: Wire) {
   net.emitted = @circuit.either(net.emitted, go)
 }
 
+// Returns the wire that goes on once the value has been sent. The signal is present as soon as
+// control gets here, even if its value has to wait.
+fn Instant.send(edit self, signal: SignalId, value: Operand, go: Wire) -> Wire {
+  @emit(signal, go)
+  done = @schedule(@circuit.both(go, value.ready), :check_type(signal, value.cell))
+  @nets[@net_of(signal)].sent.push(Operand { cell: value.cell, ready: done })
+  done
+}
+
 fn Instant.presence(edit self, signal: SignalId) -> Wire {
   edit net = @nets[@net_of(signal)]
   if not net.is_open { return net.emitted }
@@ -59,14 +91,29 @@ fn Instant.presence(edit self, signal: SignalId) -> Wire {
   wire
 }
 
-fn Instant.past(self, id: NetId) -> Past {
+fn Instant.value(edit self, id: NetId) -> Operand {
+  edit net = @nets[id]
+  if not net.is_open { return Operand { cell: net.cell, ready: net.merged } }
+  wire = net.awaited_value else @circuit.loose()
+  net.awaited_value = wire
+  Operand { cell: net.cell, ready: wire }
+}
+
+fn Instant.was_present(self, id: NetId) -> Bool {
   net = @nets[id]
-  if net.entry == :start { Past {} } else { @memory.signals[net.signal] }
+  net.entry == :resume and @memory.signals[net.signal].was_present
+}
+
+fn Instant.previous_value(self, id: NetId) -> read V {
+  net = @nets[id]
+  if net.entry == :resume and @memory.signals[net.signal].value is some(value) { return value }
+  :valued(_, initial) = @code.signals[net.signal] else panic("a flag's value is never read")
+  initial
 }
 
 fn Instant.remember(self, id: NetId) -> Change<V> {
   net = @nets[id]
-  :signal(net.signal, Past { was_present: @is_set(net.emitted) })
+  :signal(net.signal, Past { was_present: @is_set(net.emitted), value: @cells[net.cell] })
 }
 
 // Every cycle in the circuit goes through a loose wire, so every deadlock has a signal to blame.
@@ -78,13 +125,25 @@ fn Instant.paradoxes(self) -> List<Cause<S, A>> {
     if net.awaited_presence is some(wire) and deadlocked.has(wire) {
       causes.push(:presence_paradox(name))
     }
+
+    if net.awaited_value is some(wire) and deadlocked.has(wire) {
+      causes.push(:value_paradox(name))
+    }
   }
 
   causes
 }
 
 fn Instant.outputs(self) -> List<Signal<S, V>> {
-  @code.outputs
-    .filter(signal => @is_set(@nets[@net_of(signal)].emitted))
-    .map(signal => @code.signals[signal])
+  var outputs = List<Signal<S, V>>()
+  for signal in @code.outputs {
+    net = @nets[@net_of(signal)]
+    if not @is_set(net.emitted) { continue }
+    outputs.push(match @code.signals[signal] {
+      :flag(name) => :flag(name)
+      :valued(name, _) => :valued(name, @content(net.cell))
+    })
+  }
+
+  outputs
 }

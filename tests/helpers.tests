@@ -1,22 +1,40 @@
 // The signals that the examples share, and a short way to write a run.
-import lockstep { Machine, Program, Signal }
+import lockstep { Machine, Program, Rules, Signal }
 
-// a, b and c are input flags, and x, y and z are output flags. Only a scope can declare s.
-pub type Name = a | b | c | x | y | z | s
+// a, b and c are input flags, and x, y and z are output flags. i is a valued input, and m, n
+// and single are valued outputs. Only a scope can declare s.
+pub type Name = a | b | c | i | x | y | z | m | n | single | s
 pub type Sample = Program<Name, Int, Text>
 
-const inputs: List<Signal<Name, Int>> = [:flag(:a), :flag(:b), :flag(:c)]
-const outputs: List<Signal<Name, Int>> = [:flag(:x), :flag(:y), :flag(:z)]
+const inputs: List<Signal<Name, Int>> = [:flag(:a), :flag(:b), :flag(:c), :valued(:i, 0)]
+
+const outputs: List<Signal<Name, Int>> = [
+  :flag(:x),
+  :flag(:y),
+  :flag(:z),
+  :valued(:m, 0),
+  :valued(:n, 7),
+  :valued(:single, 0),
+]
+
+pub fn rules() -> Rules<Name, Int, Text> { Rules { fits, merge } }
+
+fn fits(_name: Name, value: Int) -> Bool { 0 <= value < 100 }
+
+fn merge(name: Name, a: Int, b: Int) -> Int? {
+  if name == :single { none } else { a + b }
+}
 
 pub fn start(program: Sample) -> Machine<Name, Int, Text> { Machine.new(program, inputs, outputs) }
 
 // Runs an instant for each word of a script, and returns a word for each instant's outputs. A word
-// is its signals with commas between them, or - if there are none. A final "end" means that the
-// program has finished.
+// is its signals with commas between them, as in a,i=3, or - if there are none. A final "end" means
+// that the program has finished.
 pub fn play(program: Sample, script: Str) -> Text {
   var machine = start(program), words = List<Text>()
   for word in script.words() {
-    emitted = machine.step(if word == "-" { [] } else { word.split(',').map(parse_signal) })
+    emitted =
+      machine.step(if word == "-" { [] } else { word.split(',').map(parse_signal) }, rules())
     words.push(if emitted.is_empty() { "-" } else { emitted.map(format_signal).join(",") })
   }
 
@@ -25,11 +43,15 @@ pub fn play(program: Sample, script: Str) -> Text {
 }
 
 fn parse_signal(text: Str) -> Signal<Name, Int> {
-  :flag(Name.from_name(text) else panic("a script names known signals"))
+  (word, digits) = text.cut('=')
+  name = Name.from_name(word) else panic("a script names known signals")
+  value = digits else return :flag(name)
+  :valued(name, value.to_int() else panic("a script's values are numbers"))
 }
 
 fn format_signal(signal: Signal<Name, Int>) -> Text {
   match signal {
     :flag(name) => "{name}"
+    :valued(name, value) => "{name}={value}"
   }
 }

@@ -1,0 +1,98 @@
+// Works out values. Each call of the user's functions is a job, which is done once, when control
+// has reached it and its arguments are known. So those functions never see a guess.
+part of instant
+
+// A place for one value, which a job may have yet to fill.
+type Cell = index of Instant.cells
+
+// The wire goes on once the cell has been filled.
+type Operand { cell: Cell, ready: Wire }
+
+type Job<A> = check_type(SignalId, Cell) | merge(NetId)
+
+fn Instant.evaluate(edit self, term: Term<V, A>) -> Operand {
+  match term {
+    :constant(value) => @known(value)
+    :value(signal) => @value(@net_of(signal))
+    :previous_value(signal) => @known(@previous_value(@net_of(signal)))
+  }
+}
+
+fn Instant.known(edit self, take value: V) -> Operand {
+  Operand { cell: @new_cell(value), ready: on }
+}
+
+fn Instant.new_cell(edit self, take value: V? = none) -> Cell {
+  @cells.push(value)
+  Cell(@cells.size - 1)
+}
+
+fn Instant.content(self, cell: Cell) -> read V {
+  @cells[cell] else panic("a cell is only read once it's ready")
+}
+
+// Arranges to do a job if the trigger goes on, and returns a wire for its answer. The wire is off
+// if the trigger is. If the job is refused, the wire stays unknown, and so does all that depends on
+// it.
+fn Instant.schedule(edit self, trigger: Wire, take job: Job<A>) -> Wire {
+  match @circuit.level(trigger) {
+    :low => off
+    :high => match @perform(job) {
+      some(true) => on
+      some(false) => off
+      none => @circuit.loose()
+    }
+    :unknown => {
+      question = @circuit.question(trigger)
+      @jobs[question] = job
+      question
+    }
+  }
+}
+
+// Returns the job's answer, or records a fault and returns none.
+fn Instant.perform(edit self, job: Job<A>) -> Bool? {
+  match job {
+    :check_type(signal, cell) => {
+      name = @code.signals[signal].id()
+      if not @rules.fits(name, @content(cell)) { return @refuse_job(:wrong_type(name)) }
+    }
+    :merge(net) => return @merge(net)
+  }
+
+  true
+}
+
+fn Instant.refuse_job(edit self, take cause: Cause<S, A>) -> Bool? {
+  @add_fault(on, cause)
+  none
+}
+
+// Fills a net's cell, once each of its senders has either sent a value or been ruled out.
+fn Instant.merge(edit self, id: NetId) -> Bool? {
+  signal = @nets[id].signal
+  cell = @nets[id].cell
+  sent = @nets[id].sent.filter(operand => @circuit.is_on(operand.ready))
+  [first, ..] = sent else {
+    @cells[cell] = @previous_value(id)
+    return true
+  }
+
+  name = @code.signals[signal].id()
+  var merged: V = @content(first.cell)
+  for operand in sent[1..] {
+    merged =
+      @rules.merge(name, merged, @content(operand.cell)) else return @refuse_job(:collision(name))
+  }
+
+  @cells[cell] = merged
+  if sent.size > 1 { @perform(:check_type(signal, cell)) } else { true }
+}
+
+fn Instant.check_initial_values(edit self) {
+  for signal in @code.signals {
+    if signal is :valued(name, value) and not @rules.fits(name, value) {
+      @add_fault(on, :wrong_type(name))
+    }
+  }
+}
