@@ -47,6 +47,8 @@ pub type Cause<S, A> =
   | wrong_type(S)
   // `Rules.merge` rejected the values that were sent together.
   | collision(S)
+  // `Rules.compute` or `Rules.decide` returned none.
+  | action_refused(A)
 
 pub Cause<S: Shown, A: Shown> is Shown {
   fn text(self) -> Text {
@@ -58,6 +60,7 @@ pub Cause<S: Shown, A: Shown> is Shown {
       :not_an_input(signal) => "{signal} isn't an input"
       :wrong_type(signal) => "{signal} was given the wrong type of value"
       :collision(signal) => "{signal} was sent values that can't be merged"
+      :action_refused(action) => "the action {action} was refused"
     }
   }
 }

@@ -22,6 +22,8 @@ pub type Expression<S, V, A> =
   | value(S)
   // The value at the end of the previous instant, which doesn't wait.
   | previous_value(S)
+  // What `Rules.compute` returns for the action and these arguments.
+  | compute(A, List<Expression<S, V, A>>)
 
 // A question about the current instant.
 pub type Condition<S, V, A> =
@@ -30,8 +32,11 @@ pub type Condition<S, V, A> =
   // Whether the signal was present in the previous instant. It's known from the start of this one,
   // so it can break a cycle.
   | was_present(S)
+  // What `Rules.decide` returns for the action and these arguments.
+  | decide(A, List<Expression<S, V, A>>)
   | negated(Condition<S, V, A>)
-  // These two are settled as soon as any one part settles them, wherever it is in the list.
+  // These two are settled as soon as any one part settles them, wherever it is in the list. Every
+  // `decide` among their parts is still called.
   | all_of(List<Condition<S, V, A>>)
   | any_of(List<Condition<S, V, A>>)
 

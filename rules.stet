@@ -4,6 +4,10 @@ part of lockstep
 // These are stored functions, so they can have no effects. Give only those that the program needs.
 // If one refuses, so does the step.
 pub data Rules<S, V, A> {
+  // These give the results of the expression `:compute` and the condition `:decide`. They return
+  // none to refuse, as they do by default, such as for arguments of the wrong type.
+  compute: fn(A, [V]) -> V? = compute_nothing,
+  decide: fn(A, [V]) -> Bool? = decide_nothing,
   // Whether a signal may have a value. It's asked about initial values, inputs, and all that's sent
   // or merged. By default, any value fits.
   fits: fn(S, V) -> Bool = fits_anything,
@@ -13,5 +17,7 @@ pub data Rules<S, V, A> {
   merge: fn(S, V, V) -> V? = merge_nothing,
 }
 
+fn compute_nothing<A, V>(_action: A, _arguments: [V]) -> V? { none }
+fn decide_nothing<A, V>(_action: A, _arguments: [V]) -> Bool? { none }
 fn fits_anything<S, V>(_signal: S, _value: V) -> Bool { true }
 fn merge_nothing<S, V>(_signal: S, _a: V, _b: V) -> V? { none }

@@ -34,11 +34,16 @@ pub data AbortNode<V, A> {
 pub type Test<V, A> =
   | present(SignalId)
   | was_present(SignalId)
+  | decide(A, List<Term<V, A>>)
   | negated(Test<V, A>)
   | all_of(List<Test<V, A>>)
   | any_of(List<Test<V, A>>)
 
-pub type Term<V, A> = constant(V) | value(SignalId) | previous_value(SignalId)
+pub type Term<V, A> =
+  | constant(V)
+  | value(SignalId)
+  | previous_value(SignalId)
+  | compute(A, List<Term<V, A>>)
 
 pub data Code<S: Key + Copy + Owned, V: Copy + Owned, A: Copy + Owned> {
   // Each node comes after its children, so the last is the whole program.
@@ -119,6 +124,7 @@ fn Compiler.compile_test(edit self, condition: Condition<S, V, A>) -> Test<V, A>
     :present(signal) => :present(@signal(signal))
     :absent(signal) => :negated(:present(@signal(signal)))
     :was_present(signal) => :was_present(@signal(signal))
+    :decide(action, arguments) => :decide(action, arguments.map(term => @compile_term(term)))
     :negated(inner) => :negated(@compile_test(inner))
     :all_of(parts) => :all_of(parts.map(part => @compile_test(part)))
     :any_of(parts) => :any_of(parts.map(part => @compile_test(part)))
@@ -131,6 +137,7 @@ fn Compiler.compile_term(edit self, expression: Expression<S, V, A>) -> Term<V, 
     :constant(value) => :constant(value)
     :value(signal) => :value(@valued(@signal(signal)))
     :previous_value(signal) => :previous_value(@valued(@signal(signal)))
+    :compute(action, arguments) => :compute(action, arguments.map(term => @compile_term(term)))
   }
 }
 

@@ -26,7 +26,7 @@ fn Instant.run(edit self, node: NodeId, entry: Entry, go: Wire) -> Ends {
       @emit(signal, go)
       Ends { finished: go }
     }
-    :send(signal, term) => Ends { finished: @send(signal, @evaluate(term), go) }
+    :send(signal, term) => Ends { finished: @send(signal, @evaluate(term, go), go) }
     :sequence(steps) => @run_sequence(node, steps, entry, go)
     :parallel(branches) => match entry {
       :start => @run_parallel(branches, :start, go)
@@ -98,7 +98,7 @@ fn Instant.start_when(
   otherwise: NodeId,
   go: Wire,
 ) -> Ends {
-  (yes, no) = @split(go, @truth(test))
+  (yes, no) = @split(go, @truth(test, go))
   var ends = @run(then, :start, yes)
   ends.include(@run(otherwise, :start, no), edit @circuit)
   ends
@@ -153,7 +153,7 @@ fn Instant.run_abort(
     return @run(abort.handler, :resume, go)
   }
 
-  truth = @truth(abort.trigger)
+  truth = @truth(abort.trigger, go)
   var ends = Ends {}, aborted = off
   match abort.strength {
     :strong => {
@@ -177,25 +177,30 @@ fn Instant.run_abort(
 
 // A body that's frozen doesn't end the instant paused, so nothing overwrites its memory.
 fn Instant.resume_suspend(edit self, test: Test<V, A>, body: NodeId, go: Wire) -> Ends {
-  (frozen, running) = @split(go, @truth(test))
+  (frozen, running) = @split(go, @truth(test, go))
   var ends = @run(body, :resume, running)
   ends.include(Ends { paused: frozen }, edit @circuit)
   ends
 }
 
-fn Instant.truth(edit self, test: Test<V, A>) -> Wire {
+// The wire that this returns only has a meaning if `go` is on.
+fn Instant.truth(edit self, test: Test<V, A>, go: Wire) -> Wire {
   match test {
     :present(signal) => @presence(signal)
     :was_present(signal) => if @was_present(@net_of(signal)) { on } else { off }
-    :negated(inner) => @circuit.opposite(@truth(inner))
+    :decide(action, terms) => {
+      (cells, ready) = @evaluate_all(terms, go)
+      @schedule(ready, :decide(action, cells))
+    }
+    :negated(inner) => @circuit.opposite(@truth(inner, go))
     :all_of(parts) => {
       var truth = on
-      for part in parts { truth = @circuit.both(truth, @truth(part)) }
+      for part in parts { truth = @circuit.both(truth, @truth(part, go)) }
       truth
     }
     :any_of(parts) => {
       var truth = off
-      for part in parts { truth = @circuit.either(truth, @truth(part)) }
+      for part in parts { truth = @circuit.either(truth, @truth(part, go)) }
       truth
     }
   }

@@ -8,14 +8,31 @@ type Cell = index of Instant.cells
 // The wire goes on once the cell has been filled.
 type Operand { cell: Cell, ready: Wire }
 
-type Job<A> = check_type(SignalId, Cell) | merge(NetId)
+type Job<A> =
+  | check_type(SignalId, Cell)
+  | merge(NetId)
+  | compute(A, arguments: List<Cell>, into: Cell)
+  | decide(A, arguments: List<Cell>)
 
-fn Instant.evaluate(edit self, term: Term<V, A>) -> Operand {
+fn Instant.evaluate(edit self, term: Term<V, A>, go: Wire) -> Operand {
   match term {
     :constant(value) => @known(value)
     :value(signal) => @value(@net_of(signal))
     :previous_value(signal) => @known(@previous_value(@net_of(signal)))
+    :compute(action, terms) => {
+      (cells, ready) = @evaluate_all(terms, go)
+      cell = @new_cell()
+      Operand { cell, ready: @schedule(ready, :compute(action, cells, cell)) }
+    }
   }
+}
+
+// Returns the terms' cells, and a wire that goes on once control is here and they're all filled.
+fn Instant.evaluate_all(edit self, terms: [Term<V, A>], go: Wire) -> (List<Cell>, Wire) {
+  operands = terms.map(term => @evaluate(term, go))
+  var ready = go
+  for operand in operands { ready = @circuit.both(ready, operand.ready) }
+  (operands.map(operand => operand.cell), ready)
 }
 
 fn Instant.known(edit self, take value: V) -> Operand {
@@ -30,6 +47,8 @@ fn Instant.new_cell(edit self, take value: V? = none) -> Cell {
 fn Instant.content(self, cell: Cell) -> read V {
   @cells[cell] else panic("a cell is only read once it's ready")
 }
+
+fn Instant.contents(self, cells: [Cell]) -> List<V> { cells.map(cell => copy @content(cell)) }
 
 // Arranges to do a job if the trigger goes on, and returns a wire for its answer. The wire is off
 // if the trigger is. If the job is refused, the wire stays unknown, and so does all that depends on
@@ -55,12 +74,17 @@ fn Instant.perform(edit self, job: Job<A>) -> Bool? {
   match job {
     :check_type(signal, cell) => {
       name = @code.signals[signal].id()
-      if not @rules.fits(name, @content(cell)) { return @refuse_job(:wrong_type(name)) }
+      if @rules.fits(name, @content(cell)) { true } else { @refuse_job(:wrong_type(name)) }
     }
-    :merge(net) => return @merge(net)
+    :merge(net) => @merge(net)
+    :compute(action, arguments, into) => {
+      @cells[into] = @rules.compute(action, @contents(arguments))
+      if @cells[into] is none { @refuse_job(:action_refused(action)) } else { true }
+    }
+    :decide(action, arguments) => {
+      @rules.decide(action, @contents(arguments)) else @refuse_job(:action_refused(action))
+    }
   }
-
-  true
 }
 
 fn Instant.refuse_job(edit self, take cause: Cause<S, A>) -> Bool? {

@@ -4,7 +4,8 @@ import lockstep { Machine, Program, Rules, Signal }
 // a, b and c are input flags, and x, y and z are output flags. i is a valued input, and m, n
 // and single are valued outputs. Only a scope can declare s.
 pub type Name = a | b | c | i | x | y | z | m | n | single | s
-pub type Sample = Program<Name, Int, Text>
+pub type Action = add | divide | above(Int) | crash
+pub type Sample = Program<Name, Int, Action>
 
 const inputs: List<Signal<Name, Int>> = [:flag(:a), :flag(:b), :flag(:c), :valued(:i, 0)]
 
@@ -17,7 +18,20 @@ const outputs: List<Signal<Name, Int>> = [
   :valued(:single, 0),
 ]
 
-pub fn rules() -> Rules<Name, Int, Text> { Rules { fits, merge } }
+pub fn rules() -> Rules<Name, Int, Action> { Rules { compute, decide, fits, merge } }
+
+fn compute(action: Action, arguments: [Int]) -> Int? {
+  match action {
+    :add => arguments.sum()
+    :divide => if arguments is [a, b] { a.checked_div(b) } else { none }
+    :above(_) => none
+    :crash => panic("this action should never have been called")
+  }
+}
+
+fn decide(action: Action, arguments: [Int]) -> Bool? {
+  if action is :above(limit) and arguments is [value] { value > limit } else { none }
+}
 
 fn fits(_name: Name, value: Int) -> Bool { 0 <= value < 100 }
 
@@ -25,7 +39,9 @@ fn merge(name: Name, a: Int, b: Int) -> Int? {
   if name == :single { none } else { a + b }
 }
 
-pub fn start(program: Sample) -> Machine<Name, Int, Text> { Machine.new(program, inputs, outputs) }
+pub fn start(program: Sample) -> Machine<Name, Int, Action> {
+  Machine.new(program, inputs, outputs)
+}
 
 // Runs an instant for each word of a script, and returns a word for each instant's outputs. A word
 // is its signals with commas between them, as in a,i=3, or - if there are none. A final "end" means
