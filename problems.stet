@@ -11,6 +11,9 @@ pub type Mistake<S> =
   // A flag is given to `send`, or its value is read.
   | has_no_value(S)
   | exit_outside_trap(Text)
+  | undeclared_variable(Text)
+  // One parallel branch assigns the variable, and another reads or assigns it.
+  | shared_variable(Text)
 
 pub Mistake<S: Shown> is Shown {
   fn text(self) -> Text {
@@ -21,6 +24,8 @@ pub Mistake<S: Shown> is Shown {
       :needs_value(signal) => "{signal} has to be sent with a value"
       :has_no_value(signal) => "{signal} is a flag, so it has no value"
       :exit_outside_trap(label) => "the exit from {label} isn't inside a trap with that label"
+      :undeclared_variable(name) => "the variable {name} is used where it isn't declared"
+      :shared_variable(name) => "one branch assigns the variable {name}, and another uses it"
     }
   }
 }

@@ -22,6 +22,7 @@ pub type Expression<S, V, A> =
   | value(S)
   // The value at the end of the previous instant, which doesn't wait.
   | previous_value(S)
+  | variable(Text)
   // What `Rules.compute` returns for the action and these arguments.
   | compute(A, List<Expression<S, V, A>>)
 
@@ -56,6 +57,8 @@ pub type Program<S, V, A> =
   | trap(Text, Program<S, V, A>)
   | exit(Text)
   | with_signals(List<Signal<S, V>>, Program<S, V, A>)
+  | with_variable(Text, Expression<S, V, A>, Program<S, V, A>)
+  | assign(Text, Expression<S, V, A>)
 
 pub data Abort<S, V, A> {
   trigger: Condition<S, V, A>,
@@ -208,4 +211,21 @@ pub fn with_signals<S, V, A>(
   take body: Program<S, V, A>,
 ) -> Program<S, V, A> {
   :with_signals(signals, body)
+}
+
+// Declares a variable for the body, which keeps its value from one instant to the next. Parallel
+// branches may all read it, but if one assigns it, the others can't use it at all, since their
+// order would matter. An abort or a suspension around the code that assigns it sees the value from
+// before that code runs in the instant.
+pub fn with_variable<S, V, A>(
+  take name: Text,
+  take initial: Expression<S, V, A>,
+  take body: Program<S, V, A>,
+) -> Program<S, V, A> {
+  :with_variable(name, initial, body)
+}
+
+// Changes a variable at once, so that the next step of a sequence sees its new value.
+pub fn assign<S, V, A>(take name: Text, take value: Expression<S, V, A>) -> Program<S, V, A> {
+  :assign(name, value)
 }

@@ -3,10 +3,12 @@ import ../lockstep { Condition, Expression, From, Mistake, Program, Signal, Stre
 
 pub type NodeId = index of Code.nodes
 
-// One declaration of a signal. Two scopes that declare the same name have different ids.
+// These stand for declarations, so two scopes that declare the same name have different ids.
 pub type SignalId = index of Code.signals
+pub type VariableId = index of Code.variables
 
-// These mirror the cases of Program, Condition and Expression.
+// These mirror the cases of Program, Condition and Expression. Each declaration of a variable has
+// its own storage, so `with_variable` becomes an assignment followed by the body.
 pub type Node<V, A> =
   | pause
   | emit(SignalId)
@@ -22,6 +24,7 @@ pub type Node<V, A> =
   | trap(NodeId)
   | exit(traps_passed: Size)
   | with_signals(List<SignalId>, NodeId)
+  | assign(VariableId, Term<V, A>)
 
 pub data AbortNode<V, A> {
   trigger: Test<V, A>,
@@ -43,12 +46,14 @@ pub type Term<V, A> =
   | constant(V)
   | value(SignalId)
   | previous_value(SignalId)
+  | variable(VariableId)
   | compute(A, List<Term<V, A>>)
 
 pub data Code<S: Key + Copy + Owned, V: Copy + Owned, A: Copy + Owned> {
   // Each node comes after its children, so the last is the whole program.
   nodes: List<Node<V, A>> = [],
   signals: List<Signal<S, V>> = [],
+  variables: List<Text> = [],
   inputs: Map<S, SignalId> = Map(),
   outputs: List<SignalId> = [],
 }
@@ -72,8 +77,13 @@ type Compiler<S: Key + Copy + Owned, V: Copy + Owned, A: Copy + Owned> {
   code: Code<S, V, A>,
   // The declarations that are in scope for each name, with the innermost last.
   signals: Map<S, List<SignalId>> = Map(),
+  variables: Map<Text, List<VariableId>> = Map(),
   traps: List<Text> = [],
+  // Every use of a variable in the code that has been compiled so far.
+  uses: List<Use> = [],
 }
+
+type Use { variable: VariableId, is_assignment: Bool }
 
 fn Compiler.compile(edit self, program: Program<S, V, A>) -> NodeId fails Mistake<S> {
   node: Node<V, A> = match program {
@@ -81,7 +91,7 @@ fn Compiler.compile(edit self, program: Program<S, V, A>) -> NodeId fails Mistak
     :emit(signal) => :emit(@flag(@emitted_signal(signal)))
     :send(signal, value) => :send(@valued(@emitted_signal(signal)), @compile_term(value))
     :sequence(steps) => :sequence(steps.map(step => @compile(step)))
-    :parallel(branches) => :parallel(branches.map(branch => @compile(branch)))
+    :parallel(branches) => :parallel(@compile_branches(branches))
     :when(condition, then, otherwise) => {
       :when(@compile_test(condition), @compile(then), @compile(otherwise))
     }
@@ -113,10 +123,46 @@ fn Compiler.compile(edit self, program: Program<S, V, A>) -> NodeId fails Mistak
       for signal in signals { _ = @signals.get_or_insert(signal.id(), []).pop() }
       :with_signals(ids, compiled)
     }
+    :with_variable(name, initial, body) => {
+      id = VariableId(@code.variables.size)
+      @code.variables.push(name)
+      setup = @add(:assign(id, @compile_term(initial)))
+      @variables.get_or_insert(name, []).push(id)
+      compiled = @compile(body)
+      _ = @variables.get_or_insert(name, []).pop()
+      :sequence([setup, compiled])
+    }
+    :assign(name, value) => :assign(@use_variable(name, is_assignment: true), @compile_term(value))
   }
 
+  @add(node)
+}
+
+fn Compiler.add(edit self, take node: Node<V, A>) -> NodeId {
   @code.nodes.push(node)
   NodeId(@code.nodes.size - 1)
+}
+
+// Refuses branches that could race on a variable.
+fn Compiler.compile_branches(edit self, branches: [Program<S, V, A>]) -> List<NodeId>
+    fails Mistake<S> {
+  var used = Set<VariableId>(), assigned = Set<VariableId>()
+  branches.map(branch => {
+    first_use = @uses.size
+    compiled = @compile(branch)
+    for use in @uses[first_use..] {
+      if assigned.has(use.variable) or (use.is_assignment and used.has(use.variable)) {
+        fail Mistake<S>.shared_variable(@code.variables[use.variable])
+      }
+    }
+
+    for use in @uses[first_use..] {
+      used.add(use.variable)
+      if use.is_assignment { assigned.add(use.variable) }
+    }
+
+    compiled
+  })
 }
 
 fn Compiler.compile_test(edit self, condition: Condition<S, V, A>) -> Test<V, A> fails Mistake<S> {
@@ -137,6 +183,7 @@ fn Compiler.compile_term(edit self, expression: Expression<S, V, A>) -> Term<V, 
     :constant(value) => :constant(value)
     :value(signal) => :value(@valued(@signal(signal)))
     :previous_value(signal) => :previous_value(@valued(@signal(signal)))
+    :variable(name) => :variable(@use_variable(name, is_assignment: false))
     :compute(action, arguments) => :compute(action, arguments.map(term => @compile_term(term)))
   }
 }
@@ -175,4 +222,10 @@ fn Compiler.flag(self, id: SignalId) -> SignalId fails Mistake<S> {
 fn Compiler.valued(self, id: SignalId) -> SignalId fails Mistake<S> {
   if @code.signals[id] is :flag(name) { fail Mistake<S>.has_no_value(name) }
   id
+}
+
+fn Compiler.use_variable(edit self, name: Str, is_assignment: Bool) -> VariableId fails Mistake<S> {
+  variable: VariableId = @variables.get(name)?.last() else fail Mistake<S>.undeclared_variable(name)
+  @uses.push(Use { variable, is_assignment })
+  variable
 }

@@ -26,7 +26,11 @@ fn Instant.run(edit self, node: NodeId, entry: Entry, go: Wire) -> Ends {
       @emit(signal, go)
       Ends { finished: go }
     }
-    :send(signal, term) => Ends { finished: @send(signal, @evaluate(term, go), go) }
+    :send(signal, term) => Ends { finished: @send(signal, @evaluate_alone(term, go), go) }
+    :assign(variable, term) => {
+      value = @evaluate_alone(term, go)
+      Ends { finished: @schedule(value.ready, :assign(variable, value.cell)) }
+    }
     :sequence(steps) => @run_sequence(node, steps, entry, go)
     :parallel(branches) => match entry {
       :start => @run_parallel(branches, :start, go)
@@ -98,13 +102,19 @@ fn Instant.start_when(
   otherwise: NodeId,
   go: Wire,
 ) -> Ends {
-  (yes, no) = @split(go, @truth(test, go))
+  (yes, no) = @branch(test, go)
   var ends = @run(then, :start, yes)
   ends.include(@run(otherwise, :start, no), edit @circuit)
   ends
 }
 
 // Returns the wires for control going on when a condition is true, and when it's false.
+fn Instant.branch(edit self, test: Test<V, A>, go: Wire) -> (Wire, Wire) {
+  var after_reads = go
+  truth = @truth(test, edit after_reads)
+  @split(after_reads, truth)
+}
+
 fn Instant.split(edit self, go: Wire, truth: Wire) -> (Wire, Wire) {
   falsehood = @circuit.opposite(truth)
   (@circuit.both(go, truth), @circuit.both(go, falsehood))
@@ -153,17 +163,18 @@ fn Instant.run_abort(
     return @run(abort.handler, :resume, go)
   }
 
-  truth = @truth(abort.trigger, go)
   var ends = Ends {}, aborted = off
   match abort.strength {
     :strong => {
-      (yes, no) = @split(go, truth)
+      (yes, no) = @branch(abort.trigger, go)
       ends = @run(abort.body, entry, no)
       aborted = yes
     }
     :weak => {
+      var body_go = go
+      truth = @truth(abort.trigger, edit body_go)
       body_visit = @visits.size
-      ends = @run(abort.body, entry, go)
+      ends = @run(abort.body, entry, body_go)
       (aborted, ends.paused) = @split(ends.paused, truth)
 
       // If the handler pauses, this node is kept, and the aborted body mustn't be kept with it.
@@ -177,30 +188,30 @@ fn Instant.run_abort(
 
 // A body that's frozen doesn't end the instant paused, so nothing overwrites its memory.
 fn Instant.resume_suspend(edit self, test: Test<V, A>, body: NodeId, go: Wire) -> Ends {
-  (frozen, running) = @split(go, @truth(test, go))
+  (frozen, running) = @branch(test, go)
   var ends = @run(body, :resume, running)
   ends.include(Ends { paused: frozen }, edit @circuit)
   ends
 }
 
-// The wire that this returns only has a meaning if `go` is on.
-fn Instant.truth(edit self, test: Test<V, A>, go: Wire) -> Wire {
+// The wire that this returns only has a meaning if `go` is on. It moves `go` as `evaluate` does.
+fn Instant.truth(edit self, test: Test<V, A>, edit go: Wire) -> Wire {
   match test {
     :present(signal) => @presence(signal)
     :was_present(signal) => if @was_present(@net_of(signal)) { on } else { off }
     :decide(action, terms) => {
-      (cells, ready) = @evaluate_all(terms, go)
+      (cells, ready) = @evaluate_all(terms, edit go)
       @schedule(ready, :decide(action, cells))
     }
-    :negated(inner) => @circuit.opposite(@truth(inner, go))
+    :negated(inner) => @circuit.opposite(@truth(inner, edit go))
     :all_of(parts) => {
       var truth = on
-      for part in parts { truth = @circuit.both(truth, @truth(part, go)) }
+      for part in parts { truth = @circuit.both(truth, @truth(part, edit go)) }
       truth
     }
     :any_of(parts) => {
       var truth = off
-      for part in parts { truth = @circuit.either(truth, @truth(part, go)) }
+      for part in parts { truth = @circuit.either(truth, @truth(part, edit go)) }
       truth
     }
   }

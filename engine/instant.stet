@@ -11,7 +11,7 @@ part control, signals, values
 
 import ../lockstep { Cause, Refusal, Rules, Signal }
 import ./circuit { Circuit, Wire, off, on }
-import ./code { AbortNode, Code, NodeId, SignalId, Term, Test }
+import ./code { AbortNode, Code, NodeId, SignalId, Term, Test, VariableId }
 import ./ends { Ends }
 import ./memory { Change, Memory, Past }
 
@@ -27,6 +27,8 @@ type Instant<S: Key + Copy + Owned + Shown, V: Copy + Owned, A: Equal + Copy + O
   // The net that each signal stands for in the code that's being unfolded.
   nets_in_scope: Map<SignalId, NetId> = Map(),
   cells: List<V?> = [],
+  // The latest value of each variable that this instant has assigned.
+  assigned: Map<VariableId, Cell> = Map(),
   // The jobs that are waiting for their triggers, by the wires of their questions.
   jobs: Map<Wire, Job<A>> = Map(),
   // Each is the cause of a refusal if its wire goes on.
@@ -92,6 +94,7 @@ fn Instant.changes(self, ends: Ends) -> List<Change<V>> {
   var changes: List<Change<V>> = [:phase(if @is_set(ends.finished) { :finished } else { :paused })]
   for _, input in @code.inputs { changes.push(@remember(@net_of(input))) }
   for output in @code.outputs { changes.push(@remember(@net_of(output))) }
+  for variable, cell in @assigned { changes.push(:variable(variable, @content(cell))) }
   @keep_paused(0, @visits.size, none, edit changes)
   changes
 }

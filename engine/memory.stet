@@ -1,5 +1,5 @@
 // What a machine remembers from one instant to the next.
-import ./code { Code, NodeId, SignalId }
+import ./code { Code, NodeId, SignalId, VariableId }
 
 pub type Phase = unstarted | paused | finished
 
@@ -15,6 +15,7 @@ pub type Memory<V: Copy + Owned> {
   // For a `repeat`, the number of passes that haven't started.
   pub readonly passes_left: SideTable<NodeId, Size>,
   pub readonly signals: SideTable<SignalId, Past<V>>,
+  pub readonly variables: SideTable<VariableId, V?>,
 }
 
 // An instant lists its changes, and they're only made once it's known to have succeeded.
@@ -24,6 +25,7 @@ pub type Change<V> =
   | paused(NodeId, parent: NodeId?)
   | passes_left(NodeId, Size)
   | signal(SignalId, Past<V>)
+  | variable(VariableId, V)
 
 pub fn Memory.new<V: Copy + Owned, S: Key + Copy + Owned, A: Copy + Owned>(
   code: Code<S, V, A>,
@@ -32,6 +34,7 @@ pub fn Memory.new<V: Copy + Owned, S: Key + Copy + Owned, A: Copy + Owned>(
     paused_children: SideTable.filled(code.nodes, []),
     passes_left: SideTable.filled(code.nodes, 0),
     signals: SideTable.filled(code.signals, Past<V> {}),
+    variables: SideTable.filled(code.variables, none),
   }
 }
 
@@ -44,5 +47,6 @@ pub fn Memory.apply(edit self, take change: Change<V>) {
     }
     :passes_left(node, count) => @passes_left[node] = count
     :signal(signal, past) => @signals[signal] = past
+    :variable(variable, value) => @variables[variable] = value
   }
 }

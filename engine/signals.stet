@@ -75,10 +75,10 @@ fn Instant.emit(edit self, signal: SignalId, go: Wire) {
 }
 
 // Returns the wire that goes on once the value has been sent. The signal is present as soon as
-// control gets here, even if its value has to wait.
+// control gets here, even if its value has to wait. The value mustn't be ready unless `go` is on.
 fn Instant.send(edit self, signal: SignalId, value: Operand, go: Wire) -> Wire {
   @emit(signal, go)
-  done = @schedule(@circuit.both(go, value.ready), :check_type(signal, value.cell))
+  done = @schedule(value.ready, :check_type(signal, value.cell))
   @nets[@net_of(signal)].sent.push(Operand { cell: value.cell, ready: done })
   done
 }

@@ -13,14 +13,31 @@ type Job<A> =
   | merge(NetId)
   | compute(A, arguments: List<Cell>, into: Cell)
   | decide(A, arguments: List<Cell>)
+  | read_variable(VariableId, into: Cell)
+  | assign(VariableId, Cell)
 
-fn Instant.evaluate(edit self, term: Term<V, A>, go: Wire) -> Operand {
+// Returns a term's value, which is ready only if control gets here.
+fn Instant.evaluate_alone(edit self, term: Term<V, A>, go: Wire) -> Operand {
+  var after_reads = go
+  value = @evaluate(term, edit after_reads)
+  Operand { cell: value.cell, ready: @circuit.both(after_reads, value.ready) }
+}
+
+// Moves `go` past the reads of variables, which never have to wait. A condition can be settled
+// while some of its parts are still waiting, and what runs next mustn't change a variable under
+// them.
+fn Instant.evaluate(edit self, term: Term<V, A>, edit go: Wire) -> Operand {
   match term {
     :constant(value) => @known(value)
     :value(signal) => @value(@net_of(signal))
     :previous_value(signal) => @known(@previous_value(@net_of(signal)))
+    :variable(variable) => {
+      cell = @new_cell()
+      go = @schedule(go, :read_variable(variable, cell))
+      Operand { cell, ready: go }
+    }
     :compute(action, terms) => {
-      (cells, ready) = @evaluate_all(terms, go)
+      (cells, ready) = @evaluate_all(terms, edit go)
       cell = @new_cell()
       Operand { cell, ready: @schedule(ready, :compute(action, cells, cell)) }
     }
@@ -28,8 +45,8 @@ fn Instant.evaluate(edit self, term: Term<V, A>, go: Wire) -> Operand {
 }
 
 // Returns the terms' cells, and a wire that goes on once control is here and they're all filled.
-fn Instant.evaluate_all(edit self, terms: [Term<V, A>], go: Wire) -> (List<Cell>, Wire) {
-  operands = terms.map(term => @evaluate(term, go))
+fn Instant.evaluate_all(edit self, terms: [Term<V, A>], edit go: Wire) -> (List<Cell>, Wire) {
+  operands = terms.map(term => @evaluate(term, edit go))
   var ready = go
   for operand in operands { ready = @circuit.both(ready, operand.ready) }
   (operands.map(operand => operand.cell), ready)
@@ -83,6 +100,18 @@ fn Instant.perform(edit self, job: Job<A>) -> Bool? {
     }
     :decide(action, arguments) => {
       @rules.decide(action, @contents(arguments)) else @refuse_job(:action_refused(action))
+    }
+    :read_variable(variable, into) => {
+      @cells[into] = match @assigned.get(variable) {
+        some(cell) => @cells[cell]
+        none => @memory.variables[variable]
+      }
+
+      true
+    }
+    :assign(variable, cell) => {
+      @assigned[variable] = cell
+      true
     }
   }
 }
