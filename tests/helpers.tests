@@ -1,21 +1,23 @@
 // The signals that the examples share, and a short way to write a run.
-import lockstep { Machine, Program, Rules, Signal }
+import lockstep { Cause, Machine, Program, Rules, Signal }
 
-// a, b and c are input flags, and x, y and z are output flags. i is a valued input, and m, n
-// and single are valued outputs. Only a scope can declare s.
-pub type Name = a | b | c | i | x | y | z | m | n | single | s
+// Only a scope can declare s. The last three are for generated programs to report what they see.
+pub type Name = a | b | c | i | x | y | z | m | n | single | s | saw_x | missed_x | read_m
 pub type Action = add | divide | above(Int) | crash
 pub type Sample = Program<Name, Int, Action>
 
-const inputs: List<Signal<Name, Int>> = [:flag(:a), :flag(:b), :flag(:c), :valued(:i, 0)]
+pub const inputs: List<Signal<Name, Int>> = [:flag(:a), :flag(:b), :flag(:c), :valued(:i, 0)]
 
-const outputs: List<Signal<Name, Int>> = [
+pub const outputs: List<Signal<Name, Int>> = [
   :flag(:x),
   :flag(:y),
   :flag(:z),
   :valued(:m, 0),
   :valued(:n, 7),
   :valued(:single, 0),
+  :flag(:saw_x),
+  :flag(:missed_x),
+  :valued(:read_m, 0),
 ]
 
 pub fn rules() -> Rules<Name, Int, Action> { Rules { compute, decide, fits, merge } }
@@ -36,7 +38,11 @@ fn decide(action: Action, arguments: [Int]) -> Bool? {
 fn fits(_name: Name, value: Int) -> Bool { 0 <= value < 100 }
 
 fn merge(name: Name, a: Int, b: Int) -> Int? {
-  if name == :single { none } else { a + b }
+  match name {
+    :single => none
+    :read_m => if a == b { a } else { none }
+    else => a + b
+  }
 }
 
 pub fn start(program: Sample) -> Machine<Name, Int, Action> {
@@ -70,4 +76,10 @@ fn format_signal(signal: Signal<Name, Int>) -> Text {
     :flag(name) => "{name}"
     :valued(name, value) => "{name}={value}"
   }
+}
+
+pub type Outcome = emitted(List<Signal<Name, Int>>) | refused(List<Cause<Name, Action>>)
+
+pub fn attempt(edit machine: Machine<Name, Int, Action>, supplied: [Signal<Name, Int>]) -> Outcome {
+  :emitted(machine.step(supplied, rules()) catch refusal { return :refused(refusal.causes) })
 }

@@ -1,0 +1,142 @@
+// Random programs that `Machine.new` accepts. They share a few signals, so that they often
+// interact.
+import lockstep { Abort, Condition, Expression, Signal }
+import random
+import ./helpers { Action, Name, Sample }
+
+pub type Generator { rng: random.Rng }
+
+// What a piece of a program may refer to.
+type Scope { traps: List<Text> = [], readable: List<Text> = [], writable: List<Text> = [] }
+
+pub fn Generator.new(seed: u32) -> Generator { Generator { rng: random.new(seed) } }
+
+pub fn Generator.program(edit self) -> Sample {
+  body: Sample = :parallel([@statement(3, Scope {}), @statement(4, Scope {})])
+  :forever(:sequence([body, :pause]), "main")
+}
+
+pub fn Generator.inputs(edit self) -> List<Signal<Name, Int>> {
+  all: List<Signal<Name, Int>> = [:flag(:a), :flag(:b), :valued(:i, @rng.below(4))]
+  all.filter(_ => @one_in(2))
+}
+
+fn Generator.one_in(edit self, count: Int) -> Bool { @rng.below(count) == 0 }
+
+fn Generator.pick<T: Copy + Owned>(edit self, choices: [T]) -> T {
+  choices[@rng.below(choices.size)]
+}
+
+fn Generator.statement(edit self, depth: Int, scope: Scope) -> Sample {
+  if depth == 0 or @one_in(8) { return @simple_statement(scope) }
+  inner = depth - 1
+  match @rng.below(14) {
+    0..=3 => :sequence(List.filled_by(2 + @rng.below(3), _ => @statement(inner, scope)))
+    4 | 5 => @parallel(inner, scope)
+    6 => :when(@condition(2, scope), @statement(inner, scope), @statement(inner, scope))
+    7 => {
+      body = @statement(inner, scope)
+      :forever(if @one_in(2) { body } else { :sequence([body, :pause]) }, @pick(["p", "q"]))
+    }
+    8 => :repeat(@rng.below(4), @statement(inner, scope))
+    9 => :abort(Abort {
+      trigger: @condition(1, scope),
+      body: @statement(inner, scope),
+      handler: @statement(inner, scope),
+      from: @pick(lockstep.From.all),
+      strength: @pick(lockstep.Strength.all),
+    })
+    10 => :suspend(@condition(1, scope), @statement(inner, scope))
+    11 => {
+      label: Text = @pick(["t", "u", "v"])
+      :trap(label, @statement(depth, Scope { ..scope, traps: scope.traps + [label] }))
+    }
+    // x and m are never hidden, so that any part of the program can report on them.
+    12 => {
+      signals: List<Signal<Name, Int>> = [:flag(:y), :flag(:z), :valued(:n, @rng.below(4))]
+      :with_signals(signals.filter(_ => not @one_in(3)), @statement(depth, scope))
+    }
+    else => {
+      name: Text = @pick(["v", "w"])
+      var within = copy scope
+      within.readable.push_unique(name)
+      within.writable.push_unique(name)
+      :with_variable(name, @expression(1, scope), @statement(depth, within))
+    }
+  }
+}
+
+// Each variable that could be assigned either goes to one branch, or is only read by all of them.
+fn Generator.parallel(edit self, depth: Int, scope: Scope) -> Sample {
+  count = 2 + @rng.below(2)
+  owners = Map.of(scope.writable, name => (name, @rng.below(count + 1)))
+  :parallel(List.filled_by(count, branch => {
+    readable =
+      scope.readable.filter(name => owners.get(name) == branch or owners.get(name) == count)
+    writable = scope.writable.filter(name => owners.get(name) == branch)
+    @statement(depth, Scope { traps: scope.traps, readable, writable })
+  }))
+}
+
+fn Generator.simple_statement(edit self, scope: Scope) -> Sample {
+  match @rng.below(24) {
+    0..=3 => :emit(@pick([Name.x, :y, :z]))
+    4..=6 => :send(@pick([Name.m, :m, :n, :n, :single]), @expression(1, scope))
+    7..=9 if not scope.traps.is_empty() => :exit(@pick(scope.traps))
+    10..=14 if not scope.writable.is_empty() =>
+      :assign(@pick(scope.writable), @expression(1, scope))
+    15 => :when(:present(:x), :emit(:saw_x), :emit(:missed_x))
+    16 => :send(:read_m, :value(:m))
+    17 => :when(@condition(1, scope), :emit(@pick([Name.x, :y, :z])), :sequence([]))
+    else => :pause
+  }
+}
+
+fn Generator.condition(edit self, depth: Int, scope: Scope) -> Condition<Name, Int, Action> {
+  signal = @pick([Name.a, :a, :b, :b, :i, :x, :y, :z, :n])
+  match @rng.below(if depth == 0 { 6 } else { 9 }) {
+    0..=2 => :present(signal)
+    3 => :absent(signal)
+    4 => :was_present(signal)
+    5 => :decide(:above(@rng.below(4)), [@expression(1, scope)])
+    6 => :negated(@condition(depth - 1, scope))
+    7 => :all_of([@condition(depth - 1, scope), @condition(depth - 1, scope)])
+    else => :any_of([@condition(depth - 1, scope), @condition(depth - 1, scope)])
+  }
+}
+
+fn Generator.expression(edit self, depth: Int, scope: Scope) -> Expression<Name, Int, Action> {
+  match @rng.below(10) {
+    0 => :value(@pick([Name.i, :m, :n]))
+    1 | 2 => :previous_value(@pick([Name.i, :m, :n]))
+    3..=6 if not scope.readable.is_empty() => :variable(@pick(scope.readable))
+    7 | 8 if depth > 0 => {
+      action: Action = if @one_in(6) { :divide } else { :add }
+      :compute(action, [@expression(depth - 1, scope), @expression(depth - 1, scope)])
+    }
+    // Two 60s add up to a value that doesn't fit.
+    else => :constant(if @one_in(8) { 60 } else { @rng.below(4) })
+  }
+}
+
+// Returns the same program with the branches of every parallel in a random order.
+pub fn Generator.shuffled(edit self, program: Sample) -> Sample {
+  match program {
+    :pause | :emit(_) | :send(_, _) | :exit(_) | :assign(_, _) => program
+    :sequence(steps) => :sequence(steps.map(step => @shuffled(step)))
+    :parallel(branches) => {
+      var reordered = branches.map(branch => @shuffled(branch))
+      @rng.shuffle(edit reordered)
+      :parallel(reordered)
+    }
+    :when(condition, then, otherwise) => :when(condition, @shuffled(then), @shuffled(otherwise))
+    :forever(body, name) => :forever(@shuffled(body), name)
+    :repeat(count, body) => :repeat(count, @shuffled(body))
+    :abort(abort) =>
+      :abort(Abort { ..abort, body: @shuffled(abort.body), handler: @shuffled(abort.handler) })
+    :suspend(condition, body) => :suspend(condition, @shuffled(body))
+    :trap(label, body) => :trap(label, @shuffled(body))
+    :with_signals(signals, body) => :with_signals(signals, @shuffled(body))
+    :with_variable(name, initial, body) => :with_variable(name, initial, @shuffled(body))
+  }
+}

@@ -1,0 +1,71 @@
+// The package's promises, tried on random programs.
+import ./generator { Generator }
+import ./helpers { attempt, start }
+
+const programs = 20
+const instants = 10
+
+test "reordering branches changes neither the outputs nor the refusals" (seed: u32) {
+  var generator = Generator.new(seed)
+  for _ in 0..programs {
+    program = generator.program()
+    var original = start(program), reordered = start(generator.shuffled(program))
+    for _ in 0..instants {
+      inputs = generator.inputs()
+      expect attempt(edit original, inputs) == attempt(edit reordered, inputs)
+    }
+  }
+}
+
+test "what any branch sees of a signal is what the caller is told" (seed: u32) {
+  var generator = Generator.new(seed)
+  for _ in 0..programs {
+    var machine = start(generator.program()), m = 0
+    for _ in 0..instants {
+      match attempt(edit machine, generator.inputs()) {
+        :emitted(outputs) => {
+          expect not outputs.has(:flag(if outputs.has(:flag(:x)) { :missed_x } else { :saw_x }))
+          for output in outputs {
+            if output is :valued(:m, value) { m = value }
+            if output is :valued(:read_m, value) { expect value == m }
+          }
+        }
+        // That would mean that two branches had read different values.
+        :refused(causes) => expect not causes.has(:collision(:read_m))
+      }
+    }
+  }
+}
+
+test "a machine that skips the refused steps behaves the same" (seed: u32) {
+  var generator = Generator.new(seed)
+  for _ in 0..programs {
+    var machine = start(generator.program())
+    var spared = copy machine
+    for _ in 0..instants {
+      inputs = generator.inputs()
+      outcome = attempt(edit machine, inputs)
+      if outcome is :emitted(_) { expect attempt(edit spared, inputs) == outcome }
+    }
+  }
+}
+
+// Without this, the tests above could pass on programs that are always refused.
+test "most random steps succeed, and the rest are refused in every way that a program can be" {
+  var generator = Generator.new(1), successes = 0, kinds = Set<Text>()
+  for _ in 0..300 {
+    var machine = start(generator.program())
+    for _ in 0..instants {
+      match attempt(edit machine, generator.inputs()) {
+        :emitted(_) => successes += 1
+        :refused(causes) => kinds.extend(causes.map(cause => "{cause.name}"))
+      }
+    }
+  }
+
+  expect successes > 300 * instants / 2
+  expect kinds.keys().sorted() == [
+    "action_refused", "collision", "instant_loop", "presence_paradox", "value_paradox",
+    "wrong_type",
+  ]
+}
