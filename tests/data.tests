@@ -1,0 +1,31 @@
+// Programs, machines and failures are all plain values.
+import json { Json }
+import lockstep { Mistake, Refusal, emit, pause, sequence }
+import ./generator { Generator }
+import ./helpers { Action, Name, Sample, start }
+
+data Saved is Json { program: Sample }
+
+test "a program can be written as JSON and read back" (seed: u32) {
+  var generator = Generator.new(seed)
+  saved = Saved { program: generator.program() }
+  expect json.decode<Saved>(json.encode_deep(saved)) == saved
+}
+
+test "a copy of a machine runs on by itself" {
+  var machine = start(sequence([pause(), emit(:x), pause(), emit(:y)]))
+  expect machine.step([]) == []
+  var earlier = copy machine
+  expect machine.step([]) == [:flag(:x)] and machine.step([]) == [:flag(:y)]
+  expect machine.is_finished() and not earlier.is_finished()
+  expect earlier.step([]) == [:flag(:x)]
+}
+
+test "failures read as sentences" {
+  mistake: Mistake<Name> = :emits_input(:a)
+  expect "{mistake}" == "a is an input, so the program can't emit it"
+
+  refusal = Refusal<Name, Action> { causes: [:instant_loop("poll"), :presence_paradox(:x)] }
+  expect "{refusal}"
+    == "the loop poll would restart without pausing; whether x is present depends on itself"
+}
