@@ -1,0 +1,89 @@
+// Runs programs that are far larger than the tests' ones. An engine that took quadratic time would
+// need hours for them.
+import lockstep {
+  Machine, Program, Signal, abort, emit, forever, parallel, pause, restart_on, send, sequence,
+  sustain, wait_for, when,
+}
+
+type Large = Program<Int, Int, Text>
+
+const size = 100_000
+
+data WrongAnswer { what: Text }
+
+fn timed<E>(what: Str, check: fn() -> Bool fails E) fails E | WrongAnswer {
+  start = Clock.monotonic()
+  if not check() { fail WrongAnswer { what } }
+  Console.print("{what}: {Clock.monotonic() - start}")
+}
+
+fn flags(count: Size) -> List<Signal<Int, Int>> { List.filled_by(count, at => :flag(at)) }
+
+// Each branch waits to learn about a signal that only the branch after it can emit.
+fn chain() -> List<Large> { List.filled_by(size, at => when(:absent(at + 1), emit(at))) }
+
+fn settles_a_chain() -> Bool {
+  var machine = Machine.new(parallel(chain()), [], flags(size + 1))
+  machine.step([]) == flags(size).filter(signal => signal.id() % 2 == 1)
+}
+
+fn blames_a_ring() -> Bool {
+  var branches = chain()
+  branches.push(when(:present(0), emit(size)))
+  var machine = Machine.new(parallel(branches), [], flags(size + 1))
+  _ = machine.step([]) catch refusal { return refusal.causes.size == size + 1 }
+  false
+}
+
+fn add(_signal: Int, a: Int, b: Int) -> Int? { a + b }
+
+fn merges_many_values() -> Bool {
+  sender: Large = forever(sequence([send(0, :constant(1)), pause()]))
+  var machine = Machine.new(parallel(List.filled(size, sender)), [], [:valued(0, 0)])
+  for _ in 0..10 {
+    if machine.step([], lockstep.Rules { merge: add }) != [:valued(0, size)] { return false }
+  }
+
+  true
+}
+
+fn walks_a_long_sequence() -> Bool {
+  steps: List<Large> = List.filled(size, pause())
+  var machine = Machine.new(sequence(steps), [], []), instants = 0
+  while not machine.is_finished() {
+    _ = machine.step([])
+    instants += 1
+  }
+
+  instants == size + 1
+}
+
+fn nests_deeply() -> Bool {
+  var program: Large = sustain(1)
+  for _ in 0..1000 { program = abort(:present(0), program) }
+  var machine = Machine.new(program, [:flag(0)], [:flag(1)])
+  machine.step([]) == [:flag(1)]
+    and machine.step([]) == [:flag(1)]
+    and machine.step([:flag(0)]) == []
+}
+
+fn steps_a_crowd() -> Bool {
+  both: Large = parallel([wait_for(:present(0)), wait_for(:present(1))])
+  program: Large = restart_on(:present(2), sequence([both, emit(3)]))
+  first = Machine.new(program, flags(3), [:flag(3)])
+  var crowd = List.filled(1000, first), emitted = 0
+  for instant in 0..300 {
+    for edit machine in crowd { emitted += machine.step([:flag((instant + 2) % 3)]).size }
+  }
+
+  emitted == 1000 * 100
+}
+
+fn main() {
+  timed("a chain of 100,000 signals in one instant", settles_a_chain)
+  timed("a paradox through 100,001 signals", blames_a_ring)
+  timed("10 instants of 100,000 senders", merges_many_values)
+  timed("100,000 instants of a sequence", walks_a_long_sequence)
+  timed("1,000 nested aborts", nests_deeply)
+  timed("300 instants of 1,000 small machines", steps_a_crowd)
+}
