@@ -19,3 +19,18 @@
    abort or an exit lets the instant's work finish first.
 7. A local signal or variable is seen only inside its scope, and starts afresh each time that the
    scope is entered.
+
+## Other rules that a user would notice
+- Nothing is assumed about code that might not run. So `when(:present(x), emit(x), emit(x))` is a
+  paradox, though both paths emit x.
+- A sequence waits for each value that it reads. So reading a signal's value and then sending that
+  signal in the same instant is a paradox, even if what's sent doesn't depend on what was read.
+- A valued signal is present as soon as control reaches a `send`, even if the value has to wait.
+- A paradox names every signal on its cycle, including those that only code which might run would
+  test or read.
+- A name is an input or an output, never both, and a program can't emit an input.
+- Bad inputs, and at the first step any initial values that don't fit, are refused before the
+  program runs. That refusal lists only those causes.
+- `Machine.new` reports the first mistake that it meets, so with several, which one that is depends
+  on the program's order.
+- `fits` isn't asked about variables, or about the values in the middle of a merge.

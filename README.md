@@ -1,3 +1,129 @@
 # lockstep
 
-Synchronous reactive programs for Stet. SPEC.md says what it's for.
+Synchronous reactive programs for Stet, in the style of Esterel. You assemble a program from small
+pieces, and advance it one *instant* at a time, giving it inputs and getting its outputs. Within an
+instant all its branches see the same signals, whatever order they're in. It suits an appliance's
+controller or a game's enemies.
+
+Add it to your project with `stet add PATH/TO/THIS/FOLDER local/lockstep`.
+
+```stet
+import local/lockstep { Machine, Program, emit, parallel, restart_on, sequence, wait_for }
+
+type Name = coin | button | reset | dispense
+
+fn main() {
+  // The types are those of your signals, values and actions. This program only uses the first.
+  program: Program<Name, Int, Text> = restart_on(:present(:reset), sequence([
+    parallel([wait_for(:present(:coin)), wait_for(:present(:button))]),
+    emit(:dispense),
+  ]))
+
+  inputs: List<lockstep.Signal<Name, Int>> = [:flag(:coin), :flag(:button), :flag(:reset)]
+  var machine = Machine.new(program, inputs, outputs: [:flag(:dispense)])
+  Console.print("{machine.step([])}")                // []
+  Console.print("{machine.step([:flag(:button)])}")  // []
+  Console.print("{machine.step([:flag(:coin)])}")    // [flag(dispense)]
+}
+```
+
+demo/main.stet is a larger example, a microwave oven. A program is plain data, which you can
+compare, print or keep in a JSON record. A machine is a value too, so you can copy one to make many,
+or to go back to an earlier instant.
+
+## The pieces
+
+| Combinator | What it does |
+|-|-|
+| `nothing()`, `pause()`, `halt()` | Finishes now, in the next instant, or never |
+| `emit(s)`, `sustain(s)` | Makes a flag present in this instant, or in every instant |
+| `send(s, value)` | Makes a valued signal present, with that value |
+| `sequence(steps)`, `parallel(branches)` | Runs them in turn, or together until all have finished |
+| `when(condition, then, otherwise)` | Chooses in this instant |
+| `wait_for(condition)` | Finishes when the condition holds |
+| `forever(body, name)`, `repeat(count, body)` | Loops. Each pass of a `forever` has to pause |
+| `abort(trigger, body, handler)` | Stops the body before it runs in that instant |
+| `weak_abort(trigger, body, handler)` | Stops the body after it has run in that instant |
+| `restart_on(trigger, body)` | Starts the body now, and starts it over at each trigger |
+| `whenever(trigger, body)` | The same, after waiting for the first trigger |
+| `suspend(condition, body)` | Freezes the body in the instants when the condition holds |
+| `trap(label, body)`, `exit(label)` | Leaves a block, once its branches have finished the instant |
+| `with_signals(signals, body)` | Declares local signals, which are new at each entry |
+| `with_variable(name, initial, body)`, `assign(name, value)` | Keeps data. If one branch assigns a variable, the branches beside it can't use it |
+
+`otherwise`, `name` and `handler` can be left out. Waits, aborts and `suspend` ignore the instant in
+which they start, unless you pass `from: :this_instant`. program.stet has the details of each.
+
+- **A condition** is `:present(s)`, `:absent(s)`, `:was_present(s)`, `:decide(action, values)`,
+  `:negated(c)`, `:all_of(cs)` or `:any_of(cs)`.
+- **A value** is `:constant(v)`, `:value(s)`, `:previous_value(s)`, `:variable(name)` or
+  `:compute(action, values)`.
+
+## Values and actions
+
+Declare a signal as `:flag(s)` or `:valued(s, initial)`. A valued one keeps its last value while
+it's absent. Your own functions give values their meaning, and you pass them to each step as
+`Rules`. `compute` and `decide` interpret actions, `fits` says which values each signal may have,
+and `merge` combines those that are sent in one instant. They're never called on a path that isn't
+taken, apart from `fits` on initial values.
+
+```stet
+import local/lockstep { Machine, Program, Rules, emit, parallel, send, when }
+
+type Name = damage | flee
+type Action = exceeds(Int)
+
+fn merge(_signal: Name, a: Int, b: Int) -> Int? { a + b }
+
+fn decide(action: Action, arguments: [Int]) -> Bool? {
+  if action is :exceeds(limit) and arguments is [amount] { amount > limit } else { none }
+}
+
+fn main() {
+  program: Program<Name, Int, Action> = parallel([
+    send(:damage, :constant(4)),
+    when(:decide(:exceeds(10), [:value(:damage)]), emit(:flee)),  // This waits for both hits.
+    send(:damage, :constant(7)),
+  ])
+
+  var enemy = Machine.new(program, inputs: [], outputs: [:valued(:damage, 0), :flag(:flee)])
+  outputs = enemy.step([], Rules { decide, merge })
+  Console.print("{outputs}")  // [valued(damage, 11), flag(flee)]
+}
+```
+
+## Failures
+
+`Machine.new` fails with a `Mistake` for what's wrong on any input, such as an undeclared signal or
+two branches that race on a variable. `step` fails with a `Refusal` that lists its causes. The
+machine is then unchanged, and you can step it again with other inputs.
+
+| Cause | Example |
+|-|-|
+| `presence_paradox(s)` | `when(:absent(s), emit(s))`. Test `:was_present(s)`, or pause first |
+| `value_paradox(s)` | `send(s, :value(s))`. Read `:previous_value(s)` |
+| `instant_loop(name)` | `forever(emit(s))` |
+| `collision(s)`, `wrong_type(s)`, `action_refused(action)` | Your `merge`, `fits`, `compute` or `decide` refused |
+| `not_an_input(s)` | The step was given a signal that isn't an input |
+
+## What's proved and what's tested
+
+A step turns the code that might run in its instant into a circuit, and lets that settle. Its time
+and memory grow with that code, which includes each pass of a `repeat` that might start, and with
+the number of inputs and outputs. A small program steps in about a microsecond, and a chain of
+100,000 dependent signals in under a tenth of a second.
+
+**Proved:**
+- A refused step leaves the machine exactly as it was. The proof is checked for the demo's types.
+- The circuit never guesses: a gate is decided only when its inputs force it, or when it's answered
+  by a job that control has reached. A gate that has been decided never changes.
+
+**Only tested:** that programs are turned into the right circuit, and that it settles as far as it
+can. So these are tested, by examples and on random programs:
+- Outputs and refusals match those of a separate, plain interpreter (tests/model.tests). Which
+  signals a paradox is blamed on is only checked exactly by examples.
+- Every branch sees the presence and the value that the caller is told.
+- Reordering branches changes neither the outputs nor the refusals.
+
+**Checked at run time:** the engine's indexes, and that nothing is read before it's known. Either
+would panic. Nothing checks that your `merge` is associative and commutative.
