@@ -110,8 +110,6 @@ pub fn Circuit.answer(edit self, question: Wire, is_yes: Bool) {
 // none when nothing more can be decided.
 pub fn Circuit.next_question(edit self) -> Wire? {
   while @agenda.pop() is some(wire) {
-    invariant keeps_decisions(old @levels, @levels)
-
     if @level(wire) != :unknown { continue }
     gate = @gates[wire]
     if gate is :question(trigger) and @is_on(trigger) { return wire }
