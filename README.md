@@ -115,8 +115,9 @@ the number of inputs and outputs. A small program steps in about a microsecond, 
 
 **Proved:**
 - A refused step leaves the machine exactly as it was. The proof is checked for the demo's types.
-- The circuit never guesses: a gate is decided only when its inputs force it, or when it's answered
-  by a job that control has reached. A gate that has been decided never changes.
+- The circuit never guesses: a gate is decided only when its inputs force it, except that one
+  which works on values takes its answer from that work, once its input is on. A gate that has been
+  decided never changes.
 
 **Only tested:** that programs are turned into the right circuit, and that it settles as far as it
 can. So these are tested, by examples and on random programs:

@@ -210,7 +210,8 @@ pub fn Circuit.deadlocked(self) -> Set<Wire> {
   wires
 }
 
-// Whether a gate's inputs leave it no choice but to have this level, if it has one.
+// Whether a gate's inputs leave it no choice but to have this level, if it has one. A question
+// whose trigger is on may have either answer.
 spec fn is_justified(level: Level, gate: Gate, levels: [Level]) -> Bool {
   if level == :unknown { return true }
   is_high = level == :high
