@@ -121,8 +121,8 @@ the number of inputs and outputs. A small program steps in about a microsecond, 
 
 **Only tested:** that programs are turned into the right circuit, and that it settles as far as it
 can. So these are tested, by examples and on random programs:
-- Outputs and refusals match those of a separate, plain interpreter (tests/model.tests). Which
-  signals a paradox is blamed on is only checked exactly by examples.
+- Outputs and refusals match those of a separate, plain interpreter (tests/model.tests), down to
+  which signals a paradox is blamed on.
 - Every branch sees the presence and the value that the caller is told.
 - Reordering branches changes neither the outputs nor the refusals.
 

@@ -9,49 +9,57 @@ import ./helpers { Action, Name, Sample, attempt, inputs, outputs, rules, start 
 const finished = 0
 const paused = 1
 
-// If `rest` is none, the program hasn't certainly ended, and these are the ways that it still
-// could.
-data Ending { ways: Set<Int>, rest: Sample? = none }
-
 // A signal in one run of its scope, which is told from the others by the path that led to it.
 type Id = (Text, Name)
+
+// Something that a walk has to know before it can go on. Work that was refused is never known.
+type Need = presence(Id) | value(Id) | refused_work
+type Needs = Set<Need>
+
+// Either a value, or what it's waiting for.
+data Answer<T> { value: T? = none, needs: Needs = Set() }
+
+// If `rest` is none, the program hasn't certainly ended. These are then the ways that it still
+// could, each with what it's waiting for.
+data Ending { ways: Map<Int, Needs> = Map(), rest: Sample? = none }
 
 data Binding { id: Id, was_present: Bool, previous: Int? }
 
 data Place {
   path: Text = "",
-  is_certain: Bool = true,
+  // Control is certain to get here if there are none.
+  needs: Needs = Set(),
   signals: Map<Name, Binding> = Map(),
   traps: List<Text> = [],
 }
 
-fn Place.at(self, step: Int, is_certain: Bool = true) -> Place {
-  Place { ..self, path: "{@path}/{step}", is_certain: @is_certain and is_certain }
+fn Place.at(self, step: Int, needs: Needs = Set()) -> Place {
+  Place { ..self, path: "{@path}/{step}", needs: @needs.union(needs) }
 }
 
 fn Place.binding(self, name: Name) -> Binding { @signals.get(name) else panic("it's declared") }
 
 data Facts { presence: Map<Id, Bool> = Map(), values: Map<Id, Int> = Map() }
 
-// An emission that the walk couldn't rule out. Its value is none until it has been worked out.
-data Emission { id: Id, is_certain: Bool, value: Int? = none }
+// An emission that the walk couldn't rule out, and what it's waiting for. A flag's has no value.
+data Emission { id: Id, needs: Needs, sent: Answer<Int> = Answer {} }
 
 data Walk {
   facts: Facts,
   emissions: List<Emission> = [],
   variables: List<(Text, Int?)> = [],
   faults: Set<Cause<Name, Action>> = Set(),
-  // What the walk would have liked to know.
-  open_questions: Set<Cause<Name, Action>> = Set(),
+  // What each fact that's still unknown is waiting for.
+  waits: Map<Need, Needs> = Map(),
 }
 
 const nothing: Sample = :sequence([])
 
-fn ended(way: Int, is_certain: Bool) -> Ending {
-  Ending { ways: Set.of([way]), rest: if is_certain { nothing } else { none } }
+fn ended(way: Int, needs: Needs) -> Ending {
+  Ending { ways: Map.of_pairs([(way, needs)]), rest: if needs.is_empty() { nothing } else { none } }
 }
 
-fn Ending.is_certainly(self, way: Int) -> Bool { @rest is not none and @ways.has(way) }
+fn Ending.add(edit self, way: Int, needs: Needs) { @ways.get_or_insert(way, Set()).add_all(needs) }
 
 // Puts what remains of a paused program back inside the statement that was around it.
 fn Ending.wrapped(self, wrap: fn(Sample) -> Sample) -> Ending {
@@ -62,59 +70,74 @@ fn Ending.wrapped(self, wrap: fn(Sample) -> Sample) -> Ending {
 }
 
 fn Ending.or_else(self, other: Ending) -> Ending {
-  Ending { ways: @ways.union(other.ways), rest: @rest else other.rest }
+  var both = Ending { ways: @ways, rest: @rest else other.rest }
+  for way, needs in other.ways { both.add(way, needs) }
+  both
 }
 
 fn Ending.without(self, way: Int) -> Ending {
-  Ending { ways: @ways.difference(Set.of([way])), rest: if @ways.has(way) { none } else { @rest } }
+  var others = copy self
+  if others.ways.swap_remove(way) is not none { others.rest = none }
+  others
 }
 
 fn Walk.run(edit self, program: Sample, place: Place) -> Ending {
   match program {
-    :pause => ended(paused, place.is_certain)
+    :pause => ended(paused, place.needs)
     :exit(label) => {
-      ended(2 + (place.traps.reversed().find(label) else panic("it's trapped")), place.is_certain)
+      ended(2 + (place.traps.reversed().find(label) else panic("it's trapped")), place.needs)
     }
     :emit(name) => {
-      @emissions.push(Emission { id: place.binding(name).id, is_certain: place.is_certain })
-      ended(finished, place.is_certain)
+      @emissions.push(Emission { id: place.binding(name).id, needs: place.needs })
+      ended(finished, place.needs)
     }
     :send(name, expression) => {
-      value = @checked(name, @evaluate(expression, place))
-      @emissions.push(Emission { id: place.binding(name).id, is_certain: place.is_certain, value })
-      ended(finished, value is not none)
+      sent = @checked(name, @evaluate(expression, place))
+      @emissions.push(Emission { id: place.binding(name).id, needs: place.needs, sent })
+      ended(finished, sent.needs)
     }
     :assign(name, expression) => {
-      value = @evaluate(expression, place)
-      if value is not none { @variables[@variable_position(name)].1 = value }
-      ended(finished, value is not none)
+      answer = @evaluate(expression, place)
+      if answer.value is not none { @variables[@variable_position(name)].1 = answer.value }
+      ended(finished, answer.needs)
     }
     :sequence(steps) => {
-      [first, ..] = steps else return ended(finished, place.is_certain)
+      [first, ..] = steps else return ended(finished, place.needs)
       later: Sample = :sequence(copy steps[1..])
       head = @run(first, place.at(0))
       so_far = head.without(finished).wrapped(rest => :sequence([rest, later]))
-      if not head.ways.has(finished) { return so_far }
-      so_far.or_else(@run(later, place.at(1, head.is_certainly(finished))))
+      needs = head.ways.get(finished) else return so_far
+      so_far.or_else(@run(later, place.at(1, needs)))
     }
     :parallel(branches) => {
-      var ways = Set.of([finished]), rests = List<Sample>(), is_certain = place.is_certain
+      var all = ended(finished, place.needs), rests = List<Sample>()
       for at, branch in branches {
         ending = @run(branch, place.at(at))
-        ways = Set.of(ways.keys().flat_map(a => ending.ways.map(b => max(a, b))))
-        if ending.rest is some(rest) { rests.push(rest) } else { is_certain = false }
+        var joined = Ending {}
+        for a, a_needs in all.ways {
+          for b, b_needs in ending.ways { joined.add(max(a, b), a_needs.union(b_needs)) }
+        }
+
+        all = joined
+        if ending.rest is some(rest) { rests.push(rest) }
       }
 
-      Ending { ways, rest: if is_certain { Sample.parallel(rests) } else { none } }
+      if place.needs.is_empty() and rests.size == branches.size { all.rest = :parallel(rests) }
+      all
     }
-    :when(condition, then, otherwise) => match @truth(condition, place) {
-      some(true) => @run(then, place.at(0))
-      some(false) => @run(otherwise, place.at(1))
-      none => @run(then, place.at(0, false)).or_else(@run(otherwise, place.at(1, false)))
+    :when(condition, then, otherwise) => {
+      truth = @truth(condition, place)
+      var ending = Ending {}
+      if truth.value != false { ending = @run(then, place.at(0, truth.needs)) }
+      if truth.value != true {
+        ending = ending.or_else(@run(otherwise, place.at(1, truth.needs)))
+      }
+
+      ending
     }
     :forever(body, name) => {
       pass = @run(body, place)
-      if pass.is_certainly(finished) { @faults.add(:instant_loop(name)) }
+      if pass.rest is not none and pass.ways.has(finished) { @faults.add(:instant_loop(name)) }
       pass.without(finished).wrapped(rest => :sequence([rest, program]))
     }
     :repeat(count, body) => @run(:sequence(List.filled(count, body)), place)
@@ -125,15 +148,18 @@ fn Walk.run(edit self, program: Sample, place: Place) -> Ending {
     :trap(label, body) => {
       inside = Place { ..place, traps: place.traps + [label] }
       inner = @run(body, inside).wrapped(rest => :trap(label, rest))
-      ways =
-        inner.ways.map(way => if way == 2 { finished } else if way > 2 { way - 1 } else { way })
-      Ending { ways: Set.of(ways), rest: inner.rest }
+      var ending = Ending { rest: inner.rest }
+      for way, needs in inner.ways {
+        ending.add(if way == 2 { finished } else if way > 2 { way - 1 } else { way }, needs)
+      }
+
+      ending
     }
     :with_signals(signals, body) => @run_scope(signals, body, place)
     :with_variable(name, initial, body) => {
-      value = @evaluate(initial, place)
-      @variables.push((name, value))
-      inner = @run(body, place.at(0, value is not none))
+      answer = @evaluate(initial, place)
+      @variables.push((name, answer.value))
+      inner = @run(body, place.at(0, answer.needs))
       (_, last) = @variables.pop() else panic("it was pushed")
       inner.wrapped(rest => :with_variable(name, :constant(last else panic("it was set")), rest))
     }
@@ -146,22 +172,29 @@ fn wait_until(trigger: Condition<Name, Int, Action>) -> Sample {
 }
 
 fn Walk.run_abort(edit self, abort: Abort<Name, Int, Action>, place: Place) -> Ending {
-  truth: Bool? = if abort.from == :next_instant { false } else { @truth(abort.trigger, place) }
+  truth = if abort.from == :next_instant {
+    Answer { value: false }
+  } else {
+    @truth(abort.trigger, place)
+  }
+
   is_weak = abort.strength == :weak
-  var body = Ending { ways: Set() }
-  if is_weak or truth != true {
-    body = @run(abort.body, place.at(0, is_weak or truth == false))
+  var body = Ending {}
+  if is_weak or truth.value != true {
+    body = @run(abort.body, place.at(0, if is_weak { Set() } else { truth.needs }))
       .wrapped(rest => :abort(Abort { ..abort, body: rest, from: :this_instant }))
   }
 
-  if truth == false or (is_weak and not body.ways.has(paused)) { return body }
-  is_certain = truth == true and (not is_weak or body.is_certainly(paused))
-  handler = @run(abort.handler, place.at(1, is_certain))
-  if truth == true {
-    body.without(paused).or_else(handler)
-  } else {
-    Ending { ways: body.ways.union(handler.ways) }
+  if truth.value == false { return body }
+  if not is_weak {
+    return body.or_else(@run(abort.handler, place.at(1, truth.needs)))
   }
+
+  // A weak abort only replaces a pause.
+  needs = (body.ways.get(paused) else return body).union(truth.needs)
+  var ending = body.without(paused)
+  if truth.value is none { ending.add(paused, needs) }
+  ending.or_else(@run(abort.handler, place.at(1, needs)))
 }
 
 // In the program that remains, a scope declares each signal with its latest value. It declares it
@@ -196,88 +229,139 @@ fn Facts.signal(self, id: Id) -> Signal<Name, Int> {
 // A signal is absent only once nothing can emit it, and has a value once every emitter is settled.
 fn Walk.learn_about(edit self, binding: Binding) {
   emissions = @emissions.filter(emission => emission.id == binding.id)
-  if emissions.is_empty() { @facts.presence[binding.id] = false }
-  if emissions.any(emission => emission.is_certain) { @facts.presence[binding.id] = true }
-
-  previous = binding.previous else return
-  values = emissions.filter_map(emission => emission.value)
-  if values.size < emissions.size { return }
-  name = binding.id.1
-  var merged = values.first() else previous
-  for at in 1..values.size {
-    merged = rules().merge(name, merged, values[at]) else {
-      @faults.add(:collision(name))
-      return
-    }
+  if emissions.is_empty() {
+    @facts.presence[binding.id] = false
+  } else if emissions.any(emission => emission.needs.is_empty()) {
+    @facts.presence[binding.id] = true
+  } else {
+    @waits[:presence(binding.id)] = union(emissions.map(emission => emission.needs))
   }
 
-  if @checked(name, merged) is not none { @facts.values[binding.id] = merged }
+  previous = binding.previous else return
+  answer = @merged(binding.id.1, emissions.map(emission => emission.sent), previous)
+  match answer.value {
+    some(value) => @facts.values[binding.id] = value
+    none => @waits[:value(binding.id)] = answer.needs
+  }
 }
 
-fn Walk.checked(edit self, name: Name, value: Int?) -> Int? {
-  if rules().fits(name, try value) { return value }
-  @faults.add(:wrong_type(name))
-  none
+fn Walk.merged(edit self, name: Name, sent: [Answer<Int>], previous: Int) -> Answer<Int> {
+  all = gathered(sent)
+  values = all.value else return Answer { needs: all.needs }
+  var merged = values.first() else previous
+  for at in 1..values.size {
+    merged = rules().merge(name, merged, values[at]) else return @refuse(:collision(name))
+  }
+
+  @checked(name, Answer { value: merged })
+}
+
+fn Walk.checked(edit self, name: Name, answer: Answer<Int>) -> Answer<Int> {
+  value = answer.value else return answer
+  if rules().fits(name, value) { answer } else { @refuse(:wrong_type(name)) }
+}
+
+fn Walk.refuse<T>(edit self, cause: Cause<Name, Action>) -> Answer<T> {
+  @faults.add(cause)
+  waiting_for(:refused_work)
+}
+
+fn waiting_for<T>(need: Need) -> Answer<T> { Answer { needs: Set.of([need]) } }
+
+fn union(all: [Needs]) -> Needs { Set.of(all.flat_map(needs => needs.keys())) }
+
+fn gathered(answers: [Answer<Int>]) -> Answer<List<Int>> {
+  needs = union(answers.map(answer => answer.needs))
+  if not needs.is_empty() { return Answer { needs } }
+  Answer { value: answers.map(answer => answer.value else panic("it waits for nothing")) }
 }
 
 fn Walk.variable_position(self, name: Str) -> Int {
   @variables.find_last_where(((other, _)) => other == name) else panic("it's declared")
 }
 
-// Nothing is worked out on a path that might not be taken, but its questions are noted.
-fn Walk.evaluate(edit self, expression: Expression<Name, Int, Action>, place: Place) -> Int? {
-  found: Int? = match expression {
-    :constant(value) => value
-    :variable(name) => @variables[@variable_position(name)].1
-    :previous_value(name) => place.binding(name).previous
-    :value(name) => {
-      value: Int? = @facts.values.get(place.binding(name).id)
-      if value is none { @open_questions.add(:value_paradox(name)) }
-      value
+// Nothing is worked out on a path that might not be taken, but what it needs is noted.
+fn Walk.evaluate(
+  edit self,
+  expression: Expression<Name, Int, Action>,
+  place: Place,
+) -> Answer<Int> {
+  found: Answer<Int> = match expression {
+    :constant(value) => Answer { value }
+    :variable(name) => Answer { value: @variables[@variable_position(name)].1 }
+    :previous_value(name) => Answer { value: place.binding(name).previous }
+    :value(name) => match @facts.values.get(place.binding(name).id) {
+      some(value) => Answer { value }
+      none => waiting_for(:value(place.binding(name).id))
     }
     :compute(action, arguments) => {
-      value = rules().compute(action, try @evaluate_all(arguments, place))
-      if value is none { @faults.add(:action_refused(action)) }
-      value
+      all = @evaluate_all(arguments, place)
+      values = all.value else return Answer { needs: all.needs }
+      Answer { value: rules().compute(action, values) else return @refuse(:action_refused(action)) }
     }
   }
 
-  if place.is_certain { found } else { none }
+  if place.needs.is_empty() { found } else { Answer { needs: found.needs.union(place.needs) } }
 }
 
 fn Walk.evaluate_all(
   edit self,
   arguments: [Expression<Name, Int, Action>],
   place: Place,
-) -> List<Int>? {
-  values = arguments.filter_map(argument => @evaluate(argument, place))
-  if place.is_certain and values.size == arguments.size { values } else { none }
+) -> Answer<List<Int>> {
+  all = gathered(arguments.map(argument => @evaluate(argument, place)))
+  if place.needs.is_empty() { all } else { Answer { needs: all.needs.union(place.needs) } }
 }
 
-fn Walk.truth(edit self, condition: Condition<Name, Int, Action>, place: Place) -> Bool? {
+fn Walk.truth(edit self, condition: Condition<Name, Int, Action>, place: Place) -> Answer<Bool> {
   match condition {
-    :present(name) => {
-      truth: Bool? = @facts.presence.get(place.binding(name).id)
-      if truth is none { @open_questions.add(:presence_paradox(name)) }
-      truth
+    :present(name) => match @facts.presence.get(place.binding(name).id) {
+      some(value) => Answer { value }
+      none => waiting_for(:presence(place.binding(name).id))
     }
-    :absent(name) => not (try @truth(:present(name), place))
-    :negated(inner) => not (try @truth(inner, place))
-    :was_present(name) => place.binding(name).was_present
+    :absent(name) => @truth(:negated(:present(name)), place)
+    :negated(inner) => {
+      truth = @truth(inner, place)
+      Answer { value: truth.value.map(value => not value), needs: truth.needs }
+    }
+    :was_present(name) => Answer { value: place.binding(name).was_present }
     :decide(action, arguments) => {
-      truth = rules().decide(action, try @evaluate_all(arguments, place))
-      if truth is none { @faults.add(:action_refused(action)) }
-      truth
+      all = @evaluate_all(arguments, place)
+      values = all.value else return Answer { needs: all.needs }
+      Answer { value: rules().decide(action, values) else return @refuse(:action_refused(action)) }
     }
-    :all_of(parts) => {
-      truths = parts.map(part => @truth(part, place))
-      if truths.has(false) { false } else if truths.has(none) { none } else { true }
-    }
-    :any_of(parts) => {
-      truths = parts.map(part => @truth(part, place))
-      if truths.has(true) { true } else if truths.has(none) { none } else { false }
-    }
+    :all_of(parts) => settled_by(false, parts.map(part => @truth(part, place)))
+    :any_of(parts) => settled_by(true, parts.map(part => @truth(part, place)))
   }
+}
+
+// Joins the parts of a condition, when any one part with the deciding value settles it.
+fn settled_by(deciding: Bool, parts: [Answer<Bool>]) -> Answer<Bool> {
+  if parts.any(part => part.value == deciding) { return Answer { value: deciding } }
+  needs = union(parts.map(part => part.needs))
+  if needs.is_empty() { Answer { value: not deciding } } else { Answer { needs } }
+}
+
+// All that a fact is waiting for, directly or through others.
+fn Walk.awaited(self, need: Need) -> Needs {
+  var found: Needs = @waits.get(need) else Set()
+  loop {
+    more = found.union(union(found.filter_map(other => copy @waits.get(other))))
+    if more == found { return found }
+    found = more
+  }
+}
+
+// A fact is to blame if everything that it waits for waits for it in turn.
+fn Walk.causes(self) -> List<Cause<Name, Action>> {
+  var causes = copy @faults
+  for need, _ in @waits {
+    if not @awaited(need).all(other => @awaited(other).has(need)) { continue }
+    if need is :presence((_, name)) { causes.add(:presence_paradox(name)) }
+    if need is :value((_, name)) { causes.add(:value_paradox(name)) }
+  }
+
+  causes.keys().sorted_by(cause => "{cause}")
 }
 
 // Returns the last walk of an instant, and what remains of the program if it got to the end.
@@ -314,9 +398,7 @@ test "the engine agrees with the model on random programs" (seed: u32) {
         expect outcome == :emitted(present.map(output => walk.facts.signal(("", output.id()))))
         state = next
       } else {
-        // The model doesn't work out which of its open questions are to blame for the others.
-        :refused(causes) = outcome else panic("the engine accepted a step that the model refused")
-        expect Set.of(causes).difference(walk.open_questions) == walk.faults
+        expect outcome == :refused(walk.causes())
       }
     }
   }
