@@ -1,24 +1,72 @@
 // Random programs that `Machine.new` accepts. They share a few signals, so that they often
 // interact.
-import lockstep { Abort, Condition, Expression, Signal }
+import lockstep { Abort, Condition, Expression, From, Signal }
 import random
 import ./helpers { Action, Name, Sample }
+import ./longhand
 
-pub type Generator { rng: random.Rng }
+// In longhand, it makes the same choices, but calls none of the package's combinators.
+pub type Generator { rng: random.Rng, is_longhand: Bool = false }
 
 // What a piece of a program may refer to.
 type Scope { traps: List<Text> = [], readable: List<Text> = [], writable: List<Text> = [] }
 
 pub fn Generator.new(seed: u32) -> Generator { Generator { rng: random.new(seed) } }
 
+// Some programs can finish, and the rest start again whenever they do.
 pub fn Generator.program(edit self) -> Sample {
-  body: Sample = :parallel([@statement(3, Scope {}), @statement(4, Scope {})])
-  :forever(:sequence([body, :pause]), "main")
+  body: Sample = if @one_in(4) {
+    @tangle()
+  } else {
+    :parallel([@statement(3, Scope {}), @statement(4, Scope {})])
+  }
+
+  if @one_in(3) { body } else { :forever(:sequence([body, :pause]), "main") }
 }
 
+// Returns a program, and then the same one in longhand.
+pub fn Generator.program_in_both_forms(edit self) -> (Sample, Sample) {
+  var twin = Generator { ..self, is_longhand: true }
+  (@program(), twin.program())
+}
+
+// Now and then an input comes twice, or is one that the step has to refuse.
 pub fn Generator.inputs(edit self) -> List<Signal<Name, Int>> {
-  all: List<Signal<Name, Int>> = [:flag(:a), :flag(:b), :valued(:i, @rng.below(4))]
-  all.filter(_ => @one_in(2))
+  valid: List<Signal<Name, Int>> = [:flag(:a), :flag(:b), :valued(:i, @rng.below(4))]
+  odd: List<Signal<Name, Int>> = [
+    :flag(:a),
+    :valued(:i, 1),
+    :valued(:i, 60),
+    :valued(:i, 99),
+    :valued(:i, 100),
+    :valued(:i, -1),
+    :flag(:i),
+    :valued(:a, 1),
+    :flag(:x),
+    :valued(:m, 1),
+    :flag(:s),
+  ]
+
+  var supplied = valid.filter(_ => @one_in(2))
+  if @one_in(6) {
+    supplied.append(List.filled_by(1 + @rng.below(3), _ => @pick(odd)))
+  }
+
+  @shuffled_items(supplied)
+}
+
+pub fn Generator.shuffled_items<T: Owned>(edit self, take items: List<T>) -> List<T> {
+  @rng.shuffle(edit items)
+  items
+}
+
+// Short branches that mostly wait for each other, so that one instant often has several cycles.
+fn Generator.tangle(edit self) -> Sample {
+  :parallel(List.filled_by(3 + @rng.below(4), _ => {
+    awaited: Condition<Name, Int, Action> = :present(@pick([Name.x, :y, :z, :m, :n]))
+    condition = if @one_in(3) { @condition(1, Scope {}) } else { awaited }
+    Sample.when(condition, @statement(1, Scope {}), @statement(0, Scope {}))
+  }))
 }
 
 fn Generator.one_in(edit self, count: Int) -> Bool { @rng.below(count) == 0 }
@@ -30,7 +78,7 @@ fn Generator.pick<T: Copy + Owned>(edit self, choices: [T]) -> T {
 fn Generator.statement(edit self, depth: Int, scope: Scope) -> Sample {
   if depth == 0 or @one_in(8) { return @simple_statement(scope) }
   inner = depth - 1
-  match @rng.below(14) {
+  match @rng.below(16) {
     0..=3 => :sequence(List.filled_by(2 + @rng.below(3), _ => @statement(inner, scope)))
     4 | 5 => @parallel(inner, scope)
     6 => :when(@condition(2, scope), @statement(inner, scope), @statement(inner, scope))
@@ -43,7 +91,7 @@ fn Generator.statement(edit self, depth: Int, scope: Scope) -> Sample {
       trigger: @condition(1, scope),
       body: @statement(inner, scope),
       handler: @statement(inner, scope),
-      from: @pick(lockstep.From.all),
+      from: @pick(From.all),
       strength: @pick(lockstep.Strength.all),
     })
     10 => :suspend(@condition(1, scope), @statement(inner, scope))
@@ -56,6 +104,7 @@ fn Generator.statement(edit self, depth: Int, scope: Scope) -> Sample {
       signals: List<Signal<Name, Int>> = [:flag(:y), :flag(:z), :valued(:n, @rng.below(4))]
       :with_signals(signals.filter(_ => not @one_in(3)), @statement(depth, scope))
     }
+    13 | 14 => @combinator(inner, scope)
     else => {
       name: Text = @pick(["v", "w"])
       var within = copy scope
@@ -64,6 +113,23 @@ fn Generator.statement(edit self, depth: Int, scope: Scope) -> Sample {
       :with_variable(name, @expression(1, scope), @statement(depth, within))
     }
   }
+}
+
+// Uses one of the combinators that are made of other pieces.
+fn Generator.combinator(edit self, depth: Int, scope: Scope) -> Sample {
+  trigger = @condition(1, scope)
+  body = @statement(depth, scope)
+  from = @pick(From.all)
+  (short, long) = match @rng.below(10) {
+    0 => (lockstep.halt<Name, Int, Action>(), longhand.halt())
+    1 => (lockstep.sustain<Name, Int, Action>(:y), longhand.sustain(:y))
+    2 | 3 => (lockstep.wait_for(trigger, from), longhand.wait_for(trigger, from))
+    4..=6 => (lockstep.suspend(trigger, body, from), longhand.suspend(trigger, body, from))
+    7 => (lockstep.restart_on(trigger, body), longhand.restart_on(trigger, body))
+    else => (lockstep.whenever(trigger, body, from), longhand.whenever(trigger, body, from))
+  }
+
+  if @is_longhand { long } else { short }
 }
 
 // Each variable that could be assigned either goes to one branch, or is only read by all of them.
@@ -124,11 +190,7 @@ pub fn Generator.shuffled(edit self, program: Sample) -> Sample {
   match program {
     :pause | :emit(_) | :send(_, _) | :exit(_) | :assign(_, _) => program
     :sequence(steps) => :sequence(steps.map(step => @shuffled(step)))
-    :parallel(branches) => {
-      var reordered = branches.map(branch => @shuffled(branch))
-      @rng.shuffle(edit reordered)
-      :parallel(reordered)
-    }
+    :parallel(branches) => :parallel(@shuffled_items(branches.map(branch => @shuffled(branch))))
     :when(condition, then, otherwise) => :when(condition, @shuffled(then), @shuffled(otherwise))
     :forever(body, name) => :forever(@shuffled(body), name)
     :repeat(count, body) => :repeat(count, @shuffled(body))

@@ -5,14 +5,17 @@ import ./helpers { attempt, start }
 const programs = 20
 const instants = 10
 
-test "reordering branches changes neither the outputs nor the refusals" (seed: u32) {
+test "reordering branches and inputs changes neither the outputs nor the refusals" (seed: u32) {
   var generator = Generator.new(seed)
   for _ in 0..programs {
     program = generator.program()
     var original = start(program), reordered = start(generator.shuffled(program))
     for _ in 0..instants {
       inputs = generator.inputs()
-      expect attempt(edit original, inputs) == attempt(edit reordered, inputs)
+      expect attempt(edit original, inputs)
+        == attempt(edit reordered, generator.shuffled_items(inputs))
+
+      expect original.is_finished() == reordered.is_finished()
     }
   }
 }
@@ -50,22 +53,26 @@ test "a machine that skips the refused steps behaves the same" (seed: u32) {
   }
 }
 
-// Without this, the tests above could pass on programs that are always refused.
-test "most random steps succeed, and the rest are refused in every way that a program can be" {
-  var generator = Generator.new(1), successes = 0, kinds = Set<Text>()
+// Without this, the tests above could pass on programs that are always refused, or have finished.
+test "most random steps succeed, and the rest are refused in every way that a step can be" {
+  var generator = Generator.new(1), successes = 0, finishes = 0, kinds = Set<Text>()
   for _ in 0..300 {
     var machine = start(generator.program())
     for _ in 0..instants {
+      was_finished = machine.is_finished()
       match attempt(edit machine, generator.inputs()) {
-        :emitted(_) => successes += 1
+        :emitted(_) => if not was_finished { successes += 1 }
         :refused(causes) => kinds.extend(causes.map(cause => "{cause.name}"))
       }
     }
+
+    if machine.is_finished() { finishes += 1 }
   }
 
   expect successes > 300 * instants / 2
+  expect finishes > 20
   expect kinds.keys().sorted() == [
-    "action_refused", "collision", "instant_loop", "presence_paradox", "value_paradox",
-    "wrong_type",
+    "action_refused", "collision", "instant_loop", "not_an_input", "presence_paradox",
+    "value_paradox", "wrong_type",
   ]
 }

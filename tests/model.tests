@@ -3,7 +3,7 @@
 // time, until a walk teaches it nothing. Its state is the program that remains to be run.
 import lockstep { Abort, Cause, Condition, Expression, Signal }
 import ./generator { Generator }
-import ./helpers { Action, Name, Sample, attempt, inputs, outputs, rules, start }
+import ./helpers { Action, Name, Outcome, Sample, attempt, inputs, outputs, rules, start }
 
 // The ways for a program to end an instant. The exits follow these two, innermost first.
 const finished = 0
@@ -364,42 +364,60 @@ fn Walk.causes(self) -> List<Cause<Name, Action>> {
   causes.keys().sorted_by(cause => "{cause}")
 }
 
-// Returns the last walk of an instant, and what remains of the program if it got to the end.
-fn model_step(state: Sample, supplied: [Signal<Name, Int>]) -> (Walk, Sample?) {
-  :with_signals(interface, program) = state else panic("the interface is the outermost scope")
-  emitters: List<Sample> = supplied.map(input => match input {
-    :flag(name) => Sample.emit(name)
-    :valued(name, value) => :send(name, :constant(value))
-  })
-
+// Returns the last walk of an instant, and how it ended.
+fn settle(program: Sample) -> (Walk, Ending) {
   var facts = Facts {}
   loop {
     var walk = Walk { facts }
-    ending = walk.run(:with_signals(interface, :parallel(emitters + [program])), Place {})
-    if walk.facts == facts {
-      return (walk, if walk.faults.is_empty() { ending.rest } else { none })
-    }
-
+    ending = walk.run(program, Place {})
+    if walk.facts == facts { return (walk, ending) }
     facts = walk.facts
   }
+}
+
+// The interface is the outermost scope of what remains, until the program finishes.
+type Model { remaining: Sample, is_finished: Bool = false }
+
+fn Model.new(program: Sample) -> Model {
+  Model { remaining: :with_signals(inputs + outputs, program) }
+}
+
+fn Model.step(edit self, supplied: [Signal<Name, Int>]) -> Outcome {
+  :with_signals(interface, program) = @remaining else panic("the interface is the outermost scope")
+  var emitters = List<Sample>(), misuses = Set<Cause<Name, Action>>()
+  for input in supplied {
+    match (input, inputs.first_where(declared => declared.id() == input.id())) {
+      (:flag(name), some(:flag(_))) => emitters.push(:emit(name))
+      (:valued(name, value), some(:valued(_, _))) => emitters.push(:send(name, :constant(value)))
+      (_, some(_)) => misuses.add(:wrong_type(input.id()))
+      (_, none) => misuses.add(:not_an_input(input.id()))
+    }
+  }
+
+  // Bad inputs are refused before the program runs.
+  var reception = settle(:with_signals(interface, :parallel(emitters))).0
+  reception.faults.add_all(misuses)
+  if not reception.faults.is_empty() { return :refused(reception.causes()) }
+
+  (walk, ending) = settle(:with_signals(interface, :parallel(emitters + [program])))
+  rest = ending.rest else return :refused(walk.causes())
+  if not walk.faults.is_empty() { return :refused(walk.causes()) }
+
+  @is_finished = ending.ways.has(finished)
+  @remaining = if @is_finished { Model.new(nothing).remaining } else { rest }
+  present = outputs.filter(output => walk.facts.presence.get(("", output.id())) == true)
+  :emitted(present.map(output => walk.facts.signal(("", output.id()))))
 }
 
 test "the engine agrees with the model on random programs" (seed: u32) {
   var generator = Generator.new(seed)
   for _ in 0..10 {
-    program = generator.program()
-    var machine = start(program), state: Sample = :with_signals(inputs + outputs, program)
+    (program, longhand) = generator.program_in_both_forms()
+    var machine = start(program), model = Model.new(longhand)
     for _ in 0..8 {
       supplied = generator.inputs()
-      outcome = attempt(edit machine, supplied)
-      (walk, rest) = model_step(state, supplied)
-      if rest is some(next) {
-        present = outputs.filter(output => walk.facts.presence.get(("", output.id())) == true)
-        expect outcome == :emitted(present.map(output => walk.facts.signal(("", output.id()))))
-        state = next
-      } else {
-        expect outcome == :refused(walk.causes())
-      }
+      expect attempt(edit machine, supplied) == model.step(supplied)
+      expect machine.is_finished() == model.is_finished
     }
   }
 }

@@ -71,6 +71,11 @@ test "an input, a sent value, a merged value and an initial value all have to fi
   }
 }
 
+test "bad inputs and initial values are refused together, before the program runs" {
+  stuck: Sample = with_signals([:valued(:s, 100)], when(:absent(:x), emit(:x)))
+  expect play(stuck, "y") fails Refusal { causes: [:wrong_type(:s), :not_an_input(:y)] }
+}
+
 test "a value that would be wrong does no harm if it isn't sent" {
   expect play(when(:present(:x), send(:m, :constant(-1))), "-") == "- end"
 }
