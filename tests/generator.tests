@@ -1,12 +1,16 @@
-// Random programs that `Machine.new` accepts. They share a few signals, so that they often
-// interact.
+// Random programs, which share a few signals so that they often interact. `Machine.new` accepts all
+// but the careless ones.
 import lockstep { Abort, Condition, Expression, From, Signal }
 import random
 import ./helpers { Action, Name, Sample }
 import ./longhand
 
-// In longhand, it makes the same choices, but calls none of the package's combinators.
-pub type Generator { rng: random.Rng, is_longhand: Bool = false }
+pub type Generator {
+  rng: random.Rng,
+  // In longhand, it makes the same choices, but calls none of the package's combinators.
+  is_longhand: Bool = false,
+  is_careless: Bool = false,
+}
 
 // What a piece of a program may refer to.
 type Scope { traps: List<Text> = [], readable: List<Text> = [], writable: List<Text> = [] }
@@ -22,6 +26,15 @@ pub fn Generator.program(edit self) -> Sample {
   }
 
   if @one_in(3) { body } else { :forever(:sequence([body, :pause]), "main") }
+}
+
+// Returns a program whose branches share variables freely, and that now and then misuses a name.
+pub fn Generator.careless_program(edit self) -> Sample {
+  @is_careless = true
+  scope = Scope { readable: ["v", "w"], writable: ["v", "w"] }
+  body = if @one_in(2) { @parallel(@rng.below(3), scope) } else { @statement(3, scope) }
+  @is_careless = false
+  :with_variable("v", :constant(0), :with_variable("w", :constant(1), body))
 }
 
 // Returns a program, and then the same one in longhand.
@@ -135,6 +148,10 @@ fn Generator.combinator(edit self, depth: Int, scope: Scope) -> Sample {
 // Each variable that could be assigned either goes to one branch, or is only read by all of them.
 fn Generator.parallel(edit self, depth: Int, scope: Scope) -> Sample {
   count = 2 + @rng.below(2)
+  if @is_careless {
+    return :parallel(List.filled_by(count, _ => @statement(depth, scope)))
+  }
+
   owners = Map.of(scope.writable, name => (name, @rng.below(count + 1)))
   :parallel(List.filled_by(count, branch => {
     readable =
@@ -144,7 +161,25 @@ fn Generator.parallel(edit self, depth: Int, scope: Scope) -> Sample {
   }))
 }
 
+// Returns a statement that takes no notice of what has been declared.
+fn Generator.slip(edit self, scope: Scope) -> Sample {
+  signal = @pick([Name.a, :i, :x, :m, :s])
+  variable: Text = @pick(["v", "local"])
+  match @rng.below(9) {
+    0 => :emit(signal)
+    1 => :send(signal, :constant(0))
+    2 => :send(:m, if @one_in(2) { :value(signal) } else { :previous_value(signal) })
+    3 => :when(if @one_in(2) { :absent(signal) } else { :was_present(signal) }, :pause, :pause)
+    4 => :exit(@pick(["t", "u"]))
+    5 => :assign(variable, :variable(@pick(["w", "local"])))
+    6 => :with_variable(variable, :variable(variable), @slip(scope))
+    7 => :with_signals([:flag(signal), :valued(:s, 0)], @slip(scope))
+    else => :sequence([@statement(2, scope), @slip(scope)])
+  }
+}
+
 fn Generator.simple_statement(edit self, scope: Scope) -> Sample {
+  if @is_careless and @one_in(30) { return @slip(scope) }
   match @rng.below(24) {
     0..=3 => :emit(@pick([Name.x, :y, :z]))
     4..=6 => :send(@pick([Name.m, :m, :n, :n, :single]), @expression(1, scope))
