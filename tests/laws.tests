@@ -1,6 +1,7 @@
 // The package's promises, tried on random programs.
+import lockstep { abort, exit, parallel, sequence, suspend, trap, wait_for, weak_abort }
 import ./generator { Generator }
-import ./helpers { attempt, start }
+import ./helpers { Sample, attempt, start }
 
 const programs = 20
 const instants = 10
@@ -49,6 +50,38 @@ test "a machine that skips the refused steps behaves the same" (seed: u32) {
       inputs = generator.inputs()
       outcome = attempt(edit machine, inputs)
       if outcome is :emitted(_) { expect attempt(edit spared, inputs) == outcome }
+    }
+  }
+}
+
+// Random programs never use c, so it can preempt them from outside.
+test "strong preemption silences any body, and weak preemption changes none of its work" (
+  seed: u32,
+) {
+  var generator = Generator.new(seed)
+  for _ in 0..programs {
+    body = generator.program()
+    exiting: Sample = trap("out", parallel([body, sequence([wait_for(:present(:c)), exit("out")])]))
+    var plain = start(body), has_started = false
+    var aborted = start(abort(:present(:c), body)), suspended = start(suspend(:present(:c), body))
+    var weak = [start(weak_abort(:present(:c), body)), start(exiting)]
+    for _ in 0..3 {
+      inputs = generator.inputs()
+      outcome = attempt(edit plain, inputs)
+      has_started = has_started or outcome is :emitted(_)
+      expect attempt(edit aborted, inputs) == outcome and attempt(edit suspended, inputs) == outcome
+      for edit machine in weak { expect attempt(edit machine, inputs) == outcome }
+    }
+
+    if not has_started { continue }
+    expect attempt(edit aborted, [:flag(:c)]) == :emitted([]) and aborted.is_finished()
+    expect attempt(edit suspended, [:flag(:c)]) == :emitted([])
+    expect suspended.is_finished() == plain.is_finished()
+
+    outcome = attempt(edit plain, [:flag(:c)])
+    for edit machine in weak {
+      expect attempt(edit machine, [:flag(:c)]) == outcome
+      if outcome is :emitted(_) { expect machine.is_finished() }
     }
   }
 }
