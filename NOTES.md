@@ -5,6 +5,9 @@
   general. A step is refused as soon as one pass of a `forever` starts and finishes in the same
   instant, even if a variable would have ended the loop a few passes later. `repeat` has a count,
   so it may make many passes in one instant, and is the way to write such a loop.
+- **Is the order of a refusal's causes part of the result?** They're sorted by their messages. If
+  your `Shown` gives two signals or actions the same text, nothing is left to sort those by, so
+  reordering branches can swap them. The causes themselves stay the same.
 
 ## Rules that must always hold
 1. Within an instant, all my branches see the same presence and the same value for a signal.

@@ -86,8 +86,17 @@ fn Instant.reached_faults(self) -> List<Cause<S, A>> {
 fn Instant.refuse_for(self, take causes: List<Cause<S, A>>) fails Refusal<S, A> {
   if causes.is_empty() { return }
   causes.sort_by(cause => "{cause}")
-  causes.dedup()
-  fail Refusal { causes }
+
+  // Different causes can have the same message, and then equal ones needn't be next to each other.
+  var distinct = List<Cause<S, A>>()
+  for tied in causes.chunks_by(cause => "{cause}") {
+    first = distinct.size
+    for cause in tied {
+      if not distinct[first..].has(cause) { distinct.push(cause) }
+    }
+  }
+
+  fail Refusal { causes: distinct }
 }
 
 fn Instant.changes(self, ends: Ends) -> List<Change<V>> {

@@ -1,6 +1,6 @@
 // Programs, machines and failures are all plain values.
 import json { Json }
-import lockstep { Mistake, Refusal, emit, pause, sequence }
+import lockstep { Machine, Mistake, Program, Refusal, emit, parallel, pause, sequence, when }
 import ./generator { Generator }
 import ./helpers { Action, Name, Sample, start }
 
@@ -28,4 +28,21 @@ test "failures read as sentences" {
   refusal = Refusal<Name, Action> { causes: [:instant_loop("poll"), :presence_paradox(:x)] }
   expect "{refusal}"
     == "the loop poll would restart without pausing; whether x is present depends on itself"
+}
+
+type Motor { number: Int }
+
+Motor is Shown {
+  fn text(self) -> Text { "a motor" }
+}
+
+fn ask_about(number: Int) -> Program<Name, Int, Motor> {
+  when(:decide(Motor { number }, []), pause())
+}
+
+test "each cause is reported once, even if two have the same message" {
+  var machine = Machine.new(parallel([ask_about(1), ask_about(2), ask_about(1)]), [], [])
+  expect machine.step([]) fails Refusal {
+    causes: [:action_refused(Motor { number: 1 }), :action_refused(Motor { number: 2 })],
+  }
 }
