@@ -117,7 +117,8 @@ the number of inputs and outputs. A small program steps in about a microsecond, 
 - A refused step leaves the machine exactly as it was. The proof is checked for the demo's types.
 - The circuit never guesses: a gate is decided only when its inputs force it, except that one
   which works on values takes its answer from that work, once its input is on. A gate that has been
-  decided never changes.
+  decided never changes. The wire that's returned for a gate acts as that gate, even when none had
+  to be added.
 
 **Only tested:** that programs are turned into the right circuit, and that it settles as far as it
 can. So these are tested, by examples and on random programs:

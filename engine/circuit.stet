@@ -3,6 +3,8 @@
 // A wire starts out unknown, and is decided only when the wires that feed its gate leave no choice.
 // It never changes after that. So the circuit settles to the same levels whatever order its gates
 // are added or visited in, and each gate is visited at most once for each of its inputs.
+part circuit_terms
+
 import graph
 
 pub type Level = low | unknown | high
@@ -35,11 +37,14 @@ pub type Circuit {
   // The gates that have to be looked at again, because one of their inputs has been decided.
   agenda: List<Wire> = [],
 }
-  // Nothing is guessed.
   claim @levels.size == @gates.size
+  claim is_at(@levels, off, :low) and is_at(@levels, on, :high)
+  // Nothing is guessed.
   claim every at, gate in @gates { is_justified(@levels[at], gate, @levels) }
   // Nothing is taken back.
   claim every pub method { keeps_decisions(old @levels, @levels) }
+  // A wire goes on meaning what it did when it was made.
+  claim every pub method { @narrows(old self) }
 
 pub fn Circuit.new() -> Circuit {
   Circuit {
@@ -56,18 +61,24 @@ pub fn Circuit.is_off(self, wire: Wire) -> Bool { @level(wire) == :low }
 // The next four add a gate only if their answer isn't one of the wires that are already there.
 
 pub fn Circuit.both(edit self, a: Wire, b: Wire) -> Wire {
+  claim @acts_as(result, :both(a, b))
+
   if @is_off(a) or @is_on(b) { return a }
   if @is_off(b) or @is_on(a) { return b }
   @add(:both(a, b))
 }
 
 pub fn Circuit.either(edit self, a: Wire, b: Wire) -> Wire {
+  claim @acts_as(result, :either(a, b))
+
   if @is_on(a) or @is_off(b) { return a }
   if @is_on(b) or @is_off(a) { return b }
   @add(:either(a, b))
 }
 
 pub fn Circuit.opposite(edit self, wire: Wire) -> Wire {
+  claim @acts_as(result, :opposite(wire))
+
   match @level(wire) {
     :low => on
     :high => off
@@ -77,14 +88,21 @@ pub fn Circuit.opposite(edit self, wire: Wire) -> Wire {
 
 // Returns a wire that goes on once this one is decided, either way.
 pub fn Circuit.decided(edit self, wire: Wire) -> Wire {
+  claim @acts_as(result, :decided(wire))
+
   if @level(wire) == :unknown { @add(:decided(wire)) } else { on }
 }
 
 // Returns a wire that stays unknown until it's connected. This is the only way to make a cycle.
-pub fn Circuit.loose(edit self) -> Wire { @add(:loose) }
+pub fn Circuit.loose(edit self) -> Wire {
+  claim Int(result) == old @gates.size and @gates == old @gates + [:loose]
+
+  @add(:loose)
+}
 
 pub fn Circuit.connect(edit self, wire: Wire, source: Wire) {
   require @gates[wire] is :loose
+  claim @acts_as(wire, :follows(source))
 
   @gates[wire] = :follows(source)
   @listen(wire, source)
@@ -94,6 +112,8 @@ pub fn Circuit.connect(edit self, wire: Wire, source: Wire) {
 // Returns a wire that goes off if the trigger does. If the trigger goes on, `next_question` returns
 // the wire, and it stays unknown until it's given an answer.
 pub fn Circuit.question(edit self, trigger: Wire) -> Wire {
+  claim @acts_as(result, :question(trigger))
+
   wire = @add(:question(trigger))
   if @level(trigger) != :unknown { @agenda.push(wire) }
   wire
@@ -102,6 +122,7 @@ pub fn Circuit.question(edit self, trigger: Wire) -> Wire {
 pub fn Circuit.answer(edit self, question: Wire, is_yes: Bool) {
   require @gates[question] is :question(trigger) and @is_on(trigger)
   require @level(question) == :unknown
+  claim @level(question) == if is_yes { :high } else { :low }
 
   @decide(question, if is_yes { :high } else { :low })
 }
@@ -208,38 +229,4 @@ pub fn Circuit.deadlocked(self) -> Set<Wire> {
   }
 
   wires
-}
-
-// Whether a gate's inputs leave it no choice but to have this level, if it has one. A question
-// whose trigger is on may have either answer.
-spec fn is_justified(level: Level, gate: Gate, levels: [Level]) -> Bool {
-  if level == :unknown { return true }
-  is_high = level == :high
-  match gate {
-    :constant(fixed) => level == fixed
-    :both(a, b) => if is_high {
-      is_at(levels, a, :high) and is_at(levels, b, :high)
-    } else {
-      is_at(levels, a, :low) or is_at(levels, b, :low)
-    }
-    :either(a, b) => if is_high {
-      is_at(levels, a, :high) or is_at(levels, b, :high)
-    } else {
-      is_at(levels, a, :low) and is_at(levels, b, :low)
-    }
-    :opposite(a) => is_at(levels, a, if is_high { :low } else { :high })
-    :decided(a) => is_high and (is_at(levels, a, :high) or is_at(levels, a, :low))
-    :loose => false
-    :follows(source) => is_at(levels, source, level)
-    :question(trigger) => is_at(levels, trigger, :high) or is_at(levels, trigger, level)
-  }
-}
-
-spec fn is_at(levels: [Level], wire: Wire, level: Level) -> Bool {
-  Int(wire) < levels.size and levels[Int(wire)] == level
-}
-
-spec fn keeps_decisions(before: [Level], after: [Level]) -> Bool {
-  after.size >= before.size
-    and every at, level in before { level == :unknown or after[at] == level }
 }
