@@ -6,6 +6,7 @@
 part circuit_terms
 
 import graph
+import ./listeners { Listeners }
 
 pub type Level = low | unknown | high
 
@@ -25,15 +26,10 @@ type Gate =
   | follows(Wire)
   | question(trigger: Wire)
 
-// The gates that are waiting for a wire make a linked list, so that a wire needs no allocation.
-type ListenerId = index of Circuit.listeners
-type Listener { gate: Wire, next: ListenerId? }
-
 pub type Circuit {
   gates: List<Gate>,
   levels: List<Level>,
-  first_listeners: List<ListenerId?>,
-  listeners: List<Listener> = [],
+  listeners: Listeners,
   // The gates that have to be looked at again, because one of their inputs has been decided.
   agenda: List<Wire> = [],
 }
@@ -50,7 +46,7 @@ pub fn Circuit.new() -> Circuit {
   Circuit {
     gates: [:constant(:low), :constant(:high)],
     levels: [:low, :high],
-    first_listeners: [none, none],
+    listeners: Listeners.new(wire_count: 2),
   }
 }
 
@@ -105,7 +101,7 @@ pub fn Circuit.connect(edit self, wire: Wire, source: Wire) {
   claim @acts_as(wire, :follows(source))
 
   @gates[wire] = :follows(source)
-  @listen(wire, source)
+  @listeners.add(wire, source)
   @agenda.push(wire)
 }
 
@@ -173,26 +169,16 @@ fn Circuit.decide(edit self, wire: Wire, level: Level) {
   claim keeps_decisions(old @levels, @levels)
 
   @levels[Int(wire)] = level
-  var next = @first_listeners[Int(wire)]
-  while next is some(id) {
-    @agenda.push(@listeners[id].gate)
-    next = @listeners[id].next
-  }
+  @listeners.wake(wire, edit @agenda)
 }
 
 fn Circuit.add(edit self, gate: Gate) -> Wire {
   wire = Wire(@gates.size)
   @gates.push(gate)
   @levels.push(:unknown)
-  @first_listeners.push(none)
-  gate.each_input(input => @listen(wire, input))
+  @listeners.add_wire()
+  gate.each_input(input => @listeners.add(wire, input))
   wire
-}
-
-fn Circuit.listen(edit self, gate: Wire, input: Wire) {
-  id = ListenerId(@listeners.size)
-  @listeners.push(Listener { gate, next: @first_listeners[Int(input)] })
-  @first_listeners[Int(input)] = id
 }
 
 fn Gate.each_input(self, visit: fn(Wire)) {
