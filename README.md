@@ -118,10 +118,12 @@ the number of inputs and outputs. A small program steps in about a microsecond, 
 - The circuit never guesses: a gate is decided only when its inputs force it, except that one
   which works on values takes its answer from that work, once its input is on. A gate that has been
   decided never changes. The wire that's returned for a gate acts as that gate, even when none had
-  to be added.
+  to be added. Two gates on a cycle can't justify each other.
+- The circuit settles as far as it can, and doesn't spin: it only stops once no gate is forced, and
+  it has handed out every piece of work whose input is on.
 
-**Only tested:** that programs are turned into the right circuit, and that it settles as far as it
-can. So these are tested, by examples and on random programs:
+**Only tested:** that programs are turned into the right circuit.
+So these are tested, by examples and on random programs:
 - Outputs and refusals match those of a separate, plain interpreter (tests/model.tests), down to
   which signals a paradox is blamed on.
 - Every branch sees the presence and the value that the caller is told.

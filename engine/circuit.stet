@@ -32,11 +32,36 @@ pub type Circuit {
   listeners: Listeners,
   // The gates that have to be looked at again, because one of their inputs has been decided.
   agenda: List<Wire> = [],
+  // The questions that `next_question` has returned.
+  pub readonly asked: ProofOnly<List<Wire>> = proof_only([]),
 }
   claim @levels.size == @gates.size
   claim is_at(@levels, off, :low) and is_at(@levels, on, :high)
   // Nothing is guessed.
   claim every at, gate in @gates { is_justified(@levels[at], gate, @levels) }
+  // Not even round a cycle, where two guesses could justify each other. Given the same answers,
+  // whatever it has decided is true of any levels at which it could rest.
+  claim every other: List<Level> {
+    if @rests_at(other) and @has_answers_of(other) { keeps_decisions(@levels, other) }
+  }
+  // Nothing is overlooked. A gate listens to its inputs, and is on the agenda if it has work to do.
+  claim @gates.size <= 1 << 32
+  claim every at, gate in @gates {
+    every input: Wire {
+      if gate.reads(input) { @listeners.has(Wire(at), input) }
+    }
+  }
+  claim every at, gate in @gates {
+    if @levels[at] == :unknown and not is_up_to_date(:unknown, gate, @levels) {
+      @agenda.has(Wire(at))
+    }
+  }
+  claim every at, gate in @gates {
+    if @levels[at] == :unknown and is_triggered(gate, @levels) {
+      @agenda.has(Wire(at)) or @asked.has(Wire(at))
+    }
+  }
+  claim every pub method except [next_question] { @asked == old @asked }
   // Nothing is taken back.
   claim every pub method { keeps_decisions(old @levels, @levels) }
   // A wire goes on meaning what it did when it was made.
@@ -110,9 +135,7 @@ pub fn Circuit.connect(edit self, wire: Wire, source: Wire) {
 pub fn Circuit.question(edit self, trigger: Wire) -> Wire {
   claim @acts_as(result, :question(trigger))
 
-  wire = @add(:question(trigger))
-  if @level(trigger) != :unknown { @agenda.push(wire) }
-  wire
+  @add(:question(trigger))
 }
 
 pub fn Circuit.answer(edit self, question: Wire, is_yes: Bool) {
@@ -120,33 +143,48 @@ pub fn Circuit.answer(edit self, question: Wire, is_yes: Bool) {
   require @level(question) == :unknown
   claim @level(question) == if is_yes { :high } else { :low }
 
-  @decide(question, if is_yes { :high } else { :low })
+  @levels[Int(question)] = if is_yes { :high } else { :low }
+  @listeners.wake(question, edit @agenda)
 }
 
 // Settles the circuit until a question needs an answer, and returns that question, once. Returns
 // none when nothing more can be decided.
 pub fn Circuit.next_question(edit self) -> Wire? {
+  claim terminates
+  claim if result is some(question) {
+    @is_waiting(question) and @asked == old @asked + [question]
+  } else {
+    @is_settled() and @asked == old @asked
+  }
+
+  // The circuit's claims don't hold while a gate is off the agenda, so this calls no methods.
   while @agenda.pop() is some(wire) {
-    if @level(wire) != :unknown { continue }
+    decreases (@levels.count(level => level == :unknown), @agenda.size)
+
+    if @levels[Int(wire)] != :unknown { continue }
     gate = @gates[wire]
-    if gate is :question(trigger) and @is_on(trigger) { return wire }
-    level = @output(gate)
-    if level != :unknown { @decide(wire, level) }
+    if gate is :question(trigger) and @levels[Int(trigger)] == :high {
+      @asked = proof_only(@asked + [wire])
+      return wire
+    }
+
+    @levels[Int(wire)] = gate.output(@levels)
+    if @levels[Int(wire)] != :unknown { @listeners.wake(wire, edit @agenda) }
   }
 
   none
 }
 
-fn Circuit.output(self, gate: Gate) -> Level {
-  match gate {
+fn Gate.output(self, levels: [Level]) -> Level {
+  match self {
     :constant(level) => level
-    :both(a, b) => conjunction(@level(a), @level(b))
-    :either(a, b) => negation(conjunction(negation(@level(a)), negation(@level(b))))
-    :opposite(a) => negation(@level(a))
-    :decided(a) => if @level(a) == :unknown { :unknown } else { :high }
+    :both(a, b) => conjunction(levels[Int(a)], levels[Int(b)])
+    :either(a, b) => negation(conjunction(negation(levels[Int(a)]), negation(levels[Int(b)])))
+    :opposite(a) => negation(levels[Int(a)])
+    :decided(a) => if levels[Int(a)] == :unknown { :unknown } else { :high }
     :loose => :unknown
-    :follows(source) => @level(source)
-    :question(trigger) => if @is_off(trigger) { :low } else { :unknown }
+    :follows(source) => levels[Int(source)]
+    :question(trigger) => if levels[Int(trigger)] == :low { :low } else { :unknown }
   }
 }
 
@@ -163,17 +201,11 @@ table negation(level: Level) -> Level {
   :high    => :low
 }
 
-fn Circuit.decide(edit self, wire: Wire, level: Level) {
-  proved require Int(wire) < @levels.size and @levels[Int(wire)] == :unknown
-  proved require is_justified(level, @gates[wire], @levels)
-  claim keeps_decisions(old @levels, @levels)
-
-  @levels[Int(wire)] = level
-  @listeners.wake(wire, edit @agenda)
-}
-
 fn Circuit.add(edit self, gate: Gate) -> Wire {
+  proved require is_up_to_date(:unknown, gate, @levels) or gate is :question(_)
+
   wire = Wire(@gates.size)
+  if gate is :question(trigger) and @level(trigger) != :unknown { @agenda.push(wire) }
   @gates.push(gate)
   @levels.push(:unknown)
   @listeners.add_wire()

@@ -68,6 +68,15 @@ pub spec fn Circuit.rests_at(self, later: [Level]) -> Bool {
   later.size >= @gates.size and every at, gate in @gates { is_up_to_date(later[at], gate, later) }
 }
 
+// Whether other levels agree with each answer that the circuit has been given.
+spec fn Circuit.has_answers_of(self, other: [Level]) -> Bool {
+  every at, gate in @gates {
+    if is_triggered(gate, @levels) and @levels[at] != :unknown {
+      at < other.size and other[at] == @levels[at]
+    }
+  }
+}
+
 // Whether all that was claimed about an earlier circuit's later levels is true of this one's.
 pub spec fn Circuit.narrows(self, earlier: Circuit) -> Bool {
   (every later: List<Level> {
@@ -87,5 +96,25 @@ spec fn Circuit.acts_as(self, wire: Wire, gate: Gate) -> Bool {
         and is_justified(later[Int(wire)], gate, later)
         and (not @rests_at(later) or is_up_to_date(later[Int(wire)], gate, later))
     }
+  }
+}
+
+spec fn Gate.reads(self, wire: Wire) -> Bool {
+  match self {
+    :constant(_) | :loose => false
+    :opposite(a) | :decided(a) | :follows(a) | :question(a) => wire == a
+    :both(a, b) | :either(a, b) => wire == a or wire == b
+  }
+}
+
+// Whether a wire is a question whose trigger is on, and that has no answer.
+pub spec fn Circuit.is_waiting(self, wire: Wire) -> Bool {
+  is_at(@levels, wire, :unknown) and is_triggered(@gates[Int(wire)], @levels)
+}
+
+// Whether it has gone as far as it can without another answer.
+pub spec fn Circuit.is_settled(self) -> Bool {
+  @rests_at(@levels) and every wire: Wire {
+    if @is_waiting(wire) { @asked.has(wire) }
   }
 }
