@@ -121,6 +121,8 @@ the number of inputs and outputs. A small program steps in about a microsecond, 
   to be added. Two gates on a cycle can't justify each other.
 - The circuit settles as far as it can, and doesn't spin: it only stops once no gate is forced, and
   it has handed out every piece of work whose input is on.
+- Two circuits with the same gates and answers settle to the same levels, in whatever order the
+  gates were added and visited.
 
 **Only tested:** that programs are turned into the right circuit.
 So these are tested, by examples and on random programs:

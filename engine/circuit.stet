@@ -3,7 +3,7 @@
 // A wire starts out unknown, and is decided only when the wires that feed its gate leave no choice.
 // It never changes after that. So the circuit settles to the same levels whatever order its gates
 // are added or visited in, and each gate is visited at most once for each of its inputs.
-part circuit_terms
+part circuit_order, circuit_terms
 
 import graph
 import ./listeners { Listeners }
