@@ -123,6 +123,7 @@ the number of inputs and outputs. A small program steps in about a microsecond, 
   it has handed out every piece of work whose input is on.
 - Two circuits with the same gates and answers settle to the same levels, in whatever order the
   gates were added and visited.
+- Two branches end once both have, in the stronger of their ways, whichever of them comes first.
 
 **Only tested:** that programs are turned into the right circuit.
 So these are tested, by examples and on random programs:

@@ -1,5 +1,5 @@
 // The ways in which a piece of a program can end an instant.
-import ./circuit { Circuit, Wire, off }
+import ./circuit { Circuit, Level, Wire, is_at, off }
 
 // Each wire is on if the piece ends that way. Exactly one goes on if the piece runs, and none does
 // if it doesn't. There's an exit for each enclosing trap, nearest first, and any that are off may
@@ -35,17 +35,53 @@ pub fn Ends.take_finished(edit self) -> Wire { replace(edit @finished, off) }
 // their ways is stronger: a pause beats finishing, an exit beats a pause, and an outer exit beats
 // an inner one.
 pub fn Ends.alongside(self, other: Ends, edit circuit: Circuit) -> Ends {
+  claim circuit.narrows(old circuit)
+  claim result.exits.size == max(@exits.size, other.exits.size)
+  claim every later: List<Level> {
+    if circuit.allows(later) and circuit.rests_at(later) {
+      every way in 0..2 + result.exits.size { is_joined(result.way(way), self, other, way, later) }
+    }
+  }
+
   var weaker = Weaker {}
-  var ends = Ends {
-    finished: weaker.join(@finished, other.finished, edit circuit),
-    paused: weaker.join(@paused, other.paused, edit circuit),
+  finished = weaker.join(@finished, other.finished, edit circuit)
+  prove every later: List<Level> {
+    if circuit.allows(later) and circuit.rests_at(later) {
+      is_joined(finished, self, other, 0, later)
+        and is_any_of(weaker.left, self, 1, later)
+        and is_any_of(weaker.right, other, 1, later)
+    }
   }
 
+  paused = weaker.join(@paused, other.paused, edit circuit)
+  prove every later: List<Level> {
+    if circuit.allows(later) and circuit.rests_at(later) {
+      is_joined(paused, self, other, 1, later) and is_joined(finished, self, other, 0, later)
+    }
+  }
+
+  var exits = List<Wire>()
   for at in 0..max(@exits.size, other.exits.size) {
-    ends.exits.push(weaker.join(@exit(at), other.exit(at), edit circuit))
+    invariant circuit.narrows(old circuit) and exits.size == at
+    invariant every later: List<Level> {
+      if circuit.allows(later) and circuit.rests_at(later) {
+        is_any_of(weaker.left, self, 2 + at, later)
+          and is_any_of(weaker.right, other, 2 + at, later)
+          and is_joined(paused, self, other, 1, later)
+          and is_joined(finished, self, other, 0, later)
+      }
+    }
+
+    invariant every later: List<Level> {
+      if circuit.allows(later) and circuit.rests_at(later) {
+        every trap, exit in exits { is_joined(exit, self, other, 2 + trap, later) }
+      }
+    }
+
+    exits.push(weaker.join(@exit(at), other.exit(at), edit circuit))
   }
 
-  ends
+  Ends { finished, paused, exits }
 }
 
 fn Ends.exit(self, at: Size) -> Wire { @exits.get(at) else off }
@@ -55,8 +91,68 @@ type Weaker { left: Wire = off, right: Wire = off }
 
 // Takes each branch's wire for the next stronger way to end, and returns the pair's.
 fn Weaker.join(edit self, left: Wire, right: Wire, edit circuit: Circuit) -> Wire {
+  claim circuit.narrows(old circuit)
+  claim every later: List<Level> {
+    if circuit.allows(later) and circuit.rests_at(later) {
+      is_either(@left, old @left, left, later) and is_either(@right, old @right, right, later)
+    }
+  }
+
+  claim every later: List<Level> {
+    if circuit.allows(later) and circuit.rests_at(later) {
+      is_at(later, result, :high)
+          == ((is_at(later, left, :high) and is_at(later, @right, :high))
+            or (is_at(later, right, :high) and is_at(later, @left, :high)))
+        and is_at(later, result, :low)
+          == ((is_at(later, left, :low) or is_at(later, @right, :low))
+            and (is_at(later, right, :low) or is_at(later, @left, :low)))
+    }
+  }
+
   right_decides = circuit.both(right, @left)
   @left = circuit.either(@left, left)
   @right = circuit.either(@right, right)
   circuit.either(circuit.both(left, @right), right_decides)
+}
+
+// The claims above are written in these terms, which are never compiled.
+
+// The ways to end are numbered from the weakest.
+spec fn Ends.way(self, way: Int) -> Wire {
+  if way <= 0 { @finished } else if way == 1 { @paused } else { @exits.get(way - 2) else off }
+}
+
+// Whether it's sure to end in one of the weakest few ways, or sure not to.
+spec fn Ends.is_within(self, count: Int, levels: [Level]) -> Bool {
+  count > 0 and (is_at(levels, @way(count - 1), :high) or @is_within(count - 1, levels))
+}
+
+spec fn Ends.is_beyond(self, count: Int, levels: [Level]) -> Bool {
+  count <= 0 or (is_at(levels, @way(count - 1), :low) and @is_beyond(count - 1, levels))
+}
+
+spec fn is_any_of(wire: Wire, ends: Ends, count: Int, levels: [Level]) -> Bool {
+  is_at(levels, wire, :high) == ends.is_within(count, levels)
+    and is_at(levels, wire, :low) == ends.is_beyond(count, levels)
+}
+
+// Whether a wire says that one branch ends in this way, and the other in no stronger one. It treats
+// the two alike, so their order doesn't matter, even to how soon the wire is decided.
+spec fn is_joined(wire: Wire, a: Ends, b: Ends, way: Int, levels: [Level]) -> Bool {
+  is_at(levels, wire, :high) == (prevails(a, b, way, levels) or prevails(b, a, way, levels))
+    and is_at(levels, wire, :low)
+      == (cannot_prevail(a, b, way, levels) and cannot_prevail(b, a, way, levels))
+}
+
+spec fn prevails(ends: Ends, other: Ends, way: Int, levels: [Level]) -> Bool {
+  is_at(levels, ends.way(way), :high) and other.is_within(way + 1, levels)
+}
+
+spec fn cannot_prevail(ends: Ends, other: Ends, way: Int, levels: [Level]) -> Bool {
+  is_at(levels, ends.way(way), :low) or other.is_beyond(way + 1, levels)
+}
+
+spec fn is_either(wire: Wire, a: Wire, b: Wire, levels: [Level]) -> Bool {
+  is_at(levels, wire, :high) == (is_at(levels, a, :high) or is_at(levels, b, :high))
+    and is_at(levels, wire, :low) == (is_at(levels, a, :low) and is_at(levels, b, :low))
 }
