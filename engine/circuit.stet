@@ -28,7 +28,7 @@ type Gate =
 
 pub type Circuit {
   gates: List<Gate>,
-  levels: List<Level>,
+  pub readonly levels: List<Level>,
   listeners: Listeners,
   // The gates that have to be looked at again, because one of their inputs has been decided.
   agenda: List<Wire> = [],

@@ -17,6 +17,15 @@ type Visit {
 }
 
 fn Instant.run(edit self, node: NodeId, entry: Entry, go: Wire) -> Ends {
+  // An emitter that control might reach is counted.
+  claim if not is_at(old @circuit.levels, go, :low) {
+    match old @code.nodes[node] {
+      :emit(signal) | :send(signal, _) =>
+        @net_in_scope(signal) is some(net) and net.emitters.has(go)
+      else => true
+    }
+  }
+
   if @circuit.is_off(go) { return Ends {} }
   visit = @visits.size
   @visits.push(Visit { node })
@@ -196,6 +205,10 @@ fn Instant.resume_suspend(edit self, test: Test<V, A>, body: NodeId, go: Wire) -
 
 // The wire that this returns only has a meaning if `go` is on. It moves `go` as `evaluate` does.
 fn Instant.truth(edit self, test: Test<V, A>, edit go: Wire) -> Wire {
+  claim if test is :present(signal) {
+    @net_in_scope(signal) is some(net) and net.is_tested_by(result)
+  }
+
   match test {
     :present(signal) => @presence(signal)
     :was_present(signal) => if @was_present(@net_of(signal)) { on } else { off }

@@ -7,10 +7,10 @@
 //
 // control.stet unfolds the statements, signals.stet wires up their signals, and values.stet calls
 // the user's functions as their arguments become known.
-part control, signals, values
+part control, instant_terms, signals, values
 
 import ../lockstep { Cause, Refusal, Rules, Signal }
-import ./circuit { Circuit, Wire, off, on }
+import ./circuit { Circuit, Level, Wire, is_at, off, on }
 import ./code { AbortNode, Code, NodeId, SignalId, Term, Test, VariableId }
 import ./ends { Ends }
 import ./memory { Change, Memory, Past }
@@ -34,6 +34,13 @@ type Instant<S: Key + Copy + Owned + Shown, V: Copy + Owned, A: Equal + Copy + O
   // Each is the cause of a refusal if its wire goes on.
   faults: List<(Wire, Cause<S, A>)> = [],
 }
+  // A signal is only present if one of its emitters is reached, and only absent once all of them
+  // have been ruled out. Whatever tests it is told the same.
+  claim every net in @nets { net.is_wired(@circuit) }
+  // An emitter or a test is never forgotten, and a closed net gets no more emitters.
+  claim every method {
+    keeps_nets(old @nets, @nets) and @circuit.narrows(old @circuit)
+  }
 
 pub fn react<S: Key + Copy + Owned + Shown, V: Copy + Owned, A: Equal + Copy + Owned + Shown>(
   code: Code<S, V, A>,
@@ -60,6 +67,16 @@ pub fn react<S: Key + Copy + Owned + Shown, V: Copy + Owned, A: Equal + Copy + O
 }
 
 fn Instant.settle(edit self) {
+  require @nets.all(net => not net.is_open)
+  claim @circuit.is_settled()
+
+  // Every test of a signal now has the same answer, and has one if the signal's emitters give one.
+  claim every net in @nets {
+    every wire: Wire {
+      if net.is_tested_by(wire) { shows_any(@circuit.levels, wire, net.emitters) }
+    }
+  }
+
   while @circuit.next_question() is some(question) {
     job = @jobs.swap_remove(question) else panic("each question is asked once, for a job")
     if @perform(job) is some(answer) { @circuit.answer(question, answer) }

@@ -11,6 +11,7 @@ type Net {
   is_open: Bool = true,
   // On if any of the emitters that have been unfolded so far is reached.
   emitted: Wire = off,
+  emitters: ProofOnly<List<Wire>> = proof_only([]),
   sent: List<Operand> = [],
   cell: Cell,
   // On once the cell has the signal's value. It's set when the net is closed.
@@ -33,6 +34,8 @@ fn Instant.open_net(edit self, signal: SignalId, entry: Entry) -> NetId {
 }
 
 fn Instant.close_net(edit self, id: NetId) {
+  require @nets[id].is_open
+
   if @code.signals[@nets[id].signal] is :valued(_, _) {
     var all_settled = on
     for operand in @nets[id].sent {
@@ -70,8 +73,12 @@ fn Instant.receive(edit self, inputs: [Signal<S, V>]) {
 }
 
 fn Instant.emit(edit self, signal: SignalId, go: Wire) {
+  require @nets[@net_of(signal)].is_open
+  claim @net_in_scope(signal) is some(net) and net.emitters.has(go)
+
   edit net = @nets[@net_of(signal)]
   net.emitted = @circuit.either(net.emitted, go)
+  net.emitters = proof_only(net.emitters + [go])
 }
 
 // Returns the wire that goes on once the value has been sent. The signal is present as soon as
@@ -84,6 +91,8 @@ fn Instant.send(edit self, signal: SignalId, value: Operand, go: Wire) -> Wire {
 }
 
 fn Instant.presence(edit self, signal: SignalId) -> Wire {
+  claim @net_in_scope(signal) is some(net) and net.is_tested_by(result)
+
   edit net = @nets[@net_of(signal)]
   if not net.is_open { return net.emitted }
   wire = net.awaited_presence else @circuit.loose()
@@ -135,8 +144,19 @@ fn Instant.paradoxes(self) -> List<Cause<S, A>> {
 }
 
 fn Instant.outputs(self) -> List<Signal<S, V>> {
+  // The caller is told of just those outputs that had an emitter reached.
+  claim result.map(output => output.id())
+    == @code.outputs
+      .filter(signal => @has_reached_emitter(signal))
+      .map(signal => @code.signals[signal].id())
+
   var outputs = List<Signal<S, V>>()
-  for signal in @code.outputs {
+  for at, signal in @code.outputs {
+    invariant outputs.map(output => output.id())
+      == @code.outputs[..at]
+        .filter(other => @has_reached_emitter(other))
+        .map(other => @code.signals[other].id())
+
     net = @nets[@net_of(signal)]
     if not @is_set(net.emitted) { continue }
     outputs.push(match @code.signals[signal] {

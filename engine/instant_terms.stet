@@ -1,0 +1,58 @@
+// The terms that claims about an instant are written in. None of this is compiled.
+part of instant
+
+// Whether a wire is only on if one of the sources is, and only off if they all are.
+spec fn never_misleads(levels: [Level], wire: Wire, sources: [Wire]) -> Bool {
+  (not is_at(levels, wire, :high) or any source in sources { is_at(levels, source, :high) })
+    and (not is_at(levels, wire, :low) or every source in sources { is_at(levels, source, :low) })
+}
+
+// Whether a wire is on exactly when one of the sources is, and off exactly when they all are. The
+// order of the sources makes no difference to that.
+spec fn shows_any(levels: [Level], wire: Wire, sources: [Wire]) -> Bool {
+  is_at(levels, wire, :high) == (any source in sources { is_at(levels, source, :high) })
+    and is_at(levels, wire, :low) == (every source in sources { is_at(levels, source, :low) })
+}
+
+spec fn acts_as_any(circuit: Circuit, wire: Wire, sources: [Wire]) -> Bool {
+  (every later: List<Level> {
+    if circuit.allows(later) { never_misleads(later, wire, sources) }
+  })
+    and every later: List<Level> {
+      if circuit.allows(later) and circuit.rests_at(later) { shows_any(later, wire, sources) }
+    }
+}
+
+// A net's loose wire is connected when it's closed, which is before the circuit starts to settle.
+spec fn Net.is_wired(self, circuit: Circuit) -> Bool {
+  acts_as_any(circuit, @emitted, @emitters)
+    and if not @is_open and @awaited_presence is some(wire) {
+      acts_as_any(circuit, wire, @emitters)
+    }
+}
+
+spec fn Net.is_tested_by(self, wire: Wire) -> Bool {
+  @awaited_presence == wire or (not @is_open and @emitted == wire)
+}
+
+spec fn keeps_nets(before: [Net], after: [Net]) -> Bool {
+  after.size >= before.size and every at, net in before { keeps_net(net, after[at]) }
+}
+
+spec fn keeps_net(before: Net, after: Net) -> Bool {
+  if not before.is_open { return identical(after, before) }
+  after.signal == before.signal
+    and after.cell == before.cell
+    and before.emitters.is_prefix_of(after.emitters)
+    and before.sent.is_prefix_of(after.sent)
+    and (before.awaited_presence is none or after.awaited_presence == before.awaited_presence)
+}
+
+spec fn Instant.net_in_scope(self, signal: SignalId) -> Net? {
+  @nets.get(Int(try @nets_in_scope.get(signal)))
+}
+
+spec fn Instant.has_reached_emitter(self, signal: SignalId) -> Bool {
+  @net_in_scope(signal) is some(net)
+    and any wire in net.emitters { is_at(@circuit.levels, wire, :high) }
+}
