@@ -133,7 +133,7 @@ pub fn Circuit.connect(edit self, wire: Wire, source: Wire) {
 // Returns a wire that goes off if the trigger does. If the trigger goes on, `next_question` returns
 // the wire, and it stays unknown until it's given an answer.
 pub fn Circuit.question(edit self, trigger: Wire) -> Wire {
-  claim @acts_as(result, :question(trigger))
+  claim @acts_as(result, :question(trigger)) and @trigger_of(result) == trigger
 
   @add(:question(trigger))
 }

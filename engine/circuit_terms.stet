@@ -79,9 +79,12 @@ spec fn Circuit.has_answers_of(self, other: [Level]) -> Bool {
 
 // Whether all that was claimed about an earlier circuit's later levels is true of this one's.
 pub spec fn Circuit.narrows(self, earlier: Circuit) -> Bool {
-  (every later: List<Level> {
-    if @allows(later) { earlier.allows(later) }
+  (every wire: Wire {
+    earlier.trigger_of(wire) is none or @trigger_of(wire) == earlier.trigger_of(wire)
   })
+    and (every later: List<Level> {
+      if @allows(later) { earlier.allows(later) }
+    })
     and every later: List<Level> {
       if @rests_at(later) { earlier.rests_at(later) }
     }
@@ -107,9 +110,15 @@ spec fn Gate.reads(self, wire: Wire) -> Bool {
   }
 }
 
+pub spec fn Circuit.trigger_of(self, wire: Wire) -> Wire? {
+  if @gates.get(Int(wire)) is some(:question(trigger)) { trigger } else { none }
+}
+
 // Whether a wire is a question whose trigger is on, and that has no answer.
 pub spec fn Circuit.is_waiting(self, wire: Wire) -> Bool {
-  is_at(@levels, wire, :unknown) and is_triggered(@gates[Int(wire)], @levels)
+  is_at(@levels, wire, :unknown)
+    and @trigger_of(wire) is some(trigger)
+    and is_at(@levels, trigger, :high)
 }
 
 // Whether it has gone as far as it can without another answer.

@@ -10,7 +10,7 @@
 part control, instant_terms, signals, values
 
 import ../lockstep { Cause, Refusal, Rules, Signal }
-import ./circuit { Circuit, Level, Wire, is_at, off, on }
+import ./circuit { Circuit, Level, Wire, is_at, is_known, off, on }
 import ./code { AbortNode, Code, NodeId, SignalId, Term, Test, VariableId }
 import ./ends { Ends }
 import ./memory { Change, Memory, Past }
@@ -37,6 +37,19 @@ type Instant<S: Key + Copy + Owned + Shown, V: Copy + Owned, A: Equal + Copy + O
   // A signal is only present if one of its emitters is reached, and only absent once all of them
   // have been ruled out. Whatever tests it is told the same.
   claim every net in @nets { net.is_wired(@circuit) }
+  // A signal has no value to read until each of its senders has sent one or been ruled out.
+  claim every net in @nets {
+    Int(net.cell) < @cells.size
+      and (@cells[Int(net.cell)] is none or net.is_complete(@circuit.levels))
+  }
+  claim every at, net in @nets {
+    every earlier in 0..at { @nets[earlier].cell != net.cell }
+  }
+  claim every question, job in @jobs {
+    @circuit.trigger_of(question) is some(trigger) and @may_follow(job, trigger)
+  }
+  // Whatever reads a value gets the same one.
+  claim every method { keeps_values(old @cells, @cells) }
   // An emitter or a test is never forgotten, and a closed net gets no more emitters.
   claim every method {
     keeps_nets(old @nets, @nets) and @circuit.narrows(old @circuit)

@@ -56,3 +56,30 @@ spec fn Instant.has_reached_emitter(self, signal: SignalId) -> Bool {
   @net_in_scope(signal) is some(net)
     and any wire in net.emitters { is_at(@circuit.levels, wire, :high) }
 }
+
+spec fn Net.is_complete(self, levels: [Level]) -> Bool {
+  not @is_open and every operand in @sent { is_known(levels, operand.ready) }
+}
+
+spec fn keeps_values<V>(before: [V?], after: [V?]) -> Bool {
+  after.size >= before.size
+    and every at, value in before { value is none or identical(after[at], value) }
+}
+
+// Whether a job can be done at these levels. Only a merge fills a signal's cell, and only once its
+// senders are settled.
+spec fn Instant.may_do(self, job: Job<A>, levels: [Level]) -> Bool {
+  match job {
+    :merge(id) => Int(id) < @nets.size and @nets[Int(id)].is_complete(levels)
+    :compute(_, _, into) | :read_variable(_, into) => {
+      Int(into) < @cells.size and every net in @nets { net.cell != into }
+    }
+    else => true
+  }
+}
+
+spec fn Instant.may_follow(self, job: Job<A>, trigger: Wire) -> Bool {
+  every later: List<Level> {
+    if @circuit.allows(later) and is_at(later, trigger, :high) { @may_do(job, later) }
+  }
+}

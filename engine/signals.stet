@@ -36,19 +36,26 @@ fn Instant.open_net(edit self, signal: SignalId, entry: Entry) -> NetId {
 fn Instant.close_net(edit self, id: NetId) {
   require @nets[id].is_open
 
+  if @nets[id].awaited_presence is some(wire) { @circuit.connect(wire, @nets[id].emitted) }
+  @nets[id].is_open = false
   if @code.signals[@nets[id].signal] is :valued(_, _) {
     var all_settled = on
-    for operand in @nets[id].sent {
+    for at, operand in @nets[id].sent {
+      invariant @circuit.narrows(old @circuit)
+      invariant every net in @nets { net.is_wired(@circuit) }
+      invariant every later: List<Level> {
+        if @circuit.allows(later) and is_at(later, all_settled, :high) {
+          every earlier in 0..at { is_known(later, @nets[Int(id)].sent[earlier].ready) }
+        }
+      }
+
       all_settled = @circuit.both(all_settled, @circuit.decided(operand.ready))
     }
 
     @nets[id].merged = @schedule(all_settled, :merge(id))
   }
 
-  edit net = @nets[id]
-  net.is_open = false
-  if net.awaited_presence is some(wire) { @circuit.connect(wire, net.emitted) }
-  if net.awaited_value is some(wire) { @circuit.connect(wire, net.merged) }
+  if @nets[id].awaited_value is some(wire) { @circuit.connect(wire, @nets[id].merged) }
 }
 
 // The program can't emit an input, so these nets are closed before it's unfolded. Code that the
@@ -84,6 +91,9 @@ fn Instant.emit(edit self, signal: SignalId, go: Wire) {
 // Returns the wire that goes on once the value has been sent. The signal is present as soon as
 // control gets here, even if its value has to wait. The value mustn't be ready unless `go` is on.
 fn Instant.send(edit self, signal: SignalId, value: Operand, go: Wire) -> Wire {
+  claim @net_in_scope(signal) is some(net)
+    and net.sent.has(Operand { cell: value.cell, ready: result })
+
   @emit(signal, go)
   done = @schedule(value.ready, :check_type(signal, value.cell))
   @nets[@net_of(signal)].sent.push(Operand { cell: value.cell, ready: done })
@@ -101,6 +111,8 @@ fn Instant.presence(edit self, signal: SignalId) -> Wire {
 }
 
 fn Instant.value(edit self, id: NetId) -> Operand {
+  claim Int(id) < @nets.size and result.cell == @nets[Int(id)].cell
+
   edit net = @nets[id]
   if not net.is_open { return Operand { cell: net.cell, ready: net.merged } }
   wire = net.awaited_value else @circuit.loose()

@@ -61,6 +61,13 @@ fn Instant.new_cell(edit self, take value: V? = none) -> Cell {
   Cell(@cells.size - 1)
 }
 
+fn Instant.fill(edit self, cell: Cell, take value: V?) {
+  require @cells[cell] is none
+  proved require every net in @nets { net.cell != cell or net.is_complete(@circuit.levels) }
+
+  @cells[cell] = value
+}
+
 fn Instant.content(self, cell: Cell) -> read V {
   @cells[cell] else panic("a cell is only read once it's ready")
 }
@@ -71,6 +78,8 @@ fn Instant.contents(self, cells: [Cell]) -> List<V> { cells.map(cell => copy @co
 // if the trigger is. If the job is refused, the wire stays unknown, and so does all that depends on
 // it.
 fn Instant.schedule(edit self, trigger: Wire, take job: Job<A>) -> Wire {
+  proved require @may_follow(job, trigger)
+
   match @circuit.level(trigger) {
     :low => off
     :high => match @perform(job) {
@@ -88,6 +97,8 @@ fn Instant.schedule(edit self, trigger: Wire, take job: Job<A>) -> Wire {
 
 // Returns the job's answer, or records a fault and returns none.
 fn Instant.perform(edit self, job: Job<A>) -> Bool? {
+  proved require @may_do(job, @circuit.levels)
+
   match job {
     :check_type(signal, cell) => {
       name = @code.signals[signal].id()
@@ -95,17 +106,17 @@ fn Instant.perform(edit self, job: Job<A>) -> Bool? {
     }
     :merge(net) => @merge(net)
     :compute(action, arguments, into) => {
-      @cells[into] = @rules.compute(action, @contents(arguments))
+      @fill(into, @rules.compute(action, @contents(arguments)))
       if @cells[into] is none { @refuse_job(:action_refused(action)) } else { true }
     }
     :decide(action, arguments) => {
       @rules.decide(action, @contents(arguments)) else @refuse_job(:action_refused(action))
     }
     :read_variable(variable, into) => {
-      @cells[into] = match @assigned.get(variable) {
+      @fill(into, match @assigned.get(variable) {
         some(cell) => @cells[cell]
         none => @memory.variables[variable]
-      }
+      })
 
       true
     }
@@ -123,11 +134,13 @@ fn Instant.refuse_job(edit self, take cause: Cause<S, A>) -> Bool? {
 
 // Fills a net's cell, once each of its senders has either sent a value or been ruled out.
 fn Instant.merge(edit self, id: NetId) -> Bool? {
+  proved require @may_do(:merge(id), @circuit.levels)
+
   signal = @nets[id].signal
   cell = @nets[id].cell
   sent = @nets[id].sent.filter(operand => @circuit.is_on(operand.ready))
   [first, ..] = sent else {
-    @cells[cell] = @previous_value(id)
+    @fill(cell, @previous_value(id))
     return true
   }
 
@@ -138,7 +151,7 @@ fn Instant.merge(edit self, id: NetId) -> Bool? {
       @rules.merge(name, merged, @content(operand.cell)) else return @refuse_job(:collision(name))
   }
 
-  @cells[cell] = merged
+  @fill(cell, merged)
   if sent.size > 1 { @perform(:check_type(signal, cell)) } else { true }
 }
 
