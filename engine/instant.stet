@@ -13,6 +13,7 @@ import ../lockstep { Cause, Refusal, Rules, Signal }
 import ./circuit { Circuit, Level, Wire, is_at, is_known, off, on }
 import ./code { AbortNode, Code, NodeId, SignalId, Term, Test, VariableId }
 import ./ends { Ends }
+import ./merging { merge_of }
 import ./memory { Change, Memory, Past }
 
 pub data Reaction<S, V> { outputs: List<Signal<S, V>>, changes: List<Change<V>> }

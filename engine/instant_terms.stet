@@ -83,3 +83,13 @@ spec fn Instant.may_follow(self, job: Job<A>, trigger: Wire) -> Bool {
     if @circuit.allows(later) and is_at(later, trigger, :high) { @may_do(job, later) }
   }
 }
+
+spec fn Instant.merge_of_operands(self, operands: [Operand], name: S) -> V? {
+  values = operands.map(operand => if Int(operand.cell) < @cells.size {
+    @cells[Int(operand.cell)]
+  } else {
+    none
+  })
+
+  merge_of(values, (a, b) => merge_pair(@rules, name, a, b))
+}

@@ -135,24 +135,50 @@ fn Instant.refuse_job(edit self, take cause: Cause<S, A>) -> Bool? {
 // Fills a net's cell, once each of its senders has either sent a value or been ruled out.
 fn Instant.merge(edit self, id: NetId) -> Bool? {
   proved require @may_do(:merge(id), @circuit.levels)
+  spec net = (old @nets)[Int(id)]
+  spec arrived = net.sent.filter(operand => is_at(old @circuit.levels, operand.ready, :high))
+
+  // Each value that was sent is merged once, and nothing else is.
+  claim if not arrived.is_empty() {
+    identical(
+      @cells[Int(net.cell)],
+      (old self).merge_of_operands(arrived, (old @code).signals[net.signal].id()),
+    )
+  }
 
   signal = @nets[id].signal
   cell = @nets[id].cell
   sent = @nets[id].sent.filter(operand => @circuit.is_on(operand.ready))
-  [first, ..] = sent else {
+  if sent.is_empty() {
     @fill(cell, @previous_value(id))
     return true
   }
 
   name = @code.signals[signal].id()
-  var merged: V = @content(first.cell)
-  for operand in sent[1..] {
-    merged =
-      @rules.merge(name, merged, @content(operand.cell)) else return @refuse_job(:collision(name))
+  @fill(cell, @merge_all(name, sent))
+  if @cells[cell] is none { return @refuse_job(:collision(name)) }
+  if sent.size > 1 { @perform(:check_type(signal, cell)) } else { true }
+}
+
+fn Instant.merge_all(self, name: S, sent: [Operand]) -> V? {
+  claim identical(result, @merge_of_operands(sent, name))
+
+  var merged: V? = @content(sent[0].cell)
+  for at in 1..sent.size {
+    invariant identical(merged, @merge_of_operands(sent[..at], name))
+
+    if merged is some(so_far) {
+      merged = merge_pair(@rules, name, so_far, @content(sent[at].cell))
+    }
   }
 
-  @fill(cell, merged)
-  if sent.size > 1 { @perform(:check_type(signal, cell)) } else { true }
+  merged
+}
+
+// Claims call the user's merge through this. They then take one that panics as a refusal, and don't
+// have to prove that it can't.
+fn merge_pair<S, V: Owned, A>(rules: Rules<S, V, A>, name: S, a: V, b: V) -> V? {
+  rules.merge(name, a, b)
 }
 
 fn Instant.check_initial_values(edit self) {
