@@ -82,7 +82,12 @@ pub fn react<S: Key + Copy + Owned + Shown, V: Copy + Owned, A: Equal + Copy + O
 
 fn Instant.settle(edit self) {
   require @nets.all(net => not net.is_open)
+
+  // It goes as far as it can. A job that's due is only left without an answer if it was refused.
   claim @circuit.is_settled()
+  claim if (old @circuit).asked.is_empty() and not @has_refused_job() {
+    every wire: Wire { not @circuit.is_waiting(wire) }
+  }
 
   // Every test of a signal now has the same answer, and has one if the signal's emitters give one.
   claim every net in @nets {
@@ -92,6 +97,10 @@ fn Instant.settle(edit self) {
   }
 
   while @circuit.next_question() is some(question) {
+    invariant if (old @circuit).asked.is_empty() and not @has_refused_job() {
+      every wire in @circuit.asked { is_known(@circuit.levels, wire) }
+    }
+
     job = @jobs.swap_remove(question) else panic("each question is asked once, for a job")
     if @perform(job) is some(answer) { @circuit.answer(question, answer) }
   }

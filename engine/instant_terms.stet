@@ -93,3 +93,7 @@ spec fn Instant.merge_of_operands(self, operands: [Operand], name: S) -> V? {
 
   merge_of(values, (a, b) => merge_pair(@rules, name, a, b))
 }
+
+spec fn Instant.has_refused_job(self) -> Bool {
+  any fault in @faults { fault.0 == on }
+}

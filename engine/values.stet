@@ -98,6 +98,7 @@ fn Instant.schedule(edit self, trigger: Wire, take job: Job<A>) -> Wire {
 // Returns the job's answer, or records a fault and returns none.
 fn Instant.perform(edit self, job: Job<A>) -> Bool? {
   proved require @may_do(job, @circuit.levels)
+  claim if result is none or (old self).has_refused_job() { @has_refused_job() }
 
   match job {
     :check_type(signal, cell) => {
@@ -135,6 +136,7 @@ fn Instant.refuse_job(edit self, take cause: Cause<S, A>) -> Bool? {
 // Fills a net's cell, once each of its senders has either sent a value or been ruled out.
 fn Instant.merge(edit self, id: NetId) -> Bool? {
   proved require @may_do(:merge(id), @circuit.levels)
+  claim if result is none or (old self).has_refused_job() { @has_refused_job() }
   spec net = (old @nets)[Int(id)]
   spec arrived = net.sent.filter(operand => is_at(old @circuit.levels, operand.ready, :high))
 
