@@ -120,6 +120,7 @@ the number of inputs and outputs. A small program steps in about a microsecond, 
 - A signal has no value until each of its senders has sent one or been ruled out, and the value
   then stays the same for every reader. It's the merge of all that was sent, and the order of a merge's
   values makes no difference if your `merge` is associative and commutative.
+- `Machine.new` never accepts a program whose branches race on a variable.
 - The circuit never guesses: a gate is decided only when its inputs force it, except that one
   which works on values takes its answer from that work, once its input is on. A gate that has been
   decided never changes. The wire that's returned for a gate acts as that gate, even when none had

@@ -9,6 +9,7 @@ part program, problems, rules
 import ./engine/code { Code }
 import ./engine/instant
 import ./engine/memory { Memory }
+import ./engine/races
 
 // A program and the point that it has reached. A copy runs on by itself, and shares the program, so
 // copy one machine to make many that behave alike, or to go back to an earlier instant.
@@ -23,6 +24,8 @@ pub fn Machine.new(
   inputs: [Signal<S, V>],
   outputs: [Signal<S, V>],
 ) -> Machine<S, V, A> fails Mistake<S> {
+  claim if succeeds { races.is_race_free(program) }
+
   code = Code.new(program, inputs, outputs)
   memory = Memory<V>.new(code)
   Machine { code: Frozen.of(code), memory }

@@ -1,5 +1,8 @@
 // Checks a program, and turns it into numbered nodes whose names have been resolved.
+part code_terms
+
 import ../lockstep { Condition, Expression, From, Mistake, Program, Signal, Strength }
+import ./races { clash, condition_reads, expression_reads, is_race_free, keep_apart, touches }
 
 pub type NodeId = index of Code.nodes
 
@@ -63,6 +66,8 @@ pub fn Code.new(
   inputs: [Signal<S, V>],
   outputs: [Signal<S, V>],
 ) -> Code<S, V, A> fails Mistake<S> {
+  claim if succeeds { is_race_free(program) }
+
   var compiler = Compiler<S, V, A> { code: Code {} }
   ids = compiler.declare(inputs + outputs)
   for at, input in inputs { compiler.code.inputs[input.id()] = ids[at] }
@@ -86,11 +91,14 @@ type Compiler<S: Key + Copy + Owned, V: Copy + Owned, A: Copy + Owned> {
 type Use { variable: VariableId, is_assignment: Bool }
 
 fn Compiler.compile(edit self, program: Program<S, V, A>) -> NodeId fails Mistake<S> {
+  claim if succeeds { is_race_free(program) and @continues(old self) }
+  claim if succeeds { @has_noted_program(program, old self) }
+
   node: Node<V, A> = match program {
     :pause => :pause
     :emit(signal) => :emit(@flag(@emitted_signal(signal)))
     :send(signal, value) => :send(@valued(@emitted_signal(signal)), @compile_term(value))
-    :sequence(steps) => :sequence(steps.map(step => @compile(step)))
+    :sequence(steps) => :sequence(@compile_steps(steps))
     :parallel(branches) => :parallel(@compile_branches(branches))
     :when(condition, then, otherwise) => {
       :when(@compile_test(condition), @compile(then), @compile(otherwise))
@@ -143,49 +151,132 @@ fn Compiler.add(edit self, take node: Node<V, A>) -> NodeId {
   NodeId(@code.nodes.size - 1)
 }
 
+fn Compiler.compile_steps(edit self, steps: [Program<S, V, A>]) -> List<NodeId> fails Mistake<S> {
+  claim if succeeds {
+    @continues(old self) and every step in steps { is_race_free(step) }
+  }
+
+  claim if succeeds {
+    every step in steps { @has_noted_program(step, old self) }
+  }
+
+  var compiled = List<NodeId>()
+  for at, step in steps {
+    invariant @continues(old self) and every done in 0..at { is_race_free(steps[done]) }
+    invariant every done in 0..at { @has_noted_program(steps[done], old self) }
+
+    compiled.push(@compile(step))
+  }
+
+  compiled
+}
+
 // Refuses branches that could race on a variable.
 fn Compiler.compile_branches(edit self, branches: [Program<S, V, A>]) -> List<NodeId>
     fails Mistake<S> {
-  var used = Set<VariableId>(), assigned = Set<VariableId>()
-  branches.map(branch => {
+  claim if succeeds { keep_apart(branches) }
+  claim if succeeds {
+    @continues(old self) and every branch in branches { is_race_free(branch) }
+  }
+
+  claim if succeeds {
+    every branch in branches { @has_noted_program(branch, old self) }
+  }
+
+  var used = Set<VariableId>(), assigned = Set<VariableId>(), compiled = List<NodeId>()
+  for at, branch in branches {
+    invariant @continues(old self) and every done in 0..at { is_race_free(branches[done]) }
+    invariant every done in 0..at { @has_noted_program(branches[done], old self) }
+
+    invariant is_summary(used, assigned, @uses, old @uses.size, @uses.size)
+    invariant keep_apart(branches[..at])
+
     first_use = @uses.size
-    compiled = @compile(branch)
+    compiled.push(@compile(branch))
     for use in @uses[first_use..] {
       if assigned.has(use.variable) or (use.is_assignment and used.has(use.variable)) {
         fail Mistake<S>.shared_variable(@code.variables[use.variable])
       }
     }
 
-    for use in @uses[first_use..] {
+    prove every earlier in 0..at {
+      every name: Text { not clash(branch, branches[earlier], name) }
+    }
+
+    for offset, use in @uses[first_use..] {
+      invariant is_summary(used, assigned, @uses, old @uses.size, first_use + offset)
+
       used.add(use.variable)
       if use.is_assignment { assigned.add(use.variable) }
     }
+  }
 
-    compiled
-  })
+  compiled
 }
 
 fn Compiler.compile_test(edit self, condition: Condition<S, V, A>) -> Test<V, A> fails Mistake<S> {
+  claim if succeeds { @continues(old self) }
+  claim if succeeds { @has_noted_condition(condition, old self) }
+
   match condition {
     :present(signal) => :present(@signal(signal))
     :absent(signal) => :negated(:present(@signal(signal)))
     :was_present(signal) => :was_present(@signal(signal))
-    :decide(action, arguments) => :decide(action, arguments.map(term => @compile_term(term)))
+    :decide(action, arguments) => :decide(action, @compile_terms(arguments))
     :negated(inner) => :negated(@compile_test(inner))
-    :all_of(parts) => :all_of(parts.map(part => @compile_test(part)))
-    :any_of(parts) => :any_of(parts.map(part => @compile_test(part)))
+    :all_of(parts) => :all_of(@compile_tests(parts))
+    :any_of(parts) => :any_of(@compile_tests(parts))
   }
+}
+
+fn Compiler.compile_tests(edit self, parts: [Condition<S, V, A>]) -> List<Test<V, A>>
+    fails Mistake<S> {
+  claim if succeeds { @continues(old self) }
+  claim if succeeds {
+    every part in parts { @has_noted_condition(part, old self) }
+  }
+
+  var compiled = List<Test<V, A>>()
+  for at, part in parts {
+    invariant @continues(old self)
+    invariant every done in 0..at { @has_noted_condition(parts[done], old self) }
+
+    compiled.push(@compile_test(part))
+  }
+
+  compiled
 }
 
 fn Compiler.compile_term(edit self, expression: Expression<S, V, A>) -> Term<V, A>
     fails Mistake<S> {
+  claim if succeeds { @continues(old self) }
+  claim if succeeds { @has_noted_expression(expression, old self) }
+
   match expression {
     :constant(value) => :constant(value)
     :value(signal) => :value(@valued(@signal(signal)))
     :previous_value(signal) => :previous_value(@valued(@signal(signal)))
     :variable(name) => :variable(@use_variable(name, is_assignment: false))
-    :compute(action, arguments) => :compute(action, arguments.map(term => @compile_term(term)))
+    :compute(action, arguments) => :compute(action, @compile_terms(arguments))
   }
+}
+
+fn Compiler.compile_terms(edit self, parts: [Expression<S, V, A>]) -> List<Term<V, A>>
+    fails Mistake<S> {
+  claim if succeeds { @continues(old self) }
+  claim if succeeds {
+    every part in parts { @has_noted_expression(part, old self) }
+  }
+
+  var compiled = List<Term<V, A>>()
+  for at, part in parts {
+    invariant @continues(old self)
+    invariant every done in 0..at { @has_noted_expression(parts[done], old self) }
+
+    compiled.push(@compile_term(part))
+  }
+
+  compiled
 }
 
 // Brings the signals of one scope into view.
