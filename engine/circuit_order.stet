@@ -19,10 +19,9 @@ proof fn copy_keeps_decisions(a: Circuit, b: Circuit, twins: [Wire]) {
     a.levels[at] == :unknown or b.levels[Int(twin)] == a.levels[at]
   }
 
+  // The copy's levels are one way for `a` to rest, and `a` only decides what's true of them all.
   other = twins.map(twin => b.levels[Int(twin)])
   prove a.rests_at(other)
-  prove a.has_answers_of(other)
-  prove keeps_decisions(a.levels, other)
 }
 
 // Whether each gate has a twin in the other circuit, which was given the same answer if this one

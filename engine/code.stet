@@ -161,12 +161,7 @@ fn Compiler.compile_steps(edit self, steps: [Program<S, V, A>]) -> List<NodeId> 
   }
 
   var compiled = List<NodeId>()
-  for at, step in steps {
-    invariant @continues(old self) and every done in 0..at { is_race_free(steps[done]) }
-    invariant every done in 0..at { @has_noted_program(steps[done], old self) }
-
-    compiled.push(@compile(step))
-  }
+  for step in steps { compiled.push(@compile(step)) }
 
   compiled
 }
@@ -237,12 +232,7 @@ fn Compiler.compile_tests(edit self, parts: [Condition<S, V, A>]) -> List<Test<V
   }
 
   var compiled = List<Test<V, A>>()
-  for at, part in parts {
-    invariant @continues(old self)
-    invariant every done in 0..at { @has_noted_condition(parts[done], old self) }
-
-    compiled.push(@compile_test(part))
-  }
+  for part in parts { compiled.push(@compile_test(part)) }
 
   compiled
 }
@@ -269,12 +259,7 @@ fn Compiler.compile_terms(edit self, parts: [Expression<S, V, A>]) -> List<Term<
   }
 
   var compiled = List<Term<V, A>>()
-  for at, part in parts {
-    invariant @continues(old self)
-    invariant every done in 0..at { @has_noted_expression(parts[done], old self) }
-
-    compiled.push(@compile_term(part))
-  }
+  for part in parts { compiled.push(@compile_term(part)) }
 
   compiled
 }

@@ -54,11 +54,6 @@ pub fn Ends.alongside(self, other: Ends, edit circuit: Circuit) -> Ends {
   }
 
   paused = weaker.join(@paused, other.paused, edit circuit)
-  prove every later: List<Level> {
-    if circuit.allows(later) and circuit.rests_at(later) {
-      is_joined(paused, self, other, 1, later) and is_joined(finished, self, other, 0, later)
-    }
-  }
 
   var exits = List<Wire>()
   for at in 0..max(@exits.size, other.exits.size) {

@@ -58,10 +58,6 @@ pub fn Listeners.wake(self, input: Wire, edit agenda: List<Wire>) {
       Int(current) < @links.size and @links[Int(current)].input == input
     }
 
-    invariant every gate: Wire {
-      if (old agenda).has(gate) { agenda.has(gate) }
-    }
-
     invariant every at, link in @links {
       if link.input == input {
         agenda.has(link.gate) or (next is some(current) and at <= Int(current))

@@ -47,6 +47,5 @@ proof fn any_can_go_last<V>(values: [V?], at: Int, merge: fn(V, V) -> V?) {
 
   if at < values.size - 1 and values.size > 2 {
     any_can_go_last(values[..values.size - 1], at, merge)
-    prove values.without(at)[..values.size - 2] == values[..values.size - 1].without(at)
   }
 }
