@@ -217,24 +217,11 @@ fn Compiler.compile_test(edit self, condition: Condition<S, V, A>) -> Test<V, A>
     :present(signal) => :present(@signal(signal))
     :absent(signal) => :negated(:present(@signal(signal)))
     :was_present(signal) => :was_present(@signal(signal))
-    :decide(action, arguments) => :decide(action, @compile_terms(arguments))
+    :decide(action, arguments) => :decide(action, arguments.map(term => @compile_term(term)))
     :negated(inner) => :negated(@compile_test(inner))
-    :all_of(parts) => :all_of(@compile_tests(parts))
-    :any_of(parts) => :any_of(@compile_tests(parts))
+    :all_of(parts) => :all_of(parts.map(part => @compile_test(part)))
+    :any_of(parts) => :any_of(parts.map(part => @compile_test(part)))
   }
-}
-
-fn Compiler.compile_tests(edit self, parts: [Condition<S, V, A>]) -> List<Test<V, A>>
-    fails Mistake<S> {
-  claim if succeeds { @continues(old self) }
-  claim if succeeds {
-    every part in parts { @has_noted_condition(part, old self) }
-  }
-
-  var compiled = List<Test<V, A>>()
-  for part in parts { compiled.push(@compile_test(part)) }
-
-  compiled
 }
 
 fn Compiler.compile_term(edit self, expression: Expression<S, V, A>) -> Term<V, A>
@@ -247,21 +234,8 @@ fn Compiler.compile_term(edit self, expression: Expression<S, V, A>) -> Term<V, 
     :value(signal) => :value(@valued(@signal(signal)))
     :previous_value(signal) => :previous_value(@valued(@signal(signal)))
     :variable(name) => :variable(@use_variable(name, is_assignment: false))
-    :compute(action, arguments) => :compute(action, @compile_terms(arguments))
+    :compute(action, arguments) => :compute(action, arguments.map(term => @compile_term(term)))
   }
-}
-
-fn Compiler.compile_terms(edit self, parts: [Expression<S, V, A>]) -> List<Term<V, A>>
-    fails Mistake<S> {
-  claim if succeeds { @continues(old self) }
-  claim if succeeds {
-    every part in parts { @has_noted_expression(part, old self) }
-  }
-
-  var compiled = List<Term<V, A>>()
-  for part in parts { compiled.push(@compile_term(part)) }
-
-  compiled
 }
 
 // Brings the signals of one scope into view.
