@@ -113,30 +113,54 @@ and memory grow with that code, which includes each pass of a `repeat` that migh
 the number of inputs and outputs. A small program steps in about a microsecond, and a chain of
 100,000 dependent signals in under a tenth of a second.
 
-**Proved:**
-- A refused step leaves the machine exactly as it was. The proof is checked for the demo's types.
-- Every test of a signal gets the same answer. It's present only if one of its emitters is reached,
-  and absent only once all are ruled out. The caller is told of just the outputs that are present.
-- A signal has no value until each of its senders has sent one or been ruled out, and the value
-  then stays the same for every reader. It's the merge of all that was sent, and the order of a merge's
-  values makes no difference if your `merge` is associative and commutative.
-- `Machine.new` never accepts a program whose branches race on a variable.
-- The circuit never guesses: a gate is decided only when its inputs force it, except that one
-  which works on values takes its answer from that work, once its input is on. A gate that has been
-  decided never changes. The wire that's returned for a gate acts as that gate, even when none had
-  to be added. Two gates on a cycle can't justify each other.
-- The circuit settles as far as it can, and doesn't spin: it only stops once no gate is forced, and
-  it has handed out every piece of work whose input is on.
-- Two circuits with the same gates and answers settle to the same levels, in whatever order the
-  gates were added and visited.
+**Proved, of signals** (engine/instant.stet and its parts):
+- Every test of a signal gets the same answer. The signal is present only if one of its emitters is
+  reached, and absent only once all are ruled out. The caller is told of just the outputs that are
+  present.
+- A signal has no value until each of its senders has sent one or been ruled out. If any were sent,
+  its value is the merge of them all.
+- The order of the emitters doesn't affect a presence. Nor does the order of the values affect their
+  merge, if your `merge` is associative and commutative (engine/merging.stet, checked for Ints).
 - Two branches end once both have, in the stronger of their ways, whichever of them comes first.
 
-**Only tested:** that programs are turned into the right circuit.
-So these are tested, by examples and on random programs:
-- Outputs and refusals match those of a separate, plain interpreter (tests/model.tests), down to
-  which signals a paradox is blamed on.
-- Every branch sees the presence and the value that the caller is told.
-- Reordering branches changes neither the outputs nor the refusals.
+**Proved, of the circuit** (engine/circuit.stet):
+- It never guesses. A gate is decided only when its inputs force it, and the gates on a cycle can't
+  justify each other. One that works on values takes its answer from that work, once its input is
+  on. A gate that has been decided never changes.
+- The wire that's returned for a gate acts as that gate, even when none had to be added.
+- It settles as far as it can. A step only stops settling once no gate is forced and all the work
+  that's due has been done, or some of it has been refused.
+- Two circuits with the same gates and answers settle to the same levels, in whatever order the
+  gates were added and visited.
 
-**Checked at run time:** the engine's indexes, and that nothing is read before it's known. Either
-would panic. Nothing checks that your `merge` is associative and commutative.
+**Proved, of a machine** (lockstep.stet):
+- `Machine.new` never accepts a program whose branches race on a variable.
+- A refused step leaves the machine exactly as it was.
+
+Stet proves generic code for the types and rules that it's given. Here those are the demo's, Ints,
+and in proved.stet, recursive values that hold floats and Maps, with rules that answer from any
+table. For all other types, the compiler checks that working out an instant can only read the
+machine, which is changed afterward. To have the claim proved for your own types, write
+`claim if fails { identical(machine, old machine) }` on a function that calls `step`.
+
+**Where the proofs stop.** They don't say that a program is turned into the right circuit: which
+code is reached or ruled out, which declaration of a signal a name stands for, what's remembered for
+the next instant, or what a refusal lists. Nor do they say that a whole step ends, or that two orders
+of a whole program give the same result. So these are **only tested,** by examples and on random
+programs, which use every combinator, can finish, and are given bad and repeated inputs:
+- Outputs, refusals and finishing match those of a separate, plain interpreter (tests/model.tests),
+  down to which signals a paradox is blamed on. That covers scopes, variables and preemption.
+- Every branch sees the presence and the value that the caller is told.
+- Reordering branches or inputs changes neither the outputs nor the refusals.
+- A strong abort or a suspension silences its body, and a weak abort or an exit changes none of the
+  instant's work.
+- `Machine.new` refuses just those programs that have a mistake, and names one that they have
+  (tests/mistakes.tests).
+
+**Checked at run time,** on every step, where a bug in the engine would panic:
+- A value never changes once it's known, so every reader gets the same one.
+- No emitter is added to a signal after its scope has been wired up, and every scope is wired up
+  before the circuit settles. The proofs about signals rest on this check and the one above.
+- Nothing is read before it's known, and the engine's indexes are in range.
+
+Nothing checks that your `merge` is associative and commutative.

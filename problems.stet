@@ -31,7 +31,7 @@ pub Mistake<S: Shown> is Shown {
 }
 
 // What `Machine.step` fails with. It has every cause that the instant reached, once each. They're
-// sorted by their messages, so that they don't depend on the order of parallel branches.
+// sorted by their messages, so that if those differ, the order of parallel branches doesn't show.
 pub data Refusal<S, A> { causes: List<Cause<S, A>> }
 
 pub Refusal<S: Shown, A: Shown> is Shown {
