@@ -35,7 +35,7 @@ pub fn Ends.take_finished(edit self) -> Wire { replace(edit @finished, off) }
 // their ways is stronger: a pause beats finishing, an exit beats a pause, and an outer exit beats
 // an inner one.
 pub fn Ends.alongside(self, other: Ends, edit circuit: Circuit) -> Ends {
-  claim circuit.narrows(old circuit)
+  claim circuit.narrows(old circuit) and circuit.asked == old circuit.asked
   claim result.exits.size == max(@exits.size, other.exits.size)
   claim every later: List<Level> {
     if circuit.allows(later) and circuit.rests_at(later) {
@@ -86,7 +86,7 @@ type Weaker { left: Wire = off, right: Wire = off }
 
 // Takes each branch's wire for the next stronger way to end, and returns the pair's.
 fn Weaker.join(edit self, left: Wire, right: Wire, edit circuit: Circuit) -> Wire {
-  claim circuit.narrows(old circuit)
+  claim circuit.narrows(old circuit) and circuit.asked == old circuit.asked
   claim every later: List<Level> {
     if circuit.allows(later) and circuit.rests_at(later) {
       is_either(@left, old @left, left, later) and is_either(@right, old @right, right, later)

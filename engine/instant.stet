@@ -55,6 +55,7 @@ type Instant<S: Key + Copy + Owned + Shown, V: Copy + Owned, A: Equal + Copy + O
   claim every method {
     keeps_nets(old @nets, @nets) and @circuit.narrows(old @circuit)
   }
+  claim every method except [settle] { @circuit.asked == old @circuit.asked }
 
 pub fn react<S: Key + Copy + Owned + Shown, V: Copy + Owned, A: Equal + Copy + Owned + Shown>(
   code: Code<S, V, A>,
@@ -82,10 +83,11 @@ pub fn react<S: Key + Copy + Owned + Shown, V: Copy + Owned, A: Equal + Copy + O
 
 fn Instant.settle(edit self) {
   require @nets.all(net => not net.is_open)
+  proved require @circuit.asked.is_empty()
 
   // It goes as far as it can. A job that's due is only left without an answer if it was refused.
   claim @circuit.is_settled()
-  claim if (old @circuit).asked.is_empty() and not @has_refused_job() {
+  claim if not @has_refused_job() {
     every wire: Wire { not @circuit.is_waiting(wire) }
   }
 
@@ -97,7 +99,7 @@ fn Instant.settle(edit self) {
   }
 
   while @circuit.next_question() is some(question) {
-    invariant if (old @circuit).asked.is_empty() and not @has_refused_job() {
+    invariant if not @has_refused_job() {
       every wire in @circuit.asked { is_known(@circuit.levels, wire) }
     }
 
