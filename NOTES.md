@@ -30,7 +30,8 @@
   signal in the same instant is a paradox, even if what's sent doesn't depend on what was read.
 - A valued signal is present as soon as control reaches a `send`, even if the value has to wait.
 - A paradox names every signal on its cycle, including those that only code which might run would
-  test or read. A cycle that also waits for another cycle, or for work that was refused, isn't named.
+  test or read. A cycle that also waits for another cycle, or for work that was refused, isn't
+  named.
 - A name is an input or an output, never both, and a program can't emit an input.
 - Bad inputs, and at the first step any initial values that don't fit, are refused before the
   program runs. That refusal lists only those causes.

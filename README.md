@@ -121,7 +121,7 @@ the number of inputs and outputs. A small program steps in about a microsecond, 
   its value is the merge of them all.
 - The order of the emitters doesn't affect a presence. Nor does the order of the values affect their
   merge, if your `merge` is associative and commutative (engine/merging.stet, checked for Ints).
-- Two branches end once both have, in the stronger of their ways, whichever of them comes first.
+- Two branches side by side end once both have, and their order doesn't affect how.
 
 **Proved, of the circuit** (engine/circuit.stet):
 - It never guesses. A gate is decided only when its inputs force it, and the gates on a cycle can't
@@ -145,9 +145,9 @@ machine, which is changed afterward. To have the claim proved for your own types
 
 **Where the proofs stop.** They don't say that a program is turned into the right circuit: which
 code is reached or ruled out, which declaration of a signal a name stands for, what's remembered for
-the next instant, or what a refusal lists. Nor do they say that a whole step ends, or that two orders
-of a whole program give the same result. So these are **only tested,** by examples and on random
-programs, which use every combinator, can finish, and are given bad and repeated inputs:
+the next instant, or what a refusal lists. Nor do they say that a whole step ends, or that two
+orders of a whole program give the same result. So these are **only tested,** by examples and on
+random programs, which use every kind of piece, can finish, and get bad and repeated inputs:
 - Outputs, refusals and finishing match those of a separate, plain interpreter (tests/model.tests),
   down to which signals a paradox is blamed on. That covers scopes, variables and preemption.
 - Every branch sees the presence and the value that the caller is told.
