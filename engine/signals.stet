@@ -80,10 +80,10 @@ fn Instant.receive(edit self, inputs: [Signal<S, V>]) {
 }
 
 fn Instant.emit(edit self, signal: SignalId, go: Wire) {
-  require @nets[@net_of(signal)].is_open
   claim @net_in_scope(signal) is some(net) and net.emitters.has(go)
 
   edit net = @nets[@net_of(signal)]
+  if not net.is_open { panic("a signal is only emitted while its net is open") }
   net.emitted = @circuit.either(net.emitted, go)
   net.emitters = proof_only(net.emitters + [go])
 }
