@@ -99,7 +99,7 @@ fn Generator.statement(edit self, depth: Int, scope: Scope) -> Sample {
       body = @statement(inner, scope)
       :forever(if @one_in(2) { body } else { :sequence([body, :pause]) }, @pick(["p", "q"]))
     }
-    8 => :repeat(@rng.below(4), @statement(inner, scope))
+    8 => @repeat(inner, scope)
     9 => :abort(Abort {
       trigger: @condition(1, scope),
       body: @statement(inner, scope),
@@ -126,6 +126,21 @@ fn Generator.statement(edit self, depth: Int, scope: Scope) -> Sample {
       :with_variable(name, @expression(1, scope), @statement(depth, within))
     }
   }
+}
+
+// Some repeats have a count that they could never reach, and leave by an exit after a few passes.
+// Their longhand has a count that's only just too large, so the model can walk through every pass.
+fn Generator.repeat(edit self, depth: Int, scope: Scope) -> Sample {
+  passes: Size = @rng.below(if @one_in(3) { 8 } else { 4 })
+  body = @statement(depth, scope)
+  if @one_in(2) { return :repeat(passes, body) }
+  counted: Sample = :sequence([
+    :assign("pass", :compute(:add, [:variable("pass"), :constant(1)])),
+    :when(:decide(:above(passes), [:variable("pass")]), :exit("enough"), body),
+  ])
+
+  count: Size = if @is_longhand { passes + 3 } else { 1_000_000_000_000 }
+  :with_variable("pass", :constant(0), :trap("enough", :repeat(count, counted)))
 }
 
 // Uses one of the combinators that are made of other pieces.
