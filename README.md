@@ -109,9 +109,12 @@ machine is then unchanged, and you can step it again with other inputs.
 ## What's proved and what's tested
 
 A step turns the code that might run in its instant into a circuit, and lets that settle. Its time
-and memory grow with that code, which includes each pass of a `repeat` that might start, and with
-the number of inputs and outputs. A small program steps in about a microsecond, and a chain of
-100,000 dependent signals in under a tenth of a second.
+and memory grow with that code, and with the number of inputs and outputs. A small program steps in
+about a microsecond, and a chain of 100,000 dependent signals in about a tenth of a second.
+
+A `repeat` costs the passes that run and a few more, however large its count. Nested ones multiply.
+If more of its passes run than the step had unfolded, the step starts over with twice as many, so
+your functions may be asked the same thing several times.
 
 **Proved, of signals** (engine/instant.stet and its parts):
 - Every test of a signal gets the same answer. The signal is present only if one of its emitters is
@@ -129,7 +132,7 @@ the number of inputs and outputs. A small program steps in about a microsecond, 
   on. A gate that has been decided never changes.
 - The wire that's returned for a gate acts as that gate, even when none had to be added.
 - It settles as far as it can. A step only stops settling once no gate is forced and all the work
-  that's due has been done, or some of it has been refused.
+  that's due has been done, unless some of it has been refused or the step has to start over.
 - Two circuits with the same gates and answers settle to the same levels, in whatever order the
   gates were added and visited.
 

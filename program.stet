@@ -116,8 +116,8 @@ pub fn forever<S, V, A>(take body: Program<S, V, A>, take name: Text = "") -> Pr
   :forever(body, name)
 }
 
-// Runs the body a number of times, one pass after another. The passes may share an instant, and a
-// step takes time and memory for each pass that might start in it.
+// Runs the body a number of times, one pass after another. The passes may share an instant. A step
+// pays for those that run and not for the count, so to loop on data, give a large one and `exit`.
 pub fn repeat<S, V, A>(count: Size, take body: Program<S, V, A>) -> Program<S, V, A> {
   :repeat(count, body)
 }

@@ -136,6 +136,10 @@ fn Instant.run_forever(edit self, body: NodeId, name: Str, entry: Entry, go: Wir
   ends
 }
 
+// A count can be far more than the passes that will run. So only a few of those that might start
+// are unfolded, and then two more stand in for all the rest. Until control reaches them, they might
+// do just what the rest might. It takes two to show that one pass waits for the end of another. If
+// control does get there, it goes no further, and `react` tries again with more passes.
 fn Instant.run_repeat(
   edit self,
   node: NodeId,
@@ -150,7 +154,17 @@ fn Instant.run_repeat(
     passes_left = @memory.passes_left[node]
   }
 
+  var uncertain_passes = 0
   while passes_left > 0 and not @circuit.is_off(ends.finished) {
+    if not @circuit.is_on(ends.finished) {
+      if uncertain_passes == @lookahead.limit(node) and passes_left > 2 {
+        ends.finished = @schedule(ends.finished, :ask_for_passes(node))
+        passes_left = 2
+      }
+
+      uncertain_passes += 1
+    }
+
     passes_left -= 1
     pass = @visits.size
     @continue_with(edit ends, body)

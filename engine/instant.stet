@@ -13,6 +13,7 @@ import ../lockstep { Cause, Refusal, Rules, Signal }
 import ./circuit { Circuit, Level, Wire, is_at, is_known, off, on }
 import ./code { AbortNode, Code, NodeId, SignalId, Term, Test, VariableId }
 import ./ends { Ends }
+import ./lookahead { Lookahead }
 import ./merging { merge_of }
 import ./memory { Change, Memory, Past }
 
@@ -22,6 +23,7 @@ type Instant<S: Key + Copy + Owned + Shown, V: Copy + Owned, A: Equal + Copy + O
   code: read Code<S, V, A>,
   memory: read Memory<V>,
   rules: read Rules<S, V, A>,
+  lookahead: read Lookahead,
   circuit: Circuit = Circuit.new(),
   visits: List<Visit> = [],
   nets: List<Net> = [],
@@ -34,6 +36,8 @@ type Instant<S: Key + Copy + Owned + Shown, V: Copy + Owned, A: Equal + Copy + O
   jobs: Map<Wire, Job<A>> = Map(),
   // Each is the cause of a refusal if its wire goes on.
   faults: List<(Wire, Cause<S, A>)> = [],
+  // The repeats that have turned out to need more passes than were unfolded.
+  short_repeats: Set<NodeId> = Set(),
 }
   // A signal is only present if one of its emitters is reached, and only absent once all of them
   // have been ruled out. Whatever tests it is told the same.
@@ -63,31 +67,44 @@ pub fn react<S: Key + Copy + Owned + Shown, V: Copy + Owned, A: Equal + Copy + O
   inputs: [Signal<S, V>],
   rules: Rules<S, V, A>,
 ) -> Reaction<S, V> fails Refusal<S, A> {
-  var instant = Instant<S, V, A> { code, memory, rules }
-  if memory.phase == :unstarted { instant.check_initial_values() }
-  instant.receive(inputs)
-  instant.refuse_for(instant.reached_faults())
+  var lookahead = Lookahead.new()
+  loop {
+    var instant = Instant<S, V, A> { code, memory, rules, lookahead }
+    if memory.phase == :unstarted { instant.check_initial_values() }
+    instant.receive(inputs)
+    instant.refuse_for(instant.reached_faults())
 
-  for output in code.outputs { _ = instant.open_net(output, :resume) }
-  ends = match memory.phase {
-    :unstarted => instant.run(code.root(), :start, on)
-    :paused => instant.run(code.root(), :resume, on)
+    ends = instant.unfold_program()
+    instant.settle()
+    if instant.short_repeats.is_empty() {
+      instant.refuse_for(instant.reached_faults() + instant.paradoxes())
+      return Reaction { outputs: instant.outputs(), changes: instant.changes(ends) }
+    }
+
+    lookahead.raise(copy instant.short_repeats)
+  }
+}
+
+fn Instant.unfold_program(edit self) -> Ends {
+  for output in @code.outputs { _ = @open_net(output, :resume) }
+  ends = match @memory.phase {
+    :unstarted => @run(@code.root(), :start, on)
+    :paused => @run(@code.root(), :resume, on)
     :finished => Ends { finished: on }
   }
 
-  for output in code.outputs { instant.close_net(instant.net_of(output)) }
-  instant.settle()
-  instant.refuse_for(instant.reached_faults() + instant.paradoxes())
-  Reaction { outputs: instant.outputs(), changes: instant.changes(ends) }
+  for output in @code.outputs { @close_net(@net_of(output)) }
+  ends
 }
 
 fn Instant.settle(edit self) {
   require @nets.all(net => not net.is_open)
   proved require @circuit.asked.is_empty()
 
-  // It goes as far as it can. A job that's due is only left without an answer if it was refused.
+  // It goes as far as it can. A job that's due is only left without an answer if one was refused,
+  // or a repeat needs more passes.
   claim @circuit.is_settled()
-  claim if not @has_refused_job() {
+  claim if not @is_held_up() {
     every wire: Wire { not @circuit.is_waiting(wire) }
   }
 
@@ -99,7 +116,7 @@ fn Instant.settle(edit self) {
   }
 
   while @circuit.next_question() is some(question) {
-    invariant if not @has_refused_job() {
+    invariant if not @is_held_up() {
       every wire in @circuit.asked { is_known(@circuit.levels, wire) }
     }
 

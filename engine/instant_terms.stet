@@ -94,6 +94,7 @@ spec fn Instant.merge_of_operands(self, operands: [Operand], name: S) -> V? {
   merge_of(values, (a, b) => merge_pair(@rules, name, a, b))
 }
 
-spec fn Instant.has_refused_job(self) -> Bool {
-  any fault in @faults { fault.0 == on }
+// Whether a job was refused, or asked for passes that haven't been unfolded.
+spec fn Instant.is_held_up(self) -> Bool {
+  not @short_repeats.is_empty() or any fault in @faults { fault.0 == on }
 }

@@ -1,4 +1,4 @@
-// Works out values. Each call of the user's functions is a job, which is done once, when control
+// Works out values. Each call of the user's functions is a job, which is done when control
 // has reached it and its arguments are known. So those functions never see a guess.
 part of instant
 
@@ -15,6 +15,7 @@ type Job<A> =
   | decide(A, arguments: List<Cell>)
   | read_variable(VariableId, into: Cell)
   | assign(VariableId, Cell)
+  | ask_for_passes(repeat: NodeId)
 
 // Returns a term's value, which is ready only if control gets here.
 fn Instant.evaluate_alone(edit self, term: Term<V, A>, go: Wire) -> Operand {
@@ -75,8 +76,8 @@ fn Instant.content(self, cell: Cell) -> read V {
 fn Instant.contents(self, cells: [Cell]) -> List<V> { cells.map(cell => copy @content(cell)) }
 
 // Arranges to do a job if the trigger goes on, and returns a wire for its answer. The wire is off
-// if the trigger is. If the job is refused, the wire stays unknown, and so does all that depends on
-// it.
+// if the trigger is. If the job has no answer, the wire stays unknown, and so does all that depends
+// on it.
 fn Instant.schedule(edit self, trigger: Wire, take job: Job<A>) -> Wire {
   proved require @may_follow(job, trigger)
 
@@ -95,10 +96,10 @@ fn Instant.schedule(edit self, trigger: Wire, take job: Job<A>) -> Wire {
   }
 }
 
-// Returns the job's answer, or records a fault and returns none.
+// Returns the job's answer, or records why it has none.
 fn Instant.perform(edit self, job: Job<A>) -> Bool? {
   proved require @may_do(job, @circuit.levels)
-  claim if result is none or (old self).has_refused_job() { @has_refused_job() }
+  claim if result is none or (old self).is_held_up() { @is_held_up() }
 
   match job {
     :check_type(signal, cell) => {
@@ -125,6 +126,10 @@ fn Instant.perform(edit self, job: Job<A>) -> Bool? {
       @assigned[variable] = cell
       true
     }
+    :ask_for_passes(repeat) => {
+      _ = @short_repeats.add(repeat)
+      none
+    }
   }
 }
 
@@ -136,7 +141,7 @@ fn Instant.refuse_job(edit self, take cause: Cause<S, A>) -> Bool? {
 // Fills a net's cell, once each of its senders has either sent a value or been ruled out.
 fn Instant.merge(edit self, id: NetId) -> Bool? {
   proved require @may_do(:merge(id), @circuit.levels)
-  claim if result is none or (old self).has_refused_job() { @has_refused_job() }
+  claim if result is none or (old self).is_held_up() { @is_held_up() }
   spec net = (old @nets)[Int(id)]
   spec arrived = net.sent.filter(operand => is_at(old @circuit.levels, operand.ready, :high))
 

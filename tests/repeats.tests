@@ -1,20 +1,24 @@
 // A `repeat` with a very large count is how a program loops on data within one instant, so the
 // passes that never run mustn't cost anything.
 import lockstep {
-  Refusal, assign, emit, exit, parallel, pause, repeat, send, sequence, trap, wait_for, when,
-  with_variable,
+  Condition, Refusal, assign, emit, exit, nothing, parallel, pause, repeat, send, sequence, trap,
+  wait_for, when, with_variable,
 }
-import ./helpers { Sample, play }
+import ./helpers { Action, Name, Sample, play }
 
 const plenty = 1_000_000_000_000
 
+fn increase() -> Sample {
+  assign("count", :compute(:add, [:variable("count"), :constant(1)]))
+}
+
+fn is_above(limit: Int) -> Condition<Name, Int, Action> {
+  :decide(:above(limit), [:variable("count")])
+}
+
 // Adds one to `count` until it's above the limit, and then sends it as m.
 fn count_past(limit: Int) -> Sample {
-  body: Sample = sequence([
-    assign("count", :compute(:add, [:variable("count"), :constant(1)])),
-    when(:decide(:above(limit), [:variable("count")]), exit("done")),
-  ])
-
+  body: Sample = sequence([increase(), when(is_above(limit), exit("done"))])
   sequence([trap("done", repeat(plenty, body)), send(:m, :variable("count"))])
 }
 
@@ -42,4 +46,30 @@ test "a refusal or a paradox in a long repeat is reported" {
   expect play(repeat(plenty, when(:absent(:x), emit(:x))), "-") fails Refusal {
     causes: [:presence_paradox(:x)],
   }
+}
+
+// The pass that gets stuck waits for x. The next might test y, and the one after that might emit x.
+test "a paradox is blamed on a signal that only later passes would test" {
+  stuck_at = each(1..10)
+  body: Sample = sequence([
+    increase(),
+    when(
+      is_above(stuck_at),
+      sequence([emit(:x), when(:present(:y), nothing())]),
+      when(is_above(stuck_at - 1), when(:present(:x), nothing())),
+    ),
+  ])
+
+  looping: Sample = with_variable("count", :value(:n), repeat(plenty, body))
+  program: Sample = parallel([looping, send(:n, :constant(0)), when(:present(:x), emit(:y))])
+  expect play(program, "-") fails Refusal { causes: [:presence_paradox(:x), :presence_paradox(:y)] }
+}
+
+test "a repeat makes all its passes before anything after it runs, or its signals are read" {
+  count = each(0..40)
+  ones: Sample = when(:absent(:x), repeat(count, send(:m, :constant(1))))
+  early: Sample =
+    when(:decide(:above(count - 1), [:value(:m)]), emit(:y), send(:n, :compute(:crash, [])))
+  expect play(parallel([sequence([ones, emit(:z)]), early]), "-")
+    == if count == 0 { "y,z end" } else { "y,z,m={count} end" }
 }
