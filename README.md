@@ -136,8 +136,10 @@ your functions may be asked the same thing several times.
 - Two circuits with the same gates and answers settle to the same levels, in whatever order the
   gates were added and visited.
 
-**Proved, of a machine** (lockstep.stet):
+**Proved, of a machine** (lockstep.stet and engine/instant.stet):
 - `Machine.new` never accepts a program whose branches race on a variable.
+- A step never succeeds while work is still due, or if it reaches a fault that the engine has noted,
+  such as a loop that didn't pause. Noting the faults, and finding paradoxes, are only tested.
 - A refused step leaves the machine exactly as it was.
 
 Stet proves generic code for the types and rules that it's given. Here those are the demo's, Ints,

@@ -78,7 +78,7 @@ pub fn react<S: Key + Copy + Owned + Shown, V: Copy + Owned, A: Equal + Copy + O
     instant.settle()
     if instant.short_repeats.is_empty() {
       instant.refuse_for(instant.reached_faults() + instant.paradoxes())
-      return Reaction { outputs: instant.outputs(), changes: instant.changes(ends) }
+      return instant.reaction(ends)
     }
 
     lookahead.raise(copy instant.short_repeats)
@@ -139,10 +139,14 @@ fn Instant.add_fault(edit self, wire: Wire, take cause: Cause<S, A>) {
 }
 
 fn Instant.reached_faults(self) -> List<Cause<S, A>> {
+  claim result.is_empty() == not @has_reached_fault()
+
   @faults.filter(((wire, _)) => @circuit.is_on(wire)).map(((_, cause)) => cause)
 }
 
 fn Instant.refuse_for(self, take causes: List<Cause<S, A>>) fails Refusal<S, A> {
+  claim succeeds == (old causes).is_empty()
+
   if causes.is_empty() { return }
   causes.sort_by(cause => "{cause}")
 
@@ -156,6 +160,14 @@ fn Instant.refuse_for(self, take causes: List<Cause<S, A>>) fails Refusal<S, A> 
   }
 
   fail Refusal { causes: distinct }
+}
+
+fn Instant.reaction(self, ends: Ends) -> Reaction<S, V> {
+  // A step only succeeds if it has reached no fault, and has left no work undone.
+  proved require not @has_reached_fault(), @circuit.is_settled()
+  proved require every wire: Wire { not @circuit.is_waiting(wire) }
+
+  Reaction { outputs: @outputs(), changes: @changes(ends) }
 }
 
 fn Instant.changes(self, ends: Ends) -> List<Change<V>> {

@@ -98,3 +98,7 @@ spec fn Instant.merge_of_operands(self, operands: [Operand], name: S) -> V? {
 spec fn Instant.is_held_up(self) -> Bool {
   not @short_repeats.is_empty() or any fault in @faults { fault.0 == on }
 }
+
+spec fn Instant.has_reached_fault(self) -> Bool {
+  any fault in @faults { is_at(@circuit.levels, fault.0, :high) }
+}
