@@ -18,11 +18,76 @@ prints() {
   [ "$printed" = "$1" ] || { printf 'expected:\n%s\nprinted:\n%s\n' "$1" "$printed"; exit 1; }
 }
 
-prints 'sequence([emit(1), pause])' <<'END'
-import local/lockstep { Program, emit, pause, sequence }
+# Writes out one of README.md's examples.
+example() {
+  awk -v wanted="$1" '/^```/ { inside = /stet/ && ++count == wanted; next } inside' "$package/README.md"
+}
+
+example 1 | prints '[]
+[]
+[flag(dispense)]'
+
+example 2 | prints '[valued(damage, 11), flag(flee)]'
+
+# Every kind of piece can be printed, compared and kept as JSON, and failures can be printed.
+prints 'compute("add", [constant("a \"b\""), value(x), previous_value(x), variable("v")])
+all_of([present(x), absent(x), any_of([was_present(x), negated(decide("odd", [value(x)]))])])
+Abort { trigger: present(x), body: pause, handler: emit(x), from: this_instant, strength: weak }
+parallel([pause, emit(x), send(x, value(x)), sequence([])])
+when(present(x), pause, emit(x))
+forever(pause, "main")
+repeat(3, pause)
+abort(Abort { trigger: present(x), body: pause, handler: emit(x), from: this_instant, strength: weak })
+suspend(present(x), pause)
+trap("t", exit("t"))
+with_signals([flag(x), valued(y, "")], pause)
+with_variable("v", value(x), assign("v", value(y)))
+true
+x is used where it isn'\''t declared
+y isn'\''t an input' <<'END'
+import json { Json }
+import local/lockstep { Abort, Condition, Expression, Machine, Program }
+
+type Name = x | y
+type Sample = Program<Name, Text, Text>
+data Saved is Json { programs: List<Sample> }
 
 fn main() {
-  program: Program<Int, Int, Int> = sequence([emit(1), pause()])
-  Console.print("{program}")
+  expression: Expression<Name, Text, Text> =
+    :compute("add", [:constant("a \"b\""), :value(:x), :previous_value(:x), :variable("v")])
+
+  condition: Condition<Name, Text, Text> = :all_of([
+    :present(:x),
+    :absent(:x),
+    :any_of([:was_present(:x), :negated(:decide("odd", [:value(:x)]))]),
+  ])
+
+  abort = Abort<Name, Text, Text> {
+    trigger: :present(:x),
+    body: :pause,
+    handler: :emit(:x),
+    from: :this_instant,
+    strength: :weak,
+  }
+
+  programs: List<Sample> = [
+    :parallel([:pause, :emit(:x), :send(:x, :value(:x)), :sequence([])]),
+    :when(:present(:x), :pause, :emit(:x)),
+    :forever(:pause, "main"),
+    :repeat(3, :pause),
+    :abort(abort),
+    :suspend(:present(:x), :pause),
+    :trap("t", :exit("t")),
+    :with_signals([:flag(:x), :valued(:y, "")], :pause),
+    :with_variable("v", :value(:x), :assign("v", :value(:y))),
+  ]
+
+  Console.print("{expression}\n{condition}\n{abort}")
+  for program in programs { Console.print("{program}") }
+  Console.print("{json.decode<Saved>(json.encode_deep(Saved { programs })).programs == programs}")
+
+  _ = Machine.new(programs[0], [], []) catch mistake { Console.print("{mistake}") }
+  var machine = Machine.new(programs[2], [], [])
+  _ = machine.step([:flag(:y)]) catch refusal { Console.print("{refusal}") }
 }
 END
