@@ -28,8 +28,9 @@ fn main() {
 ```
 
 demo/main.stet is a larger example, a microwave oven. A program is plain data, which you can
-compare, print or keep in a JSON record. A machine is a value too, so you can copy one to make many,
-or to go back to an earlier instant.
+compare or keep in a JSON record. To print one, or a signal that holds a string or a list, call its
+`text()`. A machine is a value too, so you can copy one to make many, or to go back to an earlier
+instant.
 
 ## The pieces
 

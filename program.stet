@@ -41,7 +41,7 @@ pub type Condition<S, V, A> =
   | all_of(List<Condition<S, V, A>>)
   | any_of(List<Condition<S, V, A>>)
 
-// A program is plain data, which can be copied, compared, printed and taken apart. Each case is
+// A program is plain data, which can be copied, compared, saved and taken apart. Each case is
 // described at the function of the same name.
 pub type Program<S, V, A> =
   | pause
@@ -74,6 +74,15 @@ pub type From = this_instant | next_instant
 
 // Whether a body still runs in the instant when it's aborted, which it does if the abort is weak.
 pub type Strength = strong | weak
+
+// Prints a program as Stet prints any variant. Another package can't interpolate one, since it
+// holds strings and lists. This isn't a line for Shown, because formats would then refuse to save
+// it.
+pub fn Program.text<S: Shown, V: Shown, A: Shown>(self) -> Text { "{self}" }
+pub fn Abort.text<S: Shown, V: Shown, A: Shown>(self) -> Text { "{self}" }
+pub fn Condition.text<S: Shown, V: Shown, A: Shown>(self) -> Text { "{self}" }
+pub fn Expression.text<S: Shown, V: Shown, A: Shown>(self) -> Text { "{self}" }
+pub fn Signal.text<S: Shown, V: Shown>(self) -> Text { "{self}" }
 
 // Finishes at once.
 pub fn nothing<S, V, A>() -> Program<S, V, A> { :sequence([]) }

@@ -20,7 +20,8 @@ prints() {
 
 # Writes out one of README.md's examples.
 example() {
-  awk -v wanted="$1" '/^```/ { inside = /stet/ && ++count == wanted; next } inside' "$package/README.md"
+  awk -v wanted="$1" '/^```/ { inside = /stet/ && ++count == wanted; next } inside' \
+    "$package/README.md"
 }
 
 example 1 | prints '[]
@@ -29,7 +30,7 @@ example 1 | prints '[]
 
 example 2 | prints '[valued(damage, 11), flag(flee)]'
 
-# Every kind of piece can be printed, compared and kept as JSON, and failures can be printed.
+# Every kind of piece can be printed, compared and saved, and failures can be printed.
 prints 'compute("add", [constant("a \"b\""), value(x), previous_value(x), variable("v")])
 all_of([present(x), absent(x), any_of([was_present(x), negated(decide("odd", [value(x)]))])])
 Abort { trigger: present(x), body: pause, handler: emit(x), from: this_instant, strength: weak }
@@ -42,15 +43,18 @@ suspend(present(x), pause)
 trap("t", exit("t"))
 with_signals([flag(x), valued(y, "")], pause)
 with_variable("v", value(x), assign("v", value(y)))
+valued(y, "a")
+true
 true
 x is used where it isn'\''t declared
 y isn'\''t an input' <<'END'
+import bytes { Bytes }
 import json { Json }
-import local/lockstep { Abort, Condition, Expression, Machine, Program }
+import local/lockstep { Abort, Condition, Expression, Machine, Program, Signal }
 
 type Name = x | y
 type Sample = Program<Name, Text, Text>
-data Saved is Json { programs: List<Sample> }
+data Saved is Json, Bytes { programs: List<Sample> }
 
 fn main() {
   expression: Expression<Name, Text, Text> =
@@ -82,9 +86,15 @@ fn main() {
     :with_variable("v", :value(:x), :assign("v", :value(:y))),
   ]
 
-  Console.print("{expression}\n{condition}\n{abort}")
-  for program in programs { Console.print("{program}") }
-  Console.print("{json.decode<Saved>(json.encode_deep(Saved { programs })).programs == programs}")
+  Console.print("{expression.text()}\n{condition.text()}\n{abort.text()}")
+  for program in programs { Console.print(program.text()) }
+  Console.print(Signal<Name, Text>.valued(:y, "a").text())
+
+  saved = Saved { programs }
+  var encoded = List<u8>()
+  bytes.encode_deep_to(saved, edit encoded)
+  Console.print("{bytes.try_decode<Saved>(encoded) == saved}")
+  Console.print("{json.decode<Saved>(json.encode_deep(saved)) == saved}")
 
   _ = Machine.new(programs[0], [], []) catch mistake { Console.print("{mistake}") }
   var machine = Machine.new(programs[2], [], [])
