@@ -35,6 +35,21 @@ fn blames_a_ring() -> Bool {
   false
 }
 
+// All of these print alike, so their causes can't be told apart by their messages.
+type Enemy { number: Int }
+
+Enemy is Shown {
+  fn text(self) -> Text { "an enemy" }
+}
+
+fn refuses_inputs_that_print_alike() -> Bool {
+  program: Program<Enemy, Int, Text> = pause()
+  inputs = List.filled_by(10 * size, number => Signal<Enemy, Int>.flag(Enemy { number }))
+  var machine = Machine.new(program, [], []) catch _ { return false }
+  _ = machine.step(inputs) catch refusal { return refusal.causes.size == inputs.size }
+  false
+}
+
 fn add(_signal: Int, a: Int, b: Int) -> Int? { a + b }
 
 fn merges_many_values() -> Bool {
@@ -113,6 +128,7 @@ fn steps_a_crowd() -> Bool {
 fn main() {
   timed("a chain of 100,000 signals in one instant", settles_a_chain)
   timed("a paradox through 100,001 signals", blames_a_ring)
+  timed("1,000,000 bad inputs that print alike", refuses_inputs_that_print_alike)
   timed("10 instants of 100,000 senders", merges_many_values)
   timed("100,000 instants of a sequence", walks_a_long_sequence)
   timed("1,000 nested aborts", nests_deeply)
