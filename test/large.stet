@@ -50,6 +50,27 @@ fn refuses_inputs_that_print_alike() -> Bool {
   false
 }
 
+fn is_positive(_enemy: Enemy, value: Int) -> Bool { value > 0 }
+
+// Each of the other ways in which a signal can be to blame.
+fn blames_signals_that_print_alike(kind: Int) -> Bool {
+  enemies = List.filled_by(3 * size, number => Enemy { number })
+  program: Program<Enemy, Int, Text> = parallel(enemies.map(enemy => match kind {
+    0 => when(:absent(enemy), send(enemy, :constant(1)))
+    1 => send(enemy, :value(enemy))
+    2 => send(enemy, :constant(0))
+    else => repeat(2, send(enemy, :constant(1)))
+  }))
+
+  outputs = enemies.map(enemy => Signal<Enemy, Int>.valued(enemy, 1))
+  var machine = Machine.new(program, [], outputs) catch _ { return false }
+  _ = machine.step([], lockstep.Rules { fits: is_positive }) catch refusal {
+    return refusal.causes.size == enemies.size
+  }
+
+  false
+}
+
 fn add(_signal: Int, a: Int, b: Int) -> Int? { a + b }
 
 fn merges_many_values() -> Bool {
@@ -129,6 +150,10 @@ fn main() {
   timed("a chain of 100,000 signals in one instant", settles_a_chain)
   timed("a paradox through 100,001 signals", blames_a_ring)
   timed("1,000,000 bad inputs that print alike", refuses_inputs_that_print_alike)
+  for kind in 0..4 {
+    timed("300,000 other causes that print alike", () => blames_signals_that_print_alike(kind))
+  }
+
   timed("10 instants of 100,000 senders", merges_many_values)
   timed("100,000 instants of a sequence", walks_a_long_sequence)
   timed("1,000 nested aborts", nests_deeply)
