@@ -144,22 +144,29 @@ fn Instant.reached_faults(self) -> List<Cause<S, A>> {
   @faults.filter(((wire, _)) => @circuit.is_on(wire)).map(((_, cause)) => cause)
 }
 
-fn Instant.refuse_for(self, take causes: List<Cause<S, A>>) fails Refusal<S, A> {
-  claim succeeds == (old causes).is_empty()
+fn Instant.refuse_for(self, causes: [Cause<S, A>]) fails Refusal<S, A> {
+  claim succeeds == causes.is_empty()
 
   if causes.is_empty() { return }
-  causes.sort_by(cause => "{cause}")
 
-  // Different causes can have the same message, and then equal ones needn't be next to each other.
-  var distinct = List<Cause<S, A>>()
-  for tied in causes.chunks_by(cause => "{cause}") {
-    first = distinct.size
-    for cause in tied {
-      if not distinct[first..].has(cause) { distinct.push(cause) }
-    }
+  // Different causes can have the same message, and an action can't be a key. So each group is
+  // searched, and only those of actions that print alike can be long.
+  var groups = Map<(Text, S?), List<Cause<S, A>>>()
+  for cause in causes {
+    groups.get_or_insert(("{cause}", signal_of(cause)), []).push_unique(cause)
   }
 
-  fail Refusal { causes: distinct }
+  var entries = groups.entry_list()
+  entries.sort_by(entry => entry.key.0[..])
+  fail Refusal { causes: entries.flat_map(entry => entry.value) }
+}
+
+fn signal_of<S: Copy + Owned, A>(cause: Cause<S, A>) -> S? {
+  match cause {
+    :presence_paradox(signal) | :value_paradox(signal) | :not_an_input(signal) => signal
+    :wrong_type(signal) | :collision(signal) => signal
+    :instant_loop(_) | :action_refused(_) => none
+  }
 }
 
 fn Instant.reaction(self, ends: Ends) -> Reaction<S, V> {
