@@ -84,6 +84,11 @@ fn Generator.tangle(edit self) -> Sample {
 
 fn Generator.one_in(edit self, count: Int) -> Bool { @rng.below(count) == 0 }
 
+// The number of parts in a list, which is now and then none or one.
+fn Generator.length(edit self) -> Size {
+  if @one_in(8) { @rng.below(2) } else { 2 + @rng.below(3) }
+}
+
 fn Generator.pick<T: Copy + Owned>(edit self, choices: [T]) -> T {
   choices[@rng.below(choices.size)]
 }
@@ -92,7 +97,7 @@ fn Generator.statement(edit self, depth: Int, scope: Scope) -> Sample {
   if depth == 0 or @one_in(8) { return @simple_statement(scope) }
   inner = depth - 1
   match @rng.below(16) {
-    0..=3 => :sequence(List.filled_by(2 + @rng.below(3), _ => @statement(inner, scope)))
+    0..=3 => :sequence(List.filled_by(@length(), _ => @statement(inner, scope)))
     4 | 5 => @parallel(inner, scope)
     6 => :when(@condition(2, scope), @statement(inner, scope), @statement(inner, scope))
     7 => {
@@ -162,7 +167,7 @@ fn Generator.combinator(edit self, depth: Int, scope: Scope) -> Sample {
 
 // Each variable that could be assigned either goes to one branch, or is only read by all of them.
 fn Generator.parallel(edit self, depth: Int, scope: Scope) -> Sample {
-  count = 2 + @rng.below(2)
+  count = min(@length(), 3)
   if @is_careless {
     return :parallel(List.filled_by(count, _ => @statement(depth, scope)))
   }
@@ -216,8 +221,8 @@ fn Generator.condition(edit self, depth: Int, scope: Scope) -> Condition<Name, I
     4 => :was_present(signal)
     5 => :decide(:above(@rng.below(4)), [@expression(1, scope)])
     6 => :negated(@condition(depth - 1, scope))
-    7 => :all_of([@condition(depth - 1, scope), @condition(depth - 1, scope)])
-    else => :any_of([@condition(depth - 1, scope), @condition(depth - 1, scope)])
+    7 => :all_of(List.filled_by(@length(), _ => @condition(depth - 1, scope)))
+    else => :any_of(List.filled_by(@length(), _ => @condition(depth - 1, scope)))
   }
 }
 
