@@ -4,10 +4,21 @@
 - **Which loops "would restart endlessly"?** Once a loop can test data, that can't be decided in
   general. A step is refused as soon as one pass of a `forever` starts and finishes in the same
   instant, even if a variable would have ended the loop a few passes later. `repeat` has a count,
-  so it may make many passes in one instant, and is the way to write such a loop.
+  so it may make many passes in one instant, and is the way to write such a loop. The alternative
+  is to let a `forever` run up to a limit that the caller gives.
+- **Should a refusal for such a loop list other causes too?** It does. The loop stops after its one
+  pass, and the rest of the instant is worked out as if nothing more came of it. So a signal that a
+  later pass, or the code after the loop, would have emitted counts as absent. Your functions may be
+  called on that basis, and may add causes that go away once the loop is mended. The alternative is
+  to list only the loop, which would hide the causes that have nothing to do with it.
 - **Is the order of a refusal's causes part of the result?** They're sorted by their messages. If
   your `Shown` gives two signals or actions the same text, nothing is left to sort those by, so
-  reordering branches can swap them. The causes themselves stay the same.
+  reordering branches can swap them. The causes themselves stay the same, and so does the refusal's
+  text. Many different actions that print alike also take quadratic time to list. The alternative is
+  to require that signals and actions are `Ordered`.
+- **How deep may a program nest?** There's no limit but the stack. With an ordinary one, 30,000
+  levels work, and 100,000 nested parallels make `Machine.new` panic. Building a sequence or a
+  parallel from one list avoids that. The alternative is a fixed limit, with a `Mistake` for it.
 
 ## Rules that must always hold
 1. Within an instant, all my branches see the same presence and the same value for a signal.

@@ -28,9 +28,9 @@ fn main() {
 ```
 
 demo/main.stet is a larger example, a microwave oven. A program is plain data, which you can
-compare or keep in a JSON record. To print one, or a signal that holds a string or a list, call its
-`text()`. A machine is a value too, so you can copy one to make many, or to go back to an earlier
-instant.
+compare or keep in a JSON record, up to JSON's limit of some 250 levels. To print one, or a signal
+that holds a string or a list, call its `text()`. A machine is a value too, so you can copy one to
+make many, or to go back to an earlier instant.
 
 ## The pieces
 
@@ -155,7 +155,8 @@ the next instant, or what a refusal lists. Nor do they say that a whole step end
 orders of a whole program give the same result. So these are **only tested,** by examples and on
 random programs, which use every kind of piece, can finish, and get bad and repeated inputs:
 - Outputs, refusals and finishing match those of a separate, plain interpreter (tests/model.tests),
-  down to which signals a paradox is blamed on. That covers scopes, variables and preemption.
+  down to which signals a paradox is blamed on. That covers scopes, variables, preemption, and the
+  passes of a `repeat` that aren't unfolded.
 - Every branch sees the presence and the value that the caller is told.
 - Reordering branches or inputs changes neither the outputs nor the refusals.
 - A strong abort or a suspension silences its body, and a weak abort or an exit changes none of the
