@@ -1,29 +1,22 @@
 # Notes
 
 ## Open questions about the spec
-- **Which loops "would restart endlessly"?** Once a loop can test data, that can't be decided in
-  general. A step is refused as soon as one pass of a `forever` starts and finishes in the same
-  instant, even if a variable would have ended the loop a few passes later. `repeat` has a count,
-  so it may make many passes in one instant, and is the way to write such a loop. The alternative
-  is to let a `forever` run up to a limit that the caller gives.
-- **Should a refusal for such a loop list other causes too?** It does. The loop stops after its one
-  pass, and the rest of the instant is worked out as if nothing more came of it. So a signal that a
-  later pass, or the code after the loop, would have emitted counts as absent. Your functions may be
-  called on that basis, and may add causes that go away once the loop is mended. The alternative is
-  to list only the loop, which would hide the causes that have nothing to do with it.
-- **Is the order of a refusal's causes part of the result?** They're sorted by their messages. If
-  your `Shown` gives two signals or actions the same text, nothing is left to sort those by, so
-  reordering branches can swap them. The causes themselves stay the same, and so does the refusal's
-  text. Many different actions that print alike also take quadratic time to list. The alternative is
-  to require that signals and actions are `Ordered`.
-- **How deep may a program nest?** There's no limit but the stack. With an ordinary one, 30,000
-  levels work, and 100,000 nested parallels make `Machine.new` panic. Building a sequence or a
-  parallel from one list avoids that. The alternative is a fixed limit, with a `Mistake` for it.
+- **Should a restore check variables?** The ticket has `fits` check signals, and lets well-formed
+  damage go unnoticed. So a variable that was damaged into another value is restored as it is. If
+  your functions panic on that value, or a `repeat` with a huge count loops on it, a later step does
+  too, as it would had an input supplied the value. The alternative is a check of variables in
+  `Rules`. Until then, keep a checksum with a save that you don't trust.
+- **How should names that print alike be told apart?** A snapshot can't list the whole program's
+  names, and a name can only be compared or printed. So the inputs, the outputs and the live signals
+  are compared exactly, and other local signals by how they print. Renaming one of those throughout,
+  to a name that prints alike, isn't noticed. Changing how a name prints makes a different program.
+  The alternative is to require that names have a binary format.
 
 ## Rules that must always hold
 1. Within an instant, all my branches see the same presence and the same value for a signal.
 2. A signal is never taken as absent while something could still emit it, and I never read a value
-   that is missing one of the instant's emissions.
+   that is missing one of the instant's emissions. The only exception is in a step that's refused
+   for an endless loop, as described below.
 3. Reordering my parallel branches changes nothing, as long as my merge is associative and
    commutative.
 4. A step never guesses and never spins. If it can't go on, it tells me why, and if it can go on
@@ -33,8 +26,22 @@
    abort or an exit lets the instant's work finish first.
 7. A local signal or variable is seen only inside its scope, and starts afresh each time that the
    scope is entered.
+8. A machine restored from a snapshot of the same program gives exactly the outputs, refusals and
+   finish that the saved machine would have given, on any later inputs.
+9. No snapshot, however damaged, makes a restore or a later step crash, spin or break another of
+   these rules.
+10. A restore that is refused leaves my machine exactly as it was.
 
 ## Other rules that a user would notice
+- A step is refused as soon as one pass of a `forever` starts and finishes in the same instant, even
+  if a variable would have ended the loop later. A `repeat` may make many passes in one instant.
+- That refusal may list causes that follow from it. The loop stops after its one pass, so a signal
+  that a later pass, or the code after the loop, would have emitted counts as absent, and your
+  functions may be called on that basis.
+- A refusal's causes are sorted by their messages. Those with the same message have no promised
+  order, and many different actions that print alike take quadratic time to list.
+- Nesting is limited only by the stack. With an ordinary one, 30,000 levels work, and 100,000 nested
+  parallels make `Machine.new` panic.
 - Nothing is assumed about code that might not run. So `when(:present(x), emit(x), emit(x))` is a
   paradox, though both paths emit x.
 - A sequence waits for each value that it reads. So reading a signal's value and then sending that
@@ -49,3 +56,17 @@
 - `Machine.new` reports the first mistake that it meets, so with several, which one that is depends
   on the program's order.
 - `fits` isn't asked about variables, or about the values in the middle of a merge.
+- A finished machine has nothing live, so all of a program's finished machines give equal snapshots.
+  Restoring one still has `fits` check the initial values.
+- An input or an output is live from the first step, so a restored one keeps its old initial value
+  even if it was never sent.
+- A repeat remembers all the passes that it has started, even beyond a lowered count, so they still
+  count if it's saved again and the count is raised.
+- Programs are compared as they're written. The names of traps, loops and variables count, and
+  `:absent(s)` isn't `:negated(:present(s))`. In a variable's initial value, only the constants and
+  actions may be retuned.
+- A snapshot is damaged if it has a branch finished that can never finish, or has got past such a
+  step of a sequence. That's judged from the pieces alone, as if any condition could go either way
+  and any repeat could have had any count. Whether branches are in step with each other isn't judged.
+- If `fits` rejects several values, a restore names the first saved one, or else the first initial
+  one, in the order of their declarations.
