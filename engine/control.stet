@@ -10,8 +10,8 @@ type Visit {
   node: NodeId,
   paused: Wire = off,
   end: Size = 0,
-  // If this starts a pass of a `repeat`, the number of passes that come after it.
-  passes_after: Size? = none,
+  // If this starts a pass of a `repeat`, which one it is, counting from 1.
+  pass_number: Size? = none,
   // The nets of the signals that the node declares.
   nets: List<NetId> = [],
 }
@@ -151,7 +151,7 @@ fn Instant.run_repeat(
   var ends = Ends { finished: go }, passes_left = count
   if entry == :resume {
     ends = @run(body, :resume, go)
-    passes_left = @memory.passes_left[node]
+    passes_left = count - @memory.passes_started[node]
   }
 
   var uncertain_passes = 0
@@ -168,7 +168,7 @@ fn Instant.run_repeat(
     passes_left -= 1
     pass = @visits.size
     @continue_with(edit ends, body)
-    @visits[pass].passes_after = passes_left
+    @visits[pass].pass_number = count - passes_left
   }
 
   ends

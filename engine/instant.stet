@@ -194,8 +194,8 @@ fn Instant.keep_paused(self, from: Size, to: Size, parent: NodeId?, edit changes
     visit = @visits[at]
     if @is_set(visit.paused) {
       changes.push(:paused(visit.node, parent))
-      if visit.passes_after is some(count) and parent is some(repeat) {
-        changes.push(:passes_left(repeat, count))
+      if visit.pass_number is some(count) and parent is some(repeat) {
+        changes.push(:passes_started(repeat, count))
       }
 
       for net in visit.nets { changes.push(@remember(net)) }

@@ -12,8 +12,8 @@ pub data Past<V> { was_present: Bool = false, value: V? = none }
 pub type Memory<V: Copy + Owned> {
   pub readonly phase: Phase = :unstarted,
   pub readonly paused_children: SideTable<NodeId, List<NodeId>>,
-  // For a `repeat`, the number of passes that haven't started.
-  pub readonly passes_left: SideTable<NodeId, Size>,
+  // For a `repeat`, this includes the pass that's under way.
+  pub readonly passes_started: SideTable<NodeId, Size>,
   pub readonly signals: SideTable<SignalId, Past<V>>,
   pub readonly variables: SideTable<VariableId, V?>,
 }
@@ -23,7 +23,7 @@ pub type Change<V> =
   | phase(Phase)
   // A parent's change comes before its children's, which are in the program's order.
   | paused(NodeId, parent: NodeId?)
-  | passes_left(NodeId, Size)
+  | passes_started(NodeId, Size)
   | signal(SignalId, Past<V>)
   | variable(VariableId, V)
 
@@ -32,7 +32,7 @@ pub fn Memory.new<V: Copy + Owned, S: Key + Copy + Owned, A: Copy + Owned>(
 ) -> Memory<V> {
   Memory {
     paused_children: SideTable.filled(code.nodes, []),
-    passes_left: SideTable.filled(code.nodes, 0),
+    passes_started: SideTable.filled(code.nodes, 0),
     signals: SideTable.filled(code.signals, Past<V> {}),
     variables: SideTable.filled(code.variables, none),
   }
@@ -45,7 +45,7 @@ pub fn Memory.apply(edit self, take change: Change<V>) {
       @paused_children[node].clear()
       if parent is some(id) { @paused_children[id].push(node) }
     }
-    :passes_left(node, count) => @passes_left[node] = count
+    :passes_started(node, count) => @passes_started[node] = count
     :signal(signal, past) => @signals[signal] = past
     :variable(variable, value) => @variables[variable] = value
   }
