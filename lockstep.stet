@@ -4,12 +4,13 @@
 // and outputs, and call `step` once for each instant.
 pub module
 
-part program, problems, rules
+part program, problems, rules, snapshot
 
 import ./engine/code { Code }
 import ./engine/instant
 import ./engine/memory { Memory }
 import ./engine/races
+import ./engine/saving
 
 // A program and the point that it has reached. A copy runs on by itself, and shares the program, so
 // copy one machine to make many that behave alike, or to go back to an earlier instant.
@@ -48,3 +49,7 @@ pub fn Machine.step(
 
 // Whether the program has run to its end. Further steps are allowed, and emit nothing.
 pub fn Machine.is_finished(self) -> Bool { @memory.phase == :finished }
+
+// Returns the point that the machine has reached, without its program. Machines that are at the
+// same point with the same live data give equal snapshots.
+pub fn Machine.snapshot(self) -> Snapshot<S, V> { saving.save(@code.value, @memory) }

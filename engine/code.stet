@@ -1,7 +1,9 @@
-// Checks a program, and turns it into numbered nodes whose names have been resolved.
+// Checks a program, and turns it into numbered nodes whose names have been resolved. Snapshots hold
+// these numbers, so existing saves depend on how they're given out.
 part code_terms
 
 import ../lockstep { Condition, Expression, From, Mistake, Program, Signal, Strength }
+import ./fingerprint { fingerprint_of }
 import ./races { clash, condition_reads, expression_reads, is_race_free, keep_apart, touches }
 
 pub type NodeId = index of Code.nodes
@@ -55,13 +57,17 @@ pub type Term<V, A> =
 pub data Code<S: Key + Copy + Owned, V: Copy + Owned, A: Copy + Owned> {
   // Each node comes after its children, so the last is the whole program.
   nodes: List<Node<V, A>> = [],
+  // The inputs come first, and then the outputs.
   signals: List<Signal<S, V>> = [],
   variables: List<Text> = [],
+  // The body of each `with_variable`, and the variable that it declares.
+  variable_scopes: Map<NodeId, VariableId> = Map(),
   inputs: Map<S, SignalId> = Map(),
   outputs: List<SignalId> = [],
+  fingerprint: Text = "",
 }
 
-pub fn Code.new(
+pub fn Code.new<S: Key + Copy + Owned + Shown, V: Copy + Owned, A: Copy + Owned>(
   program: Program<S, V, A>,
   inputs: [Signal<S, V>],
   outputs: [Signal<S, V>],
@@ -73,10 +79,18 @@ pub fn Code.new(
   for at, input in inputs { compiler.code.inputs[input.id()] = ids[at] }
   compiler.code.outputs.extend(ids[inputs.size..])
   _ = compiler.compile(program)
+  compiler.code.fingerprint = fingerprint_of(program, inputs, outputs)
   compiler.code
 }
 
 pub fn Code.root(self) -> NodeId { NodeId(@nodes.size - 1) }
+
+pub fn Code.interface_size(self) -> Size { @inputs.size + @outputs.size }
+
+// The names of the inputs and then the outputs.
+pub fn Code.interface(self) -> List<S> {
+  @signals[..@interface_size()].map(signal => copy signal.id())
+}
 
 type Compiler<S: Key + Copy + Owned, V: Copy + Owned, A: Copy + Owned> {
   code: Code<S, V, A>,
@@ -138,6 +152,7 @@ fn Compiler.compile(edit self, program: Program<S, V, A>) -> NodeId fails Mistak
       @variables.get_or_insert(name, []).push(id)
       compiled = @compile(body)
       _ = @variables.get_or_insert(name, []).pop()
+      @code.variable_scopes[compiled] = id
       :sequence([setup, compiled])
     }
     :assign(name, value) => :assign(@use_variable(name, is_assignment: true), @compile_term(value))

@@ -53,7 +53,19 @@ pub fn start(program: Sample) -> Machine<Name, Int, Action> {
 // is its signals with commas between them, as in a,i=3, or - if there are none. A final "end" means
 // that the program has finished.
 pub fn play(program: Sample, script: Str) -> Text {
-  var machine = start(program), words = List<Text>()
+  var machine = start(program)
+  play_on(edit machine, script)
+}
+
+// Returns a machine that has been through a script.
+pub fn after(program: Sample, script: Str) -> Machine<Name, Int, Action> {
+  var machine = start(program)
+  _ = play_on(edit machine, script)
+  machine
+}
+
+pub fn play_on(edit machine: Machine<Name, Int, Action>, script: Str) -> Text {
+  var words = List<Text>()
   for word in script.words() {
     emitted =
       machine.step(if word == "-" { [] } else { word.split(',').map(parse_signal) }, rules())
