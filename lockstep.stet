@@ -10,6 +10,7 @@ import ./engine/code { Code }
 import ./engine/instant
 import ./engine/memory { Memory }
 import ./engine/races
+import ./engine/restoring
 import ./engine/saving
 
 // A program and the point that it has reached. A copy runs on by itself, and shares the program, so
@@ -53,3 +54,12 @@ pub fn Machine.is_finished(self) -> Bool { @memory.phase == :finished }
 // Returns the point that the machine has reached, without its program. Machines that are at the
 // same point with the same live data give equal snapshots.
 pub fn Machine.snapshot(self) -> Snapshot<S, V> { saving.save(@code.value, @memory) }
+
+// Puts the machine at a snapshot's point, in place of the one that it had reached, and runs no
+// instant. Its program may have other constants, initial values, actions and repeat counts than the
+// saved one had. If this fails, the machine is unchanged.
+pub fn Machine.restore(edit self, snapshot: Snapshot<S, V>) fails RestoreRefusal<S> {
+  claim if fails { identical(self, old self) }
+
+  @memory = restoring.load(@code.value, snapshot)
+}

@@ -1,4 +1,4 @@
-// The ways in which a program or a step can be refused.
+// The ways in which a program, a step or a restore can be refused.
 part of lockstep
 
 // Something that's wrong with a program whatever its inputs are, which `Machine.new` fails with.
@@ -66,6 +66,23 @@ pub Cause<S: Shown, A: Shown> is Shown {
       :wrong_type(signal) => "{signal} was given the wrong type of value"
       :collision(signal) => "{signal} was sent values that can't be merged"
       :action_refused(action) => "the action {action} was refused"
+    }
+  }
+}
+
+// What `Machine.restore` fails with. It looks for them in this order.
+pub type RestoreRefusal<S> =
+  // The programs differ in more than their constants, initial values, actions and repeat counts.
+  | different_program
+  // The program can't be paused where the snapshot says, or the live data isn't what's in scope
+  // there.
+  | damaged
+
+pub RestoreRefusal<S: Shown> is Shown {
+  fn text(self) -> Text {
+    match self {
+      :different_program => "the snapshot is from a different program"
+      :damaged => "the snapshot is damaged"
     }
   }
 }

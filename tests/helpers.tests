@@ -95,3 +95,16 @@ pub type Outcome = emitted(List<Signal<Name, Int>>) | refused(List<Cause<Name, A
 pub fn attempt(edit machine: Machine<Name, Int, Action>, supplied: [Signal<Name, Int>]) -> Outcome {
   :emitted(machine.step(supplied, rules()) catch refusal { return :refused(refusal.causes) })
 }
+
+// Returns a new machine for a program, at the point that another has reached.
+pub fn restored(program: Sample, saved: Machine<Name, Int, Action>) -> Machine<Name, Int, Action> {
+  var machine = start(program)
+  machine.restore(saved.snapshot())
+  machine
+}
+
+// Plays a script on such a machine.
+pub fn resume(program: Sample, saved: Machine<Name, Int, Action>, script: Str) -> Text {
+  var machine = restored(program, saved)
+  play_on(edit machine, script)
+}

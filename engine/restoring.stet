@@ -1,0 +1,77 @@
+// Turns a snapshot into a machine's memory. It trusts nothing in the snapshot, since a step relies
+// on the memory being one that the program could have left.
+import ../lockstep { LiveData, RestoreRefusal, Signal, Snapshot }
+import ./code { Code, SignalId, VariableId }
+import ./live { Live }
+import ./memory { Memory, Past }
+import ./pausing { changes_to_pause_at }
+
+pub fn load<S: Key + Copy + Owned + Shown, V: Copy + Owned, A: Copy + Owned>(
+  code: Code<S, V, A>,
+  snapshot: Snapshot<S, V>,
+) -> Memory<V> fails RestoreRefusal<S> {
+  if snapshot.fingerprint != code.fingerprint or snapshot.interface != code.interface() {
+    fail :different_program
+  }
+
+  var memory = Memory<V>.new(code)
+  match snapshot.point {
+    :unstarted => {}
+    :running(saved) => {
+      for change in take (changes_to_pause_at(code, saved.pauses) else fail :damaged) {
+        memory.apply(change)
+      }
+
+      load_live_data(code, saved, edit memory)
+    }
+    :finished => memory.apply(:phase(:finished))
+  }
+
+  memory
+}
+
+// Fills in a memory that has its pauses already.
+fn load_live_data<S: Key + Copy + Owned + Shown, V: Copy + Owned, A: Copy + Owned>(
+  code: Code<S, V, A>,
+  saved: LiveData<S, V>,
+  edit memory: Memory<V>,
+) fails RestoreRefusal<S> {
+  live = Live.of(code, memory)
+  has_just_what_is_live = saved.pauses == live.pauses.map(id => Size(id))
+    and saved.repeats.map(repeat => repeat.id) == live.repeats.map(id => Size(id))
+    and saved.signals.map(signal => signal.id) == live.signals.map(id => Size(id))
+    and saved.variables.map(variable => variable.id) == live.variables.map(id => Size(id))
+
+  if not has_just_what_is_live { fail :damaged }
+
+  for at, id in live.signals {
+    entry = saved.signals[at]
+    value = value_for(code.signals[id], entry.signal)
+    memory.apply(:signal(id, Past { was_present: entry.was_present, value }))
+  }
+
+  // There may be more passes than the count, if that has been retuned.
+  for at, id in live.repeats {
+    if saved.repeats[at].passes_started == 0 { fail :damaged }
+    memory.apply(:passes_started(id, saved.repeats[at].passes_started))
+  }
+
+  for at, id in live.variables { memory.apply(:variable(id, saved.variables[at].value)) }
+}
+
+// Returns a saved signal's value, or none for a flag, if it's the signal that was declared.
+fn value_for<S: Key + Copy + Owned + Shown, V: Copy + Owned>(
+  declared: Signal<S, V>,
+  saved: Signal<S, V>,
+) -> V? fails RestoreRefusal<S> {
+  if saved.id() != declared.id() {
+    // The fingerprint would have noticed any other change of name.
+    fail if "{saved.id()}" == "{declared.id()}" { :different_program } else { :damaged }
+  }
+
+  match (declared, saved) {
+    (:flag(_), :flag(_)) => none
+    (:valued(_, _), :valued(_, value)) => value
+    else => fail :damaged
+  }
+}
