@@ -26,7 +26,7 @@ pub type Node<V, A> =
   | repeat(Size, NodeId)
   | abort(AbortNode<V, A>)
   | suspend(Test<V, A>, NodeId)
-  | trap(NodeId)
+  | trap(NodeId, has_exit: Bool)
   | exit(traps_passed: Size)
   | with_signals(List<SignalId>, NodeId)
   | assign(VariableId, Term<V, A>)
@@ -98,6 +98,8 @@ type Compiler<S: Key + Copy + Owned, V: Copy + Owned, A: Copy + Owned> {
   signals: Map<S, List<SignalId>> = Map(),
   variables: Map<Text, List<VariableId>> = Map(),
   traps: List<Text> = [],
+  // The positions of those traps that an exit has been found for.
+  exited_traps: Set<Size> = Set(),
   // Every use of a variable in the code that has been compiled so far.
   uses: List<Use> = [],
 }
@@ -131,12 +133,13 @@ fn Compiler.compile(edit self, program: Program<S, V, A>) -> NodeId fails Mistak
       @traps.push(label)
       compiled = @compile(body)
       _ = @traps.pop()
-      :trap(compiled)
+      :trap(compiled, has_exit: @exited_traps.swap_remove(@traps.size))
     }
     :exit(label) => {
       at = @traps.find_last_where(other => other == label)
         else fail Mistake<S>.exit_outside_trap(label)
 
+      @exited_traps.add(at)
       :exit(@traps.size - 1 - at)
     }
     :with_signals(signals, body) => {

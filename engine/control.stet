@@ -56,7 +56,7 @@ fn Instant.run(edit self, node: NodeId, entry: Entry, go: Wire) -> Ends {
       :start => @run(body, :start, go)
       :resume => @resume_suspend(test, body, go)
     }
-    :trap(body) => @run(body, entry, go).caught(edit @circuit)
+    :trap(body, _) => @run(body, entry, go).caught(edit @circuit)
     :exit(traps_passed) => Ends.of_exit(traps_passed, go)
     :with_signals(signals, body) => {
       @visits[visit].nets = signals.map(signal => @open_net(signal, entry))
@@ -151,7 +151,9 @@ fn Instant.run_repeat(
   var ends = Ends { finished: go }, passes_left = count
   if entry == :resume {
     ends = @run(body, :resume, go)
-    passes_left = count - @memory.passes_started[node]
+
+    // A restored repeat may have started more passes than its count. This one is then its last.
+    passes_left = max(count - @memory.passes_started[node], 0)
   }
 
   var uncertain_passes = 0

@@ -20,16 +20,57 @@ pub fn changes_to_pause_at<S: Key + Copy + Owned, V: Copy + Owned, A: Copy + Own
     if children(node).any(child => is_running[child]) { is_running[id] = true }
   }
 
+  can_finish = finishing(code)
   var changes: List<Change<V>> = [:phase(:paused), :paused(code.root(), none)]
   for at in reverse 0..code.nodes.size {
     id = NodeId(at)
     if not is_running[id] { continue }
     running = children(code.nodes[id]).filter(child => is_running[child])
-    if running.size > 1 and code.nodes[id] is not :parallel(_) { return none }
+    if not can_pause_in(code.nodes[id], running, can_finish) { return none }
     for child in running { changes.push(:paused(child, id)) }
   }
 
   changes
+}
+
+// Whether a node can end an instant with just these of its children running, which are in order.
+fn can_pause_in<V, A>(
+  node: Node<V, A>,
+  running: [NodeId],
+  can_finish: SideTable<NodeId, Bool>,
+) -> Bool {
+  match node {
+    :pause => true
+    :sequence(steps) =>
+      running is [current] and steps.all(step => step >= current or can_finish[step])
+    // Every branch that can't finish has to be among them.
+    :parallel(branches) => {
+      branches.count(branch => not can_finish[branch])
+        == running.count(branch => not can_finish[branch])
+    }
+    else => running.size == 1
+  }
+}
+
+// Whether each node might finish by itself, if its conditions went the right way. A repeat always
+// might, since the saved program may have had a count of 0.
+fn finishing<S: Key + Copy + Owned, V: Copy + Owned, A: Copy + Owned>(
+  code: Code<S, V, A>,
+) -> SideTable<NodeId, Bool> {
+  var can_finish = SideTable<NodeId, Bool>.new()
+  for node in code.nodes {
+    can_finish.push(match node {
+      :pause | :emit(_) | :send(_, _) | :assign(_, _) | :repeat(_, _) => true
+      :forever(_, _) | :exit(_) => false
+      :sequence(parts) | :parallel(parts) => parts.all(part => can_finish[part])
+      :when(_, then, otherwise) => can_finish[then] or can_finish[otherwise]
+      :abort(abort) => can_finish[abort.body] or can_finish[abort.handler]
+      :suspend(_, body) | :with_signals(_, body) => can_finish[body]
+      :trap(body, has_exit) => has_exit or can_finish[body]
+    })
+  }
+
+  can_finish
 }
 
 fn children<V, A>(node: Node<V, A>) -> List<NodeId> {
@@ -38,7 +79,7 @@ fn children<V, A>(node: Node<V, A>) -> List<NodeId> {
     :sequence(parts) | :parallel(parts) => parts
     :when(_, then, otherwise) => [then, otherwise]
     :abort(abort) => [abort.body, abort.handler]
-    :forever(body, _) | :repeat(_, body) | :suspend(_, body) | :trap(body) => [body]
+    :forever(body, _) | :repeat(_, body) | :suspend(_, body) | :trap(body, _) => [body]
     :with_signals(_, body) => [body]
   }
 }
