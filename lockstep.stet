@@ -57,9 +57,10 @@ pub fn Machine.snapshot(self) -> Snapshot<S, V> { saving.save(@code.value, @memo
 
 // Puts the machine at a snapshot's point, in place of the one that it had reached, and runs no
 // instant. Its program may have other constants, initial values, actions and repeat counts than the
-// saved one had. If this fails, the machine is unchanged.
-pub fn Machine.restore(edit self, snapshot: Snapshot<S, V>) fails RestoreRefusal<S> {
+// saved one had. Of the rules, it only calls `fits`. If this fails, the machine is unchanged.
+pub fn Machine.restore(edit self, snapshot: Snapshot<S, V>, rules: Rules<S, V, A> = Rules {})
+    fails RestoreRefusal<S> {
   claim if fails { identical(self, old self) }
 
-  @memory = restoring.load(@code.value, snapshot)
+  @memory = restoring.load(@code.value, snapshot, rules)
 }

@@ -77,12 +77,15 @@ pub type RestoreRefusal<S> =
   // The program can't be paused where the snapshot says, or the live data isn't what's in scope
   // there.
   | damaged
+  // `Rules.fits` rejected the signal's saved value, or its initial value in the receiving program.
+  | wrong_type(S)
 
 pub RestoreRefusal<S: Shown> is Shown {
   fn text(self) -> Text {
     match self {
       :different_program => "the snapshot is from a different program"
       :damaged => "the snapshot is damaged"
+      :wrong_type(signal) => "the saved or initial value of {signal} is of the wrong type"
     }
   }
 }

@@ -1,6 +1,6 @@
 // Turns a snapshot into a machine's memory. It trusts nothing in the snapshot, since a step relies
 // on the memory being one that the program could have left.
-import ../lockstep { LiveData, RestoreRefusal, Signal, Snapshot }
+import ../lockstep { LiveData, RestoreRefusal, Rules, Signal, Snapshot }
 import ./code { Code, SignalId, VariableId }
 import ./live { Live }
 import ./memory { Memory, Past }
@@ -9,6 +9,7 @@ import ./pausing { changes_to_pause_at }
 pub fn load<S: Key + Copy + Owned + Shown, V: Copy + Owned, A: Copy + Owned>(
   code: Code<S, V, A>,
   snapshot: Snapshot<S, V>,
+  rules: Rules<S, V, A>,
 ) -> Memory<V> fails RestoreRefusal<S> {
   if snapshot.fingerprint != code.fingerprint or snapshot.interface != code.interface() {
     fail :different_program
@@ -23,11 +24,22 @@ pub fn load<S: Key + Copy + Owned + Shown, V: Copy + Owned, A: Copy + Owned>(
       }
 
       load_live_data(code, saved, edit memory)
+      for entry in saved.signals { check_value(entry.signal, rules) }
     }
     :finished => memory.apply(:phase(:finished))
   }
 
+  // The first step checks the initial values, and a machine that has started won't take it.
+  if snapshot.point is not :unstarted {
+    for signal in code.signals { check_value(signal, rules) }
+  }
+
   memory
+}
+
+fn check_value<S: Copy + Owned, V, A>(signal: Signal<S, V>, rules: Rules<S, V, A>)
+    fails RestoreRefusal<S> {
+  if signal is :valued(name, value) and not rules.fits(name, value) { fail :wrong_type(name) }
 }
 
 // Fills in a memory that has its pauses already.

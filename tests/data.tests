@@ -28,6 +28,13 @@ test "failures read as sentences" {
   refusal = Refusal<Name, Action> { causes: [:instant_loop("poll"), :presence_paradox(:x)] }
   expect "{refusal}"
     == "the loop poll would restart without pausing; whether x is present depends on itself"
+
+  refusals: List<lockstep.RestoreRefusal<Name>> = [:different_program, :damaged, :wrong_type(:m)]
+  expect refusals.map(each_one => "{each_one}") == [
+    "the snapshot is from a different program",
+    "the snapshot is damaged",
+    "the saved or initial value of m is of the wrong type",
+  ]
 }
 
 type Motor { number: Int }

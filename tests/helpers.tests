@@ -99,7 +99,7 @@ pub fn attempt(edit machine: Machine<Name, Int, Action>, supplied: [Signal<Name,
 // Returns a new machine for a program, at the point that another has reached.
 pub fn restored(program: Sample, saved: Machine<Name, Int, Action>) -> Machine<Name, Int, Action> {
   var machine = start(program)
-  machine.restore(saved.snapshot())
+  machine.restore(saved.snapshot(), rules())
   machine
 }
 

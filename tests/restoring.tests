@@ -3,7 +3,7 @@ import lockstep {
   Machine, Program, emit, forever, parallel, pause, send, sequence, suspend, when, with_signals,
 }
 import ./generator { Generator }
-import ./helpers { Sample, after, attempt, play_on, restored, resume, start }
+import ./helpers { Sample, after, attempt, play_on, restored, resume, rules, start }
 
 test "inputs keep their previous instant" {
   body: Sample =
@@ -49,7 +49,7 @@ test "a restored machine does just what the saved one would have" (seed: u32) {
     var saved = start(program), used = start(program), fresh = start(program)
     for instant in 0..12 {
       _ = attempt(edit used, generator.inputs())
-      used.restore(saved.snapshot())
+      used.restore(saved.snapshot(), rules())
       if instant % 6 == 2 { fresh = restored(program, saved) }
       expect used.snapshot() == saved.snapshot() and used.is_finished() == saved.is_finished()
 
