@@ -1,9 +1,10 @@
 // A slow, plain interpreter that's written from the specification, and shares no code with the
 // engine. It walks the whole program again and again, learning a few facts about the signals each
 // time, until a walk teaches it nothing. Its state is the program that remains to be run.
-import lockstep { Abort, Cause, Condition, Expression, Signal }
+import lockstep { Abort, Cause, Condition, Expression, Machine, Signal }
 import ./generator { Generator }
 import ./helpers { Action, Name, Outcome, Sample, attempt, inputs, outputs, rules, start }
+import ./patches { patched, patched_signals, under_way }
 
 // The ways for a program to end an instant. The exits follow these two, innermost first.
 const finished = 0
@@ -140,7 +141,8 @@ fn Walk.run(edit self, program: Sample, place: Place) -> Ending {
       if pass.rest is not none and pass.ways.has(finished) { @faults.add(:instant_loop(name)) }
       pass.without(finished).wrapped(rest => :sequence([rest, program]))
     }
-    :repeat(count, body) => @run(:sequence(List.filled(count, body)), place)
+    :repeat(0, _) => ended(finished, place.needs)
+    :repeat(count, body) => @run(:sequence([body, :repeat(count - 1, body)]), place)
     :abort(abort) => @run_abort(abort, place)
     :suspend(condition, body) => @run(body, place).wrapped(rest => {
       :sequence([wait_until(:negated(condition)), :suspend(condition, rest)])
@@ -161,7 +163,9 @@ fn Walk.run(edit self, program: Sample, place: Place) -> Ending {
       @variables.push((name, answer.value))
       inner = @run(body, place.at(0, answer.needs))
       (_, last) = @variables.pop() else panic("it was pushed")
-      inner.wrapped(rest => :with_variable(name, :constant(last else panic("it was set")), rest))
+      inner.wrapped(
+        rest => :with_variable(name, :constant(last else panic("it was set")), under_way(rest))
+      )
     }
   }
 }
@@ -219,7 +223,7 @@ fn Walk.run_scope(edit self, signals: [Signal<Name, Int>], body: Sample, place: 
     remembered.grow_by(if @facts.presence.get(binding.id) == true { 2 } else { 1 }, latest)
   }
 
-  ending.wrapped(rest => :with_signals(remembered, rest))
+  ending.wrapped(rest => :with_signals(remembered, under_way(rest)))
 }
 
 fn Facts.signal(self, id: Id) -> Signal<Name, Int> {
@@ -415,6 +419,29 @@ test "the engine agrees with the model on random programs" (seed: u32) {
     (program, longhand) = generator.program_in_both_forms()
     var machine = start(program), model = Model.new(longhand)
     for _ in 0..8 {
+      supplied = generator.inputs()
+      expect attempt(edit machine, supplied) == model.step(supplied)
+      expect machine.is_finished() == model.is_finished
+    }
+  }
+}
+
+// The model needs no snapshot, since a patch applies to the program that remains.
+test "they agree after a save is restored into a retuned program" (seed: u32) {
+  var generator = Generator.new(seed)
+  for round in 0..10 {
+    (program, longhand) = generator.program_in_both_forms()
+    var machine = start(program), model = Model.new(longhand)
+    for instant in 0..8 {
+      if instant == round / 2 {
+        passes = round % 5 - 2
+        snapshot = machine.snapshot()
+        machine =
+          Machine.new(patched(program, passes), patched_signals(inputs), patched_signals(outputs))
+        machine.restore(snapshot, rules())
+        model.remaining = patched(model.remaining, passes)
+      }
+
       supplied = generator.inputs()
       expect attempt(edit machine, supplied) == model.step(supplied)
       expect machine.is_finished() == model.is_finished
