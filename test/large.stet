@@ -1,5 +1,6 @@
 // Runs programs that are far larger than the tests' ones. An engine that took quadratic time would
 // need hours for them.
+import json { Json }
 import lockstep {
   Machine, Program, Signal, abort, assign, emit, exit, forever, parallel, pause, repeat, restart_on,
   send, sequence, sustain, trap, wait_for, when, with_variable,
@@ -146,6 +147,39 @@ fn steps_a_crowd() -> Bool {
   emitted == 1000 * 100
 }
 
+data Saved is Json { snapshot: lockstep.Snapshot<Int, Int> }
+
+// Saves a machine after some instants, and restores it into a new one. Returns that and the size of
+// the JSON.
+fn reloaded(program: Large, instants: Int) -> (Machine<Int, Int, Text>, Size) {
+  var saved = Machine.new(program, [], flags(1)), machine = Machine.new(program, [], flags(1))
+  for _ in 0..instants { _ = saved.step([]) }
+  text = json.encode(Saved { snapshot: saved.snapshot() })
+  machine.restore(json.decode<Saved>(text).snapshot)
+  (machine, text.size)
+}
+
+fn saves_a_long_sequence() -> Bool {
+  step: Large = sequence([emit(0), pause()])
+  (restored, json_size) = reloaded(sequence(List.filled(size, step)), size / 2)
+  var machine = restored, emitted = 0
+  while not machine.is_finished() { emitted += machine.step([]).size }
+  json_size < 1000 and emitted == size / 2
+}
+
+fn saves_a_nested_pause(depth: Size) -> Bool {
+  var program: Large = pause()
+  for _ in 0..depth { program = parallel([program]) }
+  var machine = reloaded(program, 1).0
+  not machine.is_finished() and machine.step([]) == [] and machine.is_finished()
+}
+
+fn saves_many_branches() -> Bool {
+  scope: Large = lockstep.with_signals([:valued(1, 0)], repeat(2, pause()))
+  var machine = reloaded(parallel(List.filled(size, with_variable("v", :constant(0), scope))), 2).0
+  not machine.is_finished() and machine.step([]) == [] and machine.is_finished()
+}
+
 fn main() {
   timed("a chain of 100,000 signals in one instant", settles_a_chain)
   timed("a paradox through 100,001 signals", blames_a_ring)
@@ -160,4 +194,7 @@ fn main() {
   timed("20,000 passes of a loop, beside 1,000 idle ones", loops_beside_idle_loops)
   timed("a chain of 10,000 loops in one instant", loops_one_after_another)
   timed("300 instants of 1,000 small machines", steps_a_crowd)
+  timed("a save halfway through 100,000 steps", saves_a_long_sequence)
+  timed("a save inside 1,000 parallels", () => saves_a_nested_pause(1000))
+  timed("a save of 100,000 branches with live data", saves_many_branches)
 }

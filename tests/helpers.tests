@@ -1,5 +1,6 @@
 // The signals that the examples share, and a short way to write a run.
-import lockstep { Cause, Machine, Program, Rules, Signal }
+import json { Json }
+import lockstep { Cause, Machine, Program, Rules, Signal, Snapshot }
 
 // Only a scope can declare s. The last three are for generated programs to report what they see.
 pub type Name = a | b | c | i | x | y | z | m | n | single | s | saw_x | missed_x | read_m
@@ -96,10 +97,17 @@ pub fn attempt(edit machine: Machine<Name, Int, Action>, supplied: [Signal<Name,
   :emitted(machine.step(supplied, rules()) catch refusal { return :refused(refusal.causes) })
 }
 
+data Saved is Json { snapshot: Snapshot<Name, Int> }
+
+// Returns a machine's snapshot, once it has been written and read back.
+pub fn through_json(machine: Machine<Name, Int, Action>) -> Snapshot<Name, Int> {
+  json.decode<Saved>(json.encode(Saved { snapshot: machine.snapshot() })).snapshot
+}
+
 // Returns a new machine for a program, at the point that another has reached.
 pub fn restored(program: Sample, saved: Machine<Name, Int, Action>) -> Machine<Name, Int, Action> {
   var machine = start(program)
-  machine.restore(saved.snapshot(), rules())
+  machine.restore(through_json(saved), rules())
   machine
 }
 

@@ -5,6 +5,7 @@ import lockstep {
 }
 import ./helpers {
   Action, Name, Sample, after, inputs, outputs, play_on, restored, resume, rules, start,
+  through_json,
 }
 
 fn sending(count: Size, constant: Int, last: [Sample] = [:emit(:x)]) -> Sample {
@@ -69,7 +70,7 @@ fn refusal_by(
 ) -> lockstep.RestoreRefusal<Name>? {
   for _ in 0..2 { _ = receiver.step([]) }
   var untouched = copy receiver
-  snapshot = saved().snapshot()
+  snapshot = through_json(saved())
   receiver.restore(snapshot, checks) catch refusal {
     expect play_on(edit receiver, "- - - - -") == play_on(edit untouched, "- - - - -")
     return refusal
