@@ -61,6 +61,8 @@ pub fn Machine.snapshot(self) -> Snapshot<S, V> { saving.save(@code.value, @memo
 pub fn Machine.restore(edit self, snapshot: Snapshot<S, V>, rules: Rules<S, V, A> = Rules {})
     fails RestoreRefusal<S> {
   claim if fails { identical(self, old self) }
+  claim identical(@code, old @code)
+  claim if succeeds { @is_finished() == (snapshot.point is :finished) }
 
   @memory = restoring.load(@code.value, snapshot, rules)
 }

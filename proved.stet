@@ -1,6 +1,7 @@
 // This file is only here for its proofs. Stet proves a generic function for the types and the rules
-// that it's given, so this gives `step` the hardest types, and rules that could be any at all.
-import ./lockstep { Machine, Refusal, Rules, Signal }
+// that it's given, so this gives `step` and `restore` the hardest types, and rules that could be
+// any at all.
+import ./lockstep { Machine, Refusal, RestoreRefusal, Rules, Signal, Snapshot }
 
 pub data Name { group: Text, path: List<Int> }
 
@@ -30,6 +31,16 @@ pub fn step(
     fits: fits(_, _, tables.fitting),
     merge: merge(_, _, _, tables.merged),
   })
+}
+
+pub fn restore(
+  edit machine: Machine<Name, Value, Action>,
+  snapshot: Snapshot<Name, Value>,
+  tables: Tables,
+) fails RestoreRefusal<Name> {
+  claim if fails { identical(machine, old machine) }
+
+  machine.restore(snapshot, Rules { fits: fits(_, _, tables.fitting) })
 }
 
 fn look_up<T: Copy + Owned>(

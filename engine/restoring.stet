@@ -11,6 +11,23 @@ pub fn load<S: Key + Copy + Owned + Shown, V: Copy + Owned, A: Copy + Owned>(
   snapshot: Snapshot<S, V>,
   rules: Rules<S, V, A>,
 ) -> Memory<V> fails RestoreRefusal<S> {
+  // Another program's snapshot is always refused as that, whatever else is wrong with it.
+  claim if snapshot.fingerprint != code.fingerprint { fails :different_program }
+  claim if succeeds {
+    (result.phase == :unstarted) == (snapshot.point is :unstarted)
+  }
+
+  claim if succeeds { (result.phase == :finished) == (snapshot.point is :finished) }
+
+  // No value gets past the check, unless the first step is still to come.
+  claim if succeeds and snapshot.point is :running(saved) {
+    every entry in saved.signals { is_fitting(entry.signal, rules) }
+  }
+
+  claim if succeeds and result.phase != :unstarted {
+    every signal in code.signals { is_fitting(signal, rules) }
+  }
+
   if snapshot.fingerprint != code.fingerprint or snapshot.interface != code.interface() {
     fail :different_program
   }
@@ -39,7 +56,13 @@ pub fn load<S: Key + Copy + Owned + Shown, V: Copy + Owned, A: Copy + Owned>(
 
 fn check_value<S: Copy + Owned, V, A>(signal: Signal<S, V>, rules: Rules<S, V, A>)
     fails RestoreRefusal<S> {
-  if signal is :valued(name, value) and not rules.fits(name, value) { fail :wrong_type(name) }
+  if not is_fitting(signal, rules) { fail :wrong_type(signal.id()) }
+}
+
+fn is_fitting<S, V, A>(signal: Signal<S, V>, rules: Rules<S, V, A>) -> Bool {
+  claim if signal is :valued(name, value) { result == rules.fits(name, value) }
+
+  if signal is :valued(name, value) { rules.fits(name, value) } else { true }
 }
 
 // Fills in a memory that has its pauses already.
