@@ -66,7 +66,8 @@
   `:absent(s)` isn't `:negated(:present(s))`. In a variable's initial value, only the constants and
   actions may be retuned.
 - A snapshot is damaged if it has a branch finished that can never finish, or has got past such a
-  step of a sequence. That's judged from the pieces alone, as if any condition could go either way
-  and any repeat could have had any count. Whether branches are in step with each other isn't judged.
+  step of a sequence. That's judged from the pieces alone, as if any condition could go either way,
+  any exit or handler could be reached, and any repeat could have had any count. Whether branches
+  are in step with each other isn't judged.
 - If `fits` rejects several values, a restore names the first saved one, or else the first initial
   one, in the order of their declarations.

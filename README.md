@@ -93,6 +93,64 @@ fn main() {
 }
 ```
 
+## Saving and restoring
+
+`snapshot()` returns the point that a machine has reached, and `restore` puts a machine at that
+point, perhaps in a later run. A snapshot is plain data, which you can compare, or keep in your own
+JSON or binary record however deeply the program nests. It holds only what's live, and a fingerprint
+of the program. Restoring runs no instant, and leaves the machine's copies alone.
+
+```stet
+import json { Json }
+import local/lockstep { Machine, Program, Rules, Snapshot, emit, pause, repeat, send, sequence }
+
+type Name = shot | reload
+data SaveFile is Json { turret: Snapshot<Name, Int> }
+
+fn new_turret(shots: Size, damage: Int) -> Machine<Name, Int, Text> {
+  fire: Program<Name, Int, Text> = sequence([send(:shot, :constant(damage)), pause()])
+  program: Program<Name, Int, Text> = sequence([repeat(shots, fire), emit(:reload)])
+  Machine.new(program, inputs: [], outputs: [:valued(:shot, 0), :flag(:reload)])
+}
+
+fn fits(_signal: Name, damage: Int) -> Bool { damage >= 0 }
+
+fn main() {
+  rules = Rules<Name, Int, Text> { fits }
+  var turret = new_turret(shots: 5, damage: 10)
+  for _ in 0..3 { _ = turret.step([], rules) }
+  text = json.encode(SaveFile { turret: turret.snapshot() })
+
+  // The game has been patched since it was saved. Three of the four shots have been fired.
+  var patched = new_turret(shots: 4, damage: 20)
+  patched.restore(json.decode<SaveFile>(text).turret, rules)
+  Console.print("{patched.step([], rules)}")  // [valued(shot, 20)]
+  Console.print("{patched.step([], rules)}")  // [flag(reload)]
+}
+```
+
+The receiving program may have other constants, initial values, actions and repeat counts.
+- Live signals and variables keep their saved values. New initial values apply to scopes that are
+  entered later, and throughout if the saved machine hadn't started.
+- A repeat that's under way counts the passes that it has started toward its new count. If those are
+  already enough, the current pass is its last.
+- Any other difference is refused: in the pieces, their names, or the inputs and outputs and their
+  order. The fingerprint takes signals' names as they print, so keep that the same too.
+- **Branches are matched by position, so a patch can't reorder them.** That's refused, unless they
+  differ only in what may be retuned, and then each takes the saved state of the one that was in its
+  place.
+
+`restore` fails with a `RestoreRefusal`, the first of these that applies. The machine is unchanged.
+
+| Refusal | Why |
+|-|-|
+| `different_program` | The programs differ in something that can't be retuned |
+| `damaged` | The program can't be paused at that point, or live data is missing or doesn't belong |
+| `wrong_type(s)` | Your `fits` rejected the signal's saved value or its initial one. For an unstarted snapshot, the first step checks instead |
+
+Damage that leaves a well-formed snapshot isn't noticed, such as another value in a variable. A
+snapshot takes time for what's live, and a restore for the whole program, as copying a machine does.
+
 ## Failures
 
 `Machine.new` fails with a `Mistake` for what's wrong on any input, such as an undeclared signal or
@@ -143,11 +201,19 @@ your functions may be asked the same thing several times.
   such as a loop that didn't pause. Noting the faults, and finding paradoxes, are only tested.
 - A refused step leaves the machine exactly as it was.
 
+**Proved, of a restore** (lockstep.stet and engine/restoring.stet):
+- A refused restore leaves the machine exactly as it was, and no restore changes its program.
+- A snapshot whose fingerprint isn't the machine's is refused as from a different program. Which
+  programs have the same fingerprint is only tested.
+- A restore only succeeds if `fits` accepts each signal's value in the snapshot and, unless the
+  snapshot is unstarted, each signal's initial value.
+- The machine is then finished if the snapshot says so, and not otherwise.
+
 Stet proves generic code for the types and rules that it's given. Here those are the demo's, Ints,
 and in proved.stet, recursive values that hold floats and Maps, with rules that answer from any
-table. For all other types, the compiler checks that working out an instant can only read the
-machine, which is changed afterward. To have the claim proved for your own types, write
-`claim if fails { identical(machine, old machine) }` on a function that calls `step`.
+table. For all other types, the compiler checks that working out an instant or a restore can only
+read the machine, which is changed afterward. To have the claim proved for your own types, write
+`claim if fails { identical(machine, old machine) }` on a function that calls `step` or `restore`.
 
 **Where the proofs stop.** They don't say that a program is turned into the right circuit: which
 code is reached or ruled out, which declaration of a signal a name stands for, what's remembered for
@@ -163,6 +229,10 @@ random programs, which use every kind of piece, can finish, and get bad and repe
   instant's work.
 - `Machine.new` refuses just those programs that have a mistake, and names one that they have
   (tests/mistakes.tests).
+- A snapshot is accepted by its own program, and the restored machine then does just what the saved
+  one would have (tests/restoring.tests). In a retuned program, it does what the interpreter does.
+- A damaged snapshot is refused, or gives a machine whose steps don't crash or hang
+  (tests/damage.tests and test/saved_oven.sh).
 
 **Checked at run time,** on every step, where a bug in the engine would panic:
 - A value never changes once it's known, so every reader gets the same one.

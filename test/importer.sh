@@ -30,6 +30,9 @@ example 1 | prints '[]
 
 example 2 | prints '[valued(damage, 11), flag(flee)]'
 
+example 3 | prints '[valued(shot, 20)]
+[flag(reload)]'
+
 # Every kind of piece can be printed, compared and saved, and failures can be printed.
 prints 'compute("add", [constant("a \"b\""), value(x), previous_value(x), variable("v")])
 all_of([present(x), absent(x), any_of([was_present(x), negated(decide("odd", [value(x)]))])])
