@@ -1,16 +1,13 @@
 # Notes
 
 ## Open questions about the spec
-- **Should a restore check variables?** The ticket has `fits` check signals, and lets well-formed
-  damage go unnoticed. So a variable that was damaged into another value is restored as it is. If
-  your functions panic on that value, or a `repeat` with a huge count loops on it, a later step does
-  too, as it would had an input supplied the value. The alternative is a check of variables in
-  `Rules`. Until then, keep a checksum with a save that you don't trust.
-- **How should names that print alike be told apart?** A snapshot can't list the whole program's
-  names, and a name can only be compared or printed. So the inputs, the outputs and the live signals
-  are compared exactly, and other local signals by how they print. Renaming one of those throughout,
-  to a name that prints alike, isn't noticed. Changing how a name prints makes a different program.
-  The alternative is to require that names have a binary format.
+- **Who wins a race when several bodies finish in the same instant?** The ticket doesn't say.
+  They're parallel branches, so by rule 3 the list's order can't decide. For now they all win: their
+  follow-ups run as parallel branches, and the race finishes once all of those have. So an answer
+  that comes just as the time runs out starts both follow-ups. If one of them could assign a
+  variable that another uses, their order would matter, so that step is refused with
+  `tie_on_variable`. The alternatives are to refuse every tie, or to exempt races from rule 3 and
+  let the first listed win.
 
 ## Rules that must always hold
 1. Within an instant, all my branches see the same presence and the same value for a signal.
@@ -29,8 +26,13 @@
 8. A machine restored from a snapshot of the same program gives exactly the outputs, refusals and
    finish that the saved machine would have given, on any later inputs.
 9. No snapshot, however damaged, makes a restore or a later step crash, spin or break another of
-   these rules.
+   these rules. That doesn't cover what my own functions or loops do with a variable's damaged
+   value.
 10. A restore that is refused leaves my machine exactly as it was.
+11. No follow-up in a race starts unless its own body has finished.
+12. Once a race is won, its bodies do nothing in any later instant, unless the race is started
+    again.
+13. A program or a save that worked with an earlier version of the package gives the same answers.
 
 ## Other rules that a user would notice
 - A step is refused as soon as one pass of a `forever` starts and finishes in the same instant, even
@@ -50,12 +52,22 @@
 - A paradox names every signal on its cycle, including those that only code which might run would
   test or read. A cycle that also waits for another cycle, or for work that was refused, isn't
   named.
+- A follow-up waits until every body of its race has ended the instant. So it's a paradox for it to
+  emit a signal that a body is waiting to learn about in that instant.
+- A race's follow-ups may use the same variables as each other and as its bodies. Whether tied ones
+  share a variable is judged from all of their code, whether or not it would run. None of them then
+  starts, and the refusal names each such variable.
 - A name is an input or an output, never both, and a program can't emit an input.
 - Bad inputs, and at the first step any initial values that don't fit, are refused before the
   program runs. That refusal lists only those causes.
 - `Machine.new` reports the first mistake that it meets, so with several, which one that is depends
   on the program's order.
 - `fits` isn't asked about variables, or about the values in the middle of a merge.
+- A restore doesn't check variables' values. One that was damaged into another value is restored as
+  it is, and a later step may panic in your functions, or loop in a huge `repeat`, because of it.
+- A restore compares the names of inputs, outputs and live signals exactly, and other local signals
+  by how they print. So renaming one of those throughout, to a name that prints alike, isn't
+  noticed, and changing how a name prints makes a different program.
 - A finished machine has nothing live, so all of a program's finished machines give equal snapshots.
   Restoring one still has `fits` check the initial values.
 - An input or an output is live from the first step, so a restored one keeps its old initial value
@@ -66,8 +78,10 @@
   `:absent(s)` isn't `:negated(:present(s))`. In a variable's initial value, only the constants and
   actions may be retuned.
 - A snapshot is damaged if it has a branch finished that can never finish, or has got past such a
-  step of a sequence. That's judged from the pieces alone, as if any condition could go either way,
-  any exit or handler could be reached, and any repeat could have had any count. Whether branches
-  are in step with each other isn't judged.
+  step of a sequence or such a body of a race. That's judged from the pieces alone, as if any
+  condition could go either way, any exit or handler could be reached, and any repeat could have had
+  any count. Whether branches are in step with each other isn't judged.
+- It's also damaged unless a running race has either all its bodies running, or only follow-ups that
+  could have started together.
 - If `fits` rejects several values, a restore names the first saved one, or else the first initial
   one, in the order of their declarations.

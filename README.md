@@ -148,8 +148,12 @@ The receiving program may have other constants, initial values, actions and repe
 | `damaged` | The program can't be paused at that point, or live data is missing or doesn't belong |
 | `wrong_type(s)` | Your `fits` rejected the signal's saved value or its initial one. For an unstarted snapshot, the first step checks instead |
 
-Damage that leaves a well-formed snapshot isn't noticed, such as another value in a variable. A
-snapshot takes time for what's live, and a restore for the whole program, as copying a machine does.
+Damage that leaves a well-formed snapshot isn't noticed, such as another value in a variable, and
+your own functions and loops are then given that value. **If you don't trust a save, keep a checksum
+with it,** and check that before you restore it.
+
+A snapshot takes time for what's live, and a restore for the whole program, as copying a machine
+does.
 
 ## Failures
 
