@@ -101,12 +101,14 @@ prints() {
   [ "$printed" = "$2" ] || { printf 'expected:\n%s\nprinted:\n%s\n' "$2" "$printed"; exit 1; }
 }
 
-prints resume 'heat lamp display=1s
+resumed='heat lamp display=1s
 beep display=ready
 beep
 beep
 -
 true'
+
+prints resume "$resumed"
 
 prints crowd 'under a second
 true'
@@ -117,3 +119,26 @@ the saved or initial value of start is of the wrong type
 the snapshot is damaged
 the snapshot is from a different program
 unreadable'
+
+# This save was written before the package had races.
+saved='{"oven": {
+  "fingerprint": "53a562bc7709138f940efa7fe7e7fed1e7ffe2352aec16c1e63f062d2ff4a84a",
+  "interface": ["start", "cancel", "door_open", "heat", "lamp", "beep", "display"],
+  "point": {"running": {
+    "pauses": [3, 22],
+    "repeats": [],
+    "signals": [
+      {"id": 0, "signal": {"valued": ["start", {"seconds": 3}]}, "was_present": false},
+      {"id": 1, "signal": {"flag": "cancel"}, "was_present": false},
+      {"id": 2, "signal": {"flag": "door_open"}, "was_present": true},
+      {"id": 3, "signal": {"flag": "heat"}, "was_present": false},
+      {"id": 4, "signal": {"flag": "lamp"}, "was_present": true},
+      {"id": 5, "signal": {"flag": "beep"}, "was_present": false},
+      {"id": 6, "signal": {"valued": ["display", {"seconds": 2}]}, "was_present": false},
+      {"id": 7, "signal": {"flag": "cooking"}, "was_present": false}
+    ],
+    "variables": [{"id": 0, "value": {"seconds": 1}}]
+  }}
+}}'
+
+prints resume "$resumed"
