@@ -59,6 +59,7 @@ pub type Program<S, V, A> =
   | with_signals(List<Signal<S, V>>, Program<S, V, A>)
   | with_variable(Text, Expression<S, V, A>, Program<S, V, A>)
   | assign(Text, Expression<S, V, A>)
+  | race(List<Contender<S, V, A>>)
 
 pub data Abort<S, V, A> {
   trigger: Condition<S, V, A>,
@@ -67,6 +68,8 @@ pub data Abort<S, V, A> {
   from: From,
   strength: Strength,
 }
+
+pub data Contender<S, V, A> { body: Program<S, V, A>, follow_up: Program<S, V, A> }
 
 // The first instant in which a condition is watched. Combinators default to the next one, so that
 // a loop reacts once to each occurrence of a signal.
@@ -80,6 +83,7 @@ pub type Strength = strong | weak
 // it.
 pub fn Program.text<S: Shown, V: Shown, A: Shown>(self) -> Text { "{self}" }
 pub fn Abort.text<S: Shown, V: Shown, A: Shown>(self) -> Text { "{self}" }
+pub fn Contender.text<S: Shown, V: Shown, A: Shown>(self) -> Text { "{self}" }
 pub fn Condition.text<S: Shown, V: Shown, A: Shown>(self) -> Text { "{self}" }
 pub fn Expression.text<S: Shown, V: Shown, A: Shown>(self) -> Text { "{self}" }
 pub fn Signal.text<S: Shown, V: Shown>(self) -> Text { "{self}" }
@@ -108,6 +112,24 @@ pub fn sequence<S, V, A>(take steps: List<Program<S, V, A>>) -> Program<S, V, A>
 // difference.
 pub fn parallel<S, V, A>(take branches: List<Program<S, V, A>>) -> Program<S, V, A> {
   :parallel(branches)
+}
+
+// Runs the bodies as parallel branches until one finishes. The others are stopped once they've done
+// that instant's work, and the winner's follow-up then starts in the same instant. If a body exits
+// from the race, no follow-up starts. Without contenders, this never finishes.
+//
+// The contenders' order makes no difference. So bodies that finish in the same instant all win, and
+// their follow-ups run as parallel branches.
+pub fn race<S, V, A>(take contenders: List<Contender<S, V, A>>) -> Program<S, V, A> {
+  :race(contenders)
+}
+
+// One entry in a `race`.
+pub fn contender<S, V, A>(
+  take body: Program<S, V, A>,
+  take follow_up: Program<S, V, A> = :sequence([]),
+) -> Contender<S, V, A> {
+  Contender { body, follow_up }
 }
 
 // Tests the condition in this instant, and runs one of the two programs.

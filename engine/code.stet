@@ -2,9 +2,10 @@
 // these numbers, so existing saves depend on how they're given out.
 part code_terms
 
-import ../lockstep { Condition, Expression, From, Mistake, Program, Signal, Strength }
+import ../lockstep { Condition, Contender, Expression, From, Mistake, Program, Signal, Strength }
 import ./fingerprint { fingerprint_of }
 import ./races { clash, condition_reads, expression_reads, is_race_free, keep_apart, touches }
+import ./usage { Usage, Use }
 
 pub type NodeId = index of Code.nodes
 
@@ -30,6 +31,7 @@ pub type Node<V, A> =
   | exit(traps_passed: Size)
   | with_signals(List<SignalId>, NodeId)
   | assign(VariableId, Term<V, A>)
+  | race(RaceNode)
 
 pub data AbortNode<V, A> {
   trigger: Test<V, A>,
@@ -38,6 +40,11 @@ pub data AbortNode<V, A> {
   from: From,
   strength: Strength,
 }
+
+// There's at least one body, and a follow-up for each. All the bodies come before the follow-ups.
+pub data RaceNode { bodies: List<NodeId>, follow_ups: List<NodeId> }
+
+pub fn RaceNode.is_follow_up(self, child: NodeId) -> Bool { child >= @follow_ups[0] }
 
 pub type Test<V, A> =
   | present(SignalId)
@@ -104,8 +111,6 @@ type Compiler<S: Key + Copy + Owned, V: Copy + Owned, A: Copy + Owned> {
   uses: List<Use> = [],
 }
 
-type Use { variable: VariableId, is_assignment: Bool }
-
 fn Compiler.compile(edit self, program: Program<S, V, A>) -> NodeId fails Mistake<S> {
   claim if succeeds { is_race_free(program) and @continues(old self) }
   claim if succeeds { @has_noted_program(program, old self) }
@@ -159,6 +164,9 @@ fn Compiler.compile(edit self, program: Program<S, V, A>) -> NodeId fails Mistak
       :sequence([setup, compiled])
     }
     :assign(name, value) => :assign(@use_variable(name, is_assignment: true), @compile_term(value))
+    // This halts, since a snapshot needs a pause to say where a branch is.
+    :race([]) => :forever(@add(:pause), "")
+    :race(contenders) => :race(@compile_race(contenders))
   }
 
   @add(node)
@@ -196,35 +204,45 @@ fn Compiler.compile_branches(edit self, branches: [Program<S, V, A>]) -> List<No
     every branch in branches { @has_noted_program(branch, old self) }
   }
 
-  var used = Set<VariableId>(), assigned = Set<VariableId>(), compiled = List<NodeId>()
+  var usage = Usage {}, compiled = List<NodeId>()
   for at, branch in branches {
     invariant @continues(old self) and every done in 0..at { is_race_free(branches[done]) }
     invariant every done in 0..at { @has_noted_program(branches[done], old self) }
 
-    invariant is_summary(used, assigned, @uses, old @uses.size, @uses.size)
+    invariant is_summary(usage, @uses, old @uses.size)
     invariant keep_apart(branches[..at])
 
     first_use = @uses.size
     compiled.push(@compile(branch))
-    for use in @uses[first_use..] {
-      if assigned.has(use.variable) or (use.is_assignment and used.has(use.variable)) {
-        fail Mistake<S>.shared_variable(@code.variables[use.variable])
-      }
-    }
-
+    @check_branch(first_use, edit usage)
     prove every earlier in 0..at {
       every name: Text { not clash(branch, branches[earlier], name) }
-    }
-
-    for offset, use in @uses[first_use..] {
-      invariant is_summary(used, assigned, @uses, old @uses.size, first_use + offset)
-
-      used.add(use.variable)
-      if use.is_assignment { assigned.add(use.variable) }
     }
   }
 
   compiled
+}
+
+// Its bodies are checked as branches are. They're compiled in place, since a list of them would be
+// a copy, which nested races would make again at every level.
+fn Compiler.compile_race(edit self, contenders: [Contender<S, V, A>]) -> RaceNode fails Mistake<S> {
+  var usage = Usage {}, bodies = List<NodeId>()
+  for contender in contenders {
+    first_use = @uses.size
+    bodies.push(@compile(contender.body))
+    @check_branch(first_use, edit usage)
+  }
+
+  RaceNode { bodies, follow_ups: contenders.map(contender => @compile(contender.follow_up)) }
+}
+
+// Checks the branch that has just been compiled against those before it, and adds it to them.
+fn Compiler.check_branch(self, first_use: Size, edit others: Usage) fails Mistake<S> {
+  if @uses[first_use..].first_where(use => others.clashes_with(use)) is some(use) {
+    fail :shared_variable(@code.variables[use.variable])
+  }
+
+  others.add(@uses[first_use..])
 }
 
 fn Compiler.compile_test(edit self, condition: Condition<S, V, A>) -> Test<V, A> fails Mistake<S> {

@@ -52,16 +52,8 @@ spec fn Compiler.has_noted_expression(
   }
 }
 
-spec fn is_summary(
-  used: Set<VariableId>,
-  assigned: Set<VariableId>,
-  uses: [Use],
-  from: Int,
-  to: Int,
-) -> Bool {
+spec fn is_summary(usage: Usage, uses: [Use], from: Int) -> Bool {
   every at, use in uses {
-    if from <= at < to {
-      used.has(use.variable) and (assigned.has(use.variable) or not use.is_assignment)
-    }
+    if from <= at { usage.has(use) }
   }
 }

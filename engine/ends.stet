@@ -79,6 +79,14 @@ pub fn Ends.alongside(self, other: Ends, edit circuit: Circuit) -> Ends {
   Ends { finished, paused, exits }
 }
 
+// Returns the ends of two bodies in a race. It's as if they were side by side, except that
+// finishing beats a pause.
+pub fn Ends.against(take self, take other: Ends, edit circuit: Circuit) -> Ends {
+  @swapped().alongside(other.swapped(), edit circuit).swapped()
+}
+
+fn Ends.swapped(take self) -> Ends { Ends { finished: @paused, paused: @finished, exits: @exits } }
+
 fn Ends.exit(self, at: Size) -> Wire { @exits.get(at) else off }
 
 // Whether each of two branches ends in one of the ways that have been joined so far.

@@ -86,6 +86,13 @@ fn Shape.add_program(edit self, program: Program<S, V, A>) {
       @add_text('=', name)
       @add_expression(value)
     }
+    :race(contenders) => {
+      @add_number('>', contenders.size)
+      for contender in contenders {
+        @add_program(contender.body)
+        @add_program(contender.follow_up)
+      }
+    }
   }
 }
 

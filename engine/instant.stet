@@ -11,7 +11,7 @@ part control, instant_terms, signals, values
 
 import ../lockstep { Cause, Refusal, Rules, Signal }
 import ./circuit { Circuit, Level, Wire, is_at, is_known, off, on }
-import ./code { AbortNode, Code, NodeId, SignalId, Term, Test, VariableId }
+import ./code { AbortNode, Code, NodeId, RaceNode, SignalId, Term, Test, VariableId }
 import ./ends { Ends }
 import ./lookahead { Lookahead }
 import ./merging { merge_of }

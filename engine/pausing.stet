@@ -67,6 +67,9 @@ fn finishing<S: Key + Copy + Owned, V: Copy + Owned, A: Copy + Owned>(
       :abort(abort) => can_finish[abort.body] or can_finish[abort.handler]
       :suspend(_, body) | :with_signals(_, body) => can_finish[body]
       :trap(body, has_exit) => has_exit or can_finish[body]
+      :race(race) => any at in 0..race.bodies.size {
+        can_finish[race.bodies[at]] and can_finish[race.follow_ups[at]]
+      }
     })
   }
 
@@ -81,5 +84,6 @@ fn children<V, A>(node: Node<V, A>) -> List<NodeId> {
     :abort(abort) => [abort.body, abort.handler]
     :forever(body, _) | :repeat(_, body) | :suspend(_, body) | :trap(body, _) => [body]
     :with_signals(_, body) => [body]
+    :race(race) => race.bodies + race.follow_ups
   }
 }

@@ -1,13 +1,18 @@
 // What it means for a program's branches to race on a variable. None of this is compiled.
 import ../lockstep { Condition, Expression, Program }
 
-// Whether no branch of any parallel assigns a variable that a branch beside it reads or assigns.
+// Whether no branch of a parallel, or body of a `race`, assigns a variable that one beside it reads
+// or assigns.
 pub spec fn is_race_free<S, V, A>(program: Program<S, V, A>) -> Bool {
   match program {
     :pause | :emit(_) | :send(_, _) | :exit(_) | :assign(_, _) => true
     :sequence(steps) => every step in steps { is_race_free(step) }
     :parallel(branches) => keep_apart(branches)
       and every branch in branches { is_race_free(branch) }
+    :race(contenders) => keep_apart(contenders.map(contender => contender.body))
+      and every contender in contenders {
+        is_race_free(contender.body) and is_race_free(contender.follow_up)
+      }
     :when(_, then, otherwise) => is_race_free(then) and is_race_free(otherwise)
     :abort(abort) => is_race_free(abort.body) and is_race_free(abort.handler)
     :forever(body, _) | :repeat(_, body) | :suspend(_, body) | :trap(_, body) => is_race_free(body)
@@ -35,6 +40,9 @@ pub spec fn touches<S, V, A>(program: Program<S, V, A>, name: Text, assigns: Boo
     :send(_, value) => not assigns and expression_reads(value, name)
     :assign(target, value) => if assigns { target == name } else { expression_reads(value, name) }
     :sequence(parts) | :parallel(parts) => any part in parts { touches(part, name, assigns) }
+    :race(contenders) => any contender in contenders {
+      touches(contender.body, name, assigns) or touches(contender.follow_up, name, assigns)
+    }
     :when(condition, then, otherwise) => (not assigns and condition_reads(condition, name))
       or touches(then, name, assigns)
       or touches(otherwise, name, assigns)

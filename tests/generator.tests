@@ -1,6 +1,6 @@
 // Random programs, which share a few signals so that they often interact. `Machine.new` accepts all
 // but the careless ones.
-import lockstep { Abort, Condition, Expression, From, Signal }
+import lockstep { Abort, Condition, Contender, Expression, From, Signal }
 import random
 import ./helpers { Action, Name, Sample }
 import ./longhand
@@ -240,12 +240,15 @@ fn Generator.expression(edit self, depth: Int, scope: Scope) -> Expression<Name,
   }
 }
 
-// Returns the same program with the branches of every parallel in a random order.
+// Returns the same program with the branches of every parallel and race in a random order.
 pub fn Generator.shuffled(edit self, program: Sample) -> Sample {
   match program {
     :pause | :emit(_) | :send(_, _) | :exit(_) | :assign(_, _) => program
     :sequence(steps) => :sequence(steps.map(step => @shuffled(step)))
     :parallel(branches) => :parallel(@shuffled_items(branches.map(branch => @shuffled(branch))))
+    :race(contenders) => :race(@shuffled_items(contenders.map(it => {
+      Contender { body: @shuffled(it.body), follow_up: @shuffled(it.follow_up) }
+    })))
     :when(condition, then, otherwise) => :when(condition, @shuffled(then), @shuffled(otherwise))
     :forever(body, name) => :forever(@shuffled(body), name)
     :repeat(count, body) => :repeat(count, @shuffled(body))

@@ -34,6 +34,10 @@ fn Scope.search(self, program: Sample) -> Findings {
     :send(name, value) => together([@signal(name, :send), @expression(value)])
     :sequence(steps) => together(steps.map(step => @search(step)))
     :parallel(branches) => side_by_side(branches.map(branch => @search(branch)))
+    :race(contenders) => {
+      bodies = side_by_side(contenders.map(it => @search(it.body)))
+      together([bodies] + contenders.map(it => @search(it.follow_up)))
+    }
     :when(test, then, otherwise) => together([@condition(test), @search(then), @search(otherwise)])
     :forever(body, _) | :repeat(_, body) => @search(body)
     :abort(it) => together([@condition(it.trigger), @search(it.body), @search(it.handler)])

@@ -1,7 +1,7 @@
 // A slow, plain interpreter that's written from the specification, and shares no code with the
 // engine. It walks the whole program again and again, learning a few facts about the signals each
 // time, until a walk teaches it nothing. Its state is the program that remains to be run.
-import lockstep { Abort, Cause, Condition, Expression, Machine, Signal }
+import lockstep { Abort, Cause, Condition, Contender, Expression, Machine, Signal }
 import ./generator { Generator }
 import ./helpers { Action, Name, Outcome, Sample, attempt, inputs, outputs, rules, start }
 import ./patches { patched, patched_signals, under_way }
@@ -111,21 +111,10 @@ fn Walk.run(edit self, program: Sample, place: Place) -> Ending {
       so_far.or_else(@run(later, place.at(1, needs)))
     }
     :parallel(branches) => {
-      var all = ended(finished, place.needs), rests = List<Sample>()
-      for at, branch in branches {
-        ending = @run(branch, place.at(at))
-        var joined = Ending {}
-        for a, a_needs in all.ways {
-          for b, b_needs in ending.ways { joined.add(max(a, b), a_needs.union(b_needs)) }
-        }
-
-        all = joined
-        if ending.rest is some(rest) { rests.push(rest) }
-      }
-
-      if place.needs.is_empty() and rests.size == branches.size { all.rest = :parallel(rests) }
-      all
+      endings = List.filled_by(branches.size, at => @run(branches[at], place.at(at)))
+      side_by_side(endings, place.needs)
     }
+    :race(contenders) => @run_race(contenders, place)
     :when(condition, then, otherwise) => {
       truth = @truth(condition, place)
       var ending = Ending {}
@@ -168,6 +157,59 @@ fn Walk.run(edit self, program: Sample, place: Place) -> Ending {
       )
     }
   }
+}
+
+// Combines each way that one could end with each way that the others could.
+fn joined(first: Ending, others: [Ending], combine: fn(Int, Int) -> Int) -> Ending {
+  var all = Ending { ways: first.ways }
+  for other in others {
+    var next = Ending {}
+    for a, a_needs in all.ways {
+      for b, b_needs in other.ways { next.add(combine(a, b), a_needs.union(b_needs)) }
+    }
+
+    all = next
+  }
+
+  all
+}
+
+fn side_by_side(branches: [Ending], needs: Needs) -> Ending {
+  var all = joined(ended(finished, needs), branches, (a, b) => max(a, b))
+  rests = branches.filter_map(branch => copy branch.rest)
+  if needs.is_empty() and rests.size == branches.size { all.rest = :parallel(rests) }
+  all
+}
+
+fn Walk.run_race(edit self, contenders: [Contender<Name, Int, Action>], place: Place) -> Ending {
+  count = contenders.size
+  bodies = List.filled_by(count, at => @run(contenders[at].body, place.at(at)))
+
+  // It takes one body to finish, and none to exit.
+  var all = joined(ended(paused, place.needs), bodies, (a, b) => {
+    if max(a, b) > paused { max(a, b) } else { min(a, b) }
+  })
+
+  if side_by_side(bodies, place.needs).rest is some(:parallel(rests)) {
+    all.rest = :race(List.filled_by(count, at => Contender { ..contenders[at], body: rests[at] }))
+  }
+
+  won = all.ways.get(finished) else return all
+  var afterward = List<Ending>(), can_finish = false
+  for at, body in bodies {
+    var own = Ending {}
+    if body.ways.get(finished) is some(needs) {
+      own = @run(contenders[at].follow_up, place.at(count + at, won.union(needs)))
+      can_finish = can_finish or own.ways.has(finished)
+    }
+
+    // A loser has nothing more to do.
+    if body.ways.get(paused) is some(needs) { own = own.or_else(ended(finished, won.union(needs))) }
+    afterward.push(own)
+  }
+
+  follow_ups = side_by_side(afterward, won)
+  all.without(finished).or_else(if can_finish { follow_ups } else { follow_ups.without(finished) })
 }
 
 fn wait_until(trigger: Condition<Name, Int, Action>) -> Sample {

@@ -1,5 +1,5 @@
 // Retunes a program, or what remains of one in the model, as a patch to a game might.
-import lockstep { Abort, Condition, Expression, Signal }
+import lockstep { Abort, Condition, Contender, Expression, Signal }
 import ./helpers { Action, Name, Sample }
 
 // Marks what remains of a scope's body, so that a patch can tell live data from initial values.
@@ -18,6 +18,9 @@ pub fn patched(program: Sample, passes: Int) -> Sample {
     :assign(name, value) => :assign(name, patched_value(value))
     :sequence(steps) => :sequence(steps.map(step => patched(step, passes)))
     :parallel(branches) => :parallel(branches.map(branch => patched(branch, passes)))
+    :race(contenders) => :race(contenders.map(it => {
+      Contender { body: patched(it.body, passes), follow_up: patched(it.follow_up, passes) }
+    }))
     :when(condition, then, otherwise) => {
       :when(patched_condition(condition), patched(then, passes), patched(otherwise, passes))
     }

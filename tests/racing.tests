@@ -1,0 +1,112 @@
+// Races, and which of their follow-ups run.
+import lockstep {
+  Contender, Refusal, assign, contender, emit, exit, forever, halt, nothing, pause, race, repeat,
+  send, sequence, sustain, trap, wait_for, when, with_variable,
+}
+import ./helpers { Action, Name, Sample, play, start }
+
+fn answer_or_timeout(count: Size) -> Sample {
+  race([contender(wait_for(:present(:a)), emit(:x)), contender(repeat(count, pause()), emit(:y))])
+}
+
+test "the first body to finish has its follow-up run" {
+  expect play(answer_or_timeout(3), "- a") == "- x end"
+  expect play(answer_or_timeout(3), "- - - -") == "- - - y end"
+}
+
+fn slow_follow_up() -> Sample {
+  race([
+    contender(sustain(:z), emit(:y)),
+    contender(pause(), sequence([emit(:x), pause(), emit(:x)])),
+  ])
+}
+
+test "the losers do that instant's work, and are then stopped" {
+  expect play(slow_follow_up(), "- - -") == "z x,z x end"
+}
+
+test "a race can be won in its first instant" {
+  loser: Sample = sequence([emit(:z), pause(), emit(:z)])
+  expect play(race([contender(loser, emit(:y)), contender(nothing(), emit(:x))]), "-") == "x,z end"
+}
+
+test "a race without contenders never finishes" {
+  expect play(race([]), "- ".repeat(100)) == "- ".repeat(100).trim()
+}
+
+test "an exit from a body beats a win, whatever its label" {
+  label: Text = each("race", "won", "")
+  racing: Sample = race([
+    contender(sequence([wait_for(:present(:a)), exit(label)]), emit(:y)),
+    contender(sequence([pause(), pause()]), emit(:x)),
+  ])
+
+  program: Sample = sequence([trap(label, racing), emit(:z)])
+  expect play(program, "- - -") == "- - x,z end"
+  expect play(program, "- - a") == "- - z end"
+}
+
+test "an exit from a follow-up goes to the trap around the race" {
+  racing: Sample = race([contender(halt()), contender(pause(), exit("outer"))])
+  program: Sample = trap("outer", sequence([trap("inner", racing), emit(:x)]))
+  expect play(sequence([program, emit(:y)]), "- -") == "- y end"
+  expect start(racing) fails :exit_outside_trap("outer")
+}
+
+fn beside_an_assignment(body: Sample) -> Sample {
+  with_variable(
+    "v",
+    :constant(0),
+    race([
+      contender(sequence([assign("v", :constant(7)), halt()])),
+      contender(body, send(:m, :variable("v"))),
+    ]),
+  )
+}
+
+test "a follow-up sees what the bodies assigned, and they can't share it with each other" {
+  expect play(beside_an_assignment(pause()), "- -") == "- m=7 end"
+  reader: Sample = sequence([pause(), send(:n, :variable("v"))])
+  expect start(beside_an_assignment(reader)) fails :shared_variable("v")
+}
+
+test "it even sees what a loser assigns after waiting for a signal in that instant" {
+  racing: Sample = race([
+    contender(nothing(), send(:m, :variable("v"))),
+    contender(sequence([when(:absent(:x), assign("v", :constant(7))), halt()])),
+  ])
+
+  expect play(with_variable("v", :constant(0), racing), "-") == "m=7 end"
+}
+
+test "a loop starts a race again" {
+  racing: Sample =
+    race([contender(wait_for(:present(:a)), emit(:x)), contender(wait_for(:present(:b)), emit(:y))])
+
+  expect play(forever(racing), "- a b - a") == "- x y - x"
+}
+
+test "bodies that finish together all win, in either order" {
+  expect play(answer_or_timeout(3), "- - - a") == "- - - x,y end"
+
+  contenders: List<Contender<Name, Int, Action>> = [
+    contender(pause(), sequence([emit(:x), pause(), emit(:x)])),
+    contender(pause(), emit(:y)),
+    contender(halt(), emit(:z)),
+  ]
+
+  expect play(race(each(copy contenders, contenders.reversed())), "- - -") == "- x,y x end"
+}
+
+test "a follow-up can't emit what a body is waiting for" {
+  listener: Sample = sequence([when(:present(:x), emit(:y)), halt()])
+  var machine = start(race([contender(listener), contender(nothing(), emit(:x))]))
+  expect machine.step([]) fails Refusal { causes: [:presence_paradox(:x)] }
+}
+
+test "follow-ups that all pause rule out what comes after, before the winner is known" {
+  racing: Sample =
+    race([contender(wait_for(:absent(:x)), pause()), contender(wait_for(:present(:y)), pause())])
+
+  expect play(sequence([racing, emit(:x), emit(:y)]), "- - -") == "- - x,y end"
+}
