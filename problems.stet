@@ -54,6 +54,9 @@ pub type Cause<S, A> =
   | collision(S)
   // `Rules.compute` or `Rules.decide` returned none.
   | action_refused(A)
+  // Several bodies of a race finished together. One of their follow-ups could assign the variable,
+  // and another could use it, so their order would matter.
+  | tie_on_variable(Text)
 
 pub Cause<S: Shown, A: Shown> is Shown {
   fn text(self) -> Text {
@@ -66,6 +69,7 @@ pub Cause<S: Shown, A: Shown> is Shown {
       :wrong_type(signal) => "{signal} was given the wrong type of value"
       :collision(signal) => "{signal} was sent values that can't be merged"
       :action_refused(action) => "the action {action} was refused"
+      :tie_on_variable(name) => "a race was tied, and the follow-ups share the variable {name}"
     }
   }
 }

@@ -119,7 +119,8 @@ pub fn parallel<S, V, A>(take branches: List<Program<S, V, A>>) -> Program<S, V,
 // from the race, no follow-up starts. Without contenders, this never finishes.
 //
 // The contenders' order makes no difference. So bodies that finish in the same instant all win, and
-// their follow-ups run as parallel branches.
+// their follow-ups run as parallel branches. If those share a variable in a way that branches
+// can't, the step is refused with `:tie_on_variable(name)`.
 pub fn race<S, V, A>(take contenders: List<Contender<S, V, A>>) -> Program<S, V, A> {
   :race(contenders)
 }

@@ -42,7 +42,12 @@ pub data AbortNode<V, A> {
 }
 
 // There's at least one body, and a follow-up for each. All the bodies come before the follow-ups.
-pub data RaceNode { bodies: List<NodeId>, follow_ups: List<NodeId> }
+pub data RaceNode {
+  bodies: List<NodeId>,
+  follow_ups: List<NodeId>,
+  // Where each follow-up's uses start in `Code.uses`, and then where the last one's end.
+  first_uses: List<Size>,
+}
 
 pub fn RaceNode.is_follow_up(self, child: NodeId) -> Bool { child >= @follow_ups[0] }
 
@@ -69,6 +74,8 @@ pub data Code<S: Key + Copy + Owned, V: Copy + Owned, A: Copy + Owned> {
   variables: List<Text> = [],
   // The body of each `with_variable`, and the variable that it declares.
   variable_scopes: Map<NodeId, VariableId> = Map(),
+  // Every use of a variable, in the order of the nodes.
+  uses: List<Use> = [],
   inputs: Map<S, SignalId> = Map(),
   outputs: List<SignalId> = [],
   fingerprint: Text = "",
@@ -86,6 +93,7 @@ pub fn Code.new<S: Key + Copy + Owned + Shown, V: Copy + Owned, A: Copy + Owned>
   for at, input in inputs { compiler.code.inputs[input.id()] = ids[at] }
   compiler.code.outputs.extend(ids[inputs.size..])
   _ = compiler.compile(program)
+  compiler.code.uses = take compiler.uses
   compiler.code.fingerprint = fingerprint_of(program, inputs, outputs)
   compiler.code
 }
@@ -97,6 +105,23 @@ pub fn Code.interface_size(self) -> Size { @inputs.size + @outputs.size }
 // The names of the inputs and then the outputs.
 pub fn Code.interface(self) -> List<S> {
   @signals[..@interface_size()].map(signal => copy signal.id())
+}
+
+// Returns the variables that keep some of a race's follow-ups from running side by side. The
+// winners are positions among its contenders.
+pub fn Code.contested_variables(self, race: RaceNode, winners: [Int]) -> Set<VariableId> {
+  var earlier = Usage {}, contested = Set<VariableId>()
+  if winners.size < 2 { return contested }
+  for winner in winners {
+    uses = @uses[race.first_uses[winner]..race.first_uses[winner + 1]]
+    for use in uses {
+      if earlier.clashes_with(use) { contested.add(use.variable) }
+    }
+
+    earlier.add(uses)
+  }
+
+  contested
 }
 
 type Compiler<S: Key + Copy + Owned, V: Copy + Owned, A: Copy + Owned> {
@@ -233,7 +258,14 @@ fn Compiler.compile_race(edit self, contenders: [Contender<S, V, A>]) -> RaceNod
     @check_branch(first_use, edit usage)
   }
 
-  RaceNode { bodies, follow_ups: contenders.map(contender => @compile(contender.follow_up)) }
+  // The follow-ups only run side by side after a tie, so they aren't checked until there is one.
+  var follow_ups = List<NodeId>(), first_uses: List<Size> = [@uses.size]
+  for contender in contenders {
+    follow_ups.push(@compile(contender.follow_up))
+    first_uses.push(@uses.size)
+  }
+
+  RaceNode { bodies, follow_ups, first_uses }
 }
 
 // Checks the branch that has just been compiled against those before it, and adds it to them.

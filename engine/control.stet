@@ -124,7 +124,7 @@ fn Instant.run_race(edit self, node: NodeId, race: RaceNode, entry: Entry, go: W
   // If a follow-up pauses, this node is kept, and the bodies that lost mustn't be kept with it.
   for runner in runners { @visits[runner.visit].paused = ends.paused }
 
-  won = ends.take_finished()
+  won = @schedule(ends.take_finished(), :check_tie(node, runners.map(runner => runner.finished)))
   ends.include(@start_follow_ups(race, runners, won), edit @circuit)
   ends
 }

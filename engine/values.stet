@@ -16,6 +16,7 @@ type Job<A> =
   | read_variable(VariableId, into: Cell)
   | assign(VariableId, Cell)
   | ask_for_passes(repeat: NodeId)
+  | check_tie(race: NodeId, finished: List<Wire>)
 
 // Returns a term's value, which is ready only if control gets here.
 fn Instant.evaluate_alone(edit self, term: Term<V, A>, go: Wire) -> Operand {
@@ -130,7 +131,18 @@ fn Instant.perform(edit self, job: Job<A>) -> Bool? {
       _ = @short_repeats.add(repeat)
       none
     }
+    :check_tie(race, finished) => @check_tie(race, finished)
   }
+}
+
+// Lets the winners' follow-ups start, unless their order would matter. Every body has ended the
+// instant by now, so it's known which have finished.
+fn Instant.check_tie(edit self, node: NodeId, finished: [Wire]) -> Bool? {
+  :race(race) = @code.nodes[node] else panic("only a race can be tied")
+  winners = List.filled_by(finished.size, at => at).filter(at => @circuit.is_on(finished[at]))
+  contested = @code.contested_variables(race, winners)
+  for variable in contested { @add_fault(on, :tie_on_variable(@code.variables[variable])) }
+  if contested.is_empty() { true } else { none }
 }
 
 fn Instant.refuse_job(edit self, take cause: Cause<S, A>) -> Bool? {

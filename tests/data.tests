@@ -29,6 +29,9 @@ test "failures read as sentences" {
   expect "{refusal}"
     == "the loop poll would restart without pausing; whether x is present depends on itself"
 
+  tie = Refusal<Name, Action> { causes: [:tie_on_variable("score")] }
+  expect "{tie}" == "a race was tied, and the follow-ups share the variable score"
+
   refusals: List<lockstep.RestoreRefusal<Name>> = [:different_program, :damaged, :wrong_type(:m)]
   expect refusals.map(each_one => "{each_one}") == [
     "the snapshot is from a different program",

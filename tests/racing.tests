@@ -3,7 +3,7 @@ import lockstep {
   Contender, Refusal, assign, contender, emit, exit, forever, halt, nothing, pause, race, repeat,
   send, sequence, sustain, trap, wait_for, when, with_variable,
 }
-import ./helpers { Action, Name, Sample, play, start }
+import ./helpers { Action, Name, Sample, after, play, start }
 
 fn answer_or_timeout(count: Size) -> Sample {
   race([contender(wait_for(:present(:a)), emit(:x)), contender(repeat(count, pause()), emit(:y))])
@@ -96,6 +96,40 @@ test "bodies that finish together all win, in either order" {
   ]
 
   expect play(race(each(copy contenders, contenders.reversed())), "- - -") == "- x,y x end"
+}
+
+fn scoring(on_a: Sample, on_b: Sample) -> Sample {
+  racing: Sample = race([
+    contender(wait_for(:present(:a)), on_a),
+    contender(wait_for(:present(:b)), on_b),
+    contender(wait_for(:present(:c)), emit(:z)),
+  ])
+
+  with_variable("v", :constant(0), sequence([racing, send(:m, :variable("v"))]))
+}
+
+test "follow-ups can share a variable, and only a tie between them is refused" {
+  writer: Sample = assign("v", :constant(1))
+  other: Sample = each(assign("v", :constant(2)), sequence([pause(), send(:n, :variable("v"))]))
+  var machine = after(each(scoring(writer, other), scoring(other, writer)), "-")
+  before = machine.snapshot()
+  expect machine.step([:flag(:a), :flag(:b)]) fails Refusal { causes: [:tie_on_variable("v")] }
+  expect machine.snapshot() == before
+  expect play(scoring(writer, other), "- a") == "- m=1 end"
+  expect play(scoring(writer, other), "- a,c") == "- z,m=1 end"
+}
+
+test "tied follow-ups can both read a variable, or each have their own" {
+  reader: Sample = send(:n, :compute(:add, [:variable("v"), :constant(1)]))
+  expect play(scoring(reader, reader), "- a,b") == "- m=0,n=2 end"
+  own: Sample = with_variable("v", :constant(0), sequence([assign("v", :constant(2)), reader]))
+  expect play(scoring(own, own), "- a,b") == "- m=0,n=6 end"
+}
+
+test "an exit in the same instant leaves no tie to refuse" {
+  writer: Contender<Name, Int, Action> = contender(nothing(), assign("v", :constant(1)))
+  racing: Sample = race([writer, writer, contender(exit("out"))])
+  expect play(with_variable("v", :constant(0), trap("out", racing)), "-") == "- end"
 }
 
 test "a follow-up can't emit what a body is waiting for" {
