@@ -1,6 +1,6 @@
 import ../lockstep {
-  abort, assign, emit, exit, forever, nothing, parallel, pause, repeat, send, sequence, suspend,
-  trap, weak_abort, when, with_signals, with_variable,
+  abort, assign, contender, emit, exit, forever, nothing, parallel, pause, race, repeat, send,
+  sequence, suspend, trap, weak_abort, when, with_signals, with_variable,
 }
 
 type Name = x | y
@@ -46,7 +46,7 @@ fn conditions() -> List<Condition<Name, Int, Text>> {
 // Programs that each differ from some other in just one place.
 fn programs() -> List<Sample> {
   var all: List<Sample> = [pause(), nothing(), parallel([]), emit(:x), emit(:y)]
-  all.append([exit("t"), exit("u")])
+  all.append([exit("t"), exit("u"), race([])])
   for value in expressions() {
     all.append([send(:x, value), send(:y, value), assign("v", value), assign("w", value)])
   }
@@ -59,6 +59,10 @@ fn programs() -> List<Sample> {
     all.append([parallel([parallel([]), body]), parallel([body, parallel([])])])
     all.append([with_signals([], body), with_signals([:flag(:x)], body)])
     all.append([with_signals([:flag(:y)], body), with_signals([:valued(:x, 0)], body)])
+    for other in bodies {
+      all.append([race([contender(body, other)]), race([contender(body), contender(other)])])
+    }
+
     for value in expressions() {
       all.append([with_variable("v", value, body), with_variable("w", value, body)])
     }

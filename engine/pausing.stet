@@ -26,7 +26,7 @@ pub fn changes_to_pause_at<S: Key + Copy + Owned, V: Copy + Owned, A: Copy + Own
     id = NodeId(at)
     if not is_running[id] { continue }
     running = children(code.nodes[id]).filter(child => is_running[child])
-    if not can_pause_in(code.nodes[id], running, can_finish) { return none }
+    if not can_pause_in(code, id, running, can_finish) { return none }
     for child in running { changes.push(:paused(child, id)) }
   }
 
@@ -34,12 +34,13 @@ pub fn changes_to_pause_at<S: Key + Copy + Owned, V: Copy + Owned, A: Copy + Own
 }
 
 // Whether a node can end an instant with just these of its children running, which are in order.
-fn can_pause_in<V, A>(
-  node: Node<V, A>,
+fn can_pause_in<S: Key + Copy + Owned, V: Copy + Owned, A: Copy + Owned>(
+  code: Code<S, V, A>,
+  id: NodeId,
   running: [NodeId],
   can_finish: SideTable<NodeId, Bool>,
 ) -> Bool {
-  match node {
+  match code.nodes[id] {
     :pause => true
     :sequence(steps) =>
       running is [current] and steps.all(step => step >= current or can_finish[step])
@@ -48,6 +49,12 @@ fn can_pause_in<V, A>(
       branches.count(branch => not can_finish[branch])
         == running.count(branch => not can_finish[branch])
     }
+    :race(race) if race.is_follow_up(running[0]) => {
+      winners = running.map(child => race.follow_ups.partition_point(other => other < child))
+      winners.all(at => can_finish[race.bodies[at]])
+        and code.contested_variables(race, winners).is_empty()
+    }
+    :race(race) => running == race.bodies
     else => running.size == 1
   }
 }

@@ -1,8 +1,8 @@
 // Snapshots that no machine could have given.
 import lockstep {
-  LiveData, RestoreRefusal, SavedRepeat, SavedSignal, SavedVariable, Snapshot, abort, emit, exit,
-  halt, nothing, parallel, pause, repeat, sequence, suspend, trap, when, with_signals,
-  with_variable,
+  LiveData, RestoreRefusal, SavedRepeat, SavedSignal, SavedVariable, Snapshot, abort, assign,
+  contender, emit, exit, halt, nothing, parallel, pause, race, repeat, sequence, suspend, trap,
+  when, with_signals, with_variable,
 }
 import random
 import ./generator { Generator }
@@ -56,6 +56,9 @@ test "a sequence can't have got past a step that can't finish" {
     when(:present(:a), halt(), exit("out")),
     abort(:present(:a), halt(), handler: exit("out")),
     trap("in", sequence([halt(), exit("out")])),
+    race([]),
+    race([contender(halt())]),
+    race([contender(pause(), exit("out"))]),
   )
 
   expect accepted_pauses(trap("out", sequence([endless, pause()]))) == "0"
@@ -64,6 +67,24 @@ test "a sequence can't have got past a step that can't finish" {
 test "an exit only lets its own trap finish" {
   program: Sample = sequence([trap("t", exit("t")), pause(), trap("t", halt()), pause()])
   expect accepted_pauses(program) == "2 3"
+}
+
+test "a race has either all its bodies running, or some of its follow-ups" {
+  expect accepted_pauses(race(List.filled(2, contender(pause(), pause())))) == "0+1 2 3 2+3"
+}
+
+test "a follow-up can't be running if its body can't finish" {
+  expect accepted_pauses(race([contender(halt(), pause()), contender(pause(), pause())])) == "0+2 4"
+}
+
+test "follow-ups that share a variable can't be running together" {
+  writer: Sample = sequence([pause(), assign("v", :constant(1))])
+  racing: Sample = race(List.filled(2, contender(pause(), writer)))
+  program: Sample = with_variable("v", :constant(0), racing)
+  var machine = after(program, "-")
+  at_bodies = machine.snapshot()
+  expect machine.restore(changed(at_bodies, live => live.pauses = each([3], [6]))) succeeds
+  expect machine.restore(changed(at_bodies, live => live.pauses = [3, 6])) fails :damaged
 }
 
 fn scoped() -> Sample {

@@ -3,7 +3,7 @@ import lockstep {
   Contender, Refusal, assign, contender, emit, exit, forever, halt, nothing, pause, race, repeat,
   send, sequence, sustain, trap, wait_for, when, with_variable,
 }
-import ./helpers { Action, Name, Sample, after, play, start }
+import ./helpers { Action, Name, Sample, after, play, resume, start }
 
 fn answer_or_timeout(count: Size) -> Sample {
   race([contender(wait_for(:present(:a)), emit(:x)), contender(repeat(count, pause()), emit(:y))])
@@ -143,4 +143,22 @@ test "follow-ups that all pause rule out what comes after, before the winner is 
     race([contender(wait_for(:absent(:x)), pause()), contender(wait_for(:present(:y)), pause())])
 
   expect play(sequence([racing, emit(:x), emit(:y)]), "- - -") == "- - x,y end"
+}
+
+test "a race is saved, restored and retuned" {
+  saved = after(answer_or_timeout(3), "- -")
+  expect resume(answer_or_timeout(3), saved, "- -") == "- y end"
+  expect resume(answer_or_timeout(2), saved, "-") == "y end"
+  expect resume(slow_follow_up(), after(slow_follow_up(), "- -"), "-") == "x end"
+}
+
+test "so is one that was tied, or has no contenders" {
+  tied: Sample = race([
+    contender(nothing(), sequence([pause(), emit(:x)])),
+    contender(sustain(:z)),
+    contender(nothing(), sequence([pause(), pause(), emit(:y)])),
+  ])
+
+  expect resume(tied, after(tied, "-"), "- -") == "x y end"
+  expect resume(race([]), after(race([]), "-"), "- -") == "- -"
 }

@@ -2,8 +2,8 @@
 import bytes { Bytes }
 import json { Json }
 import lockstep {
-  Machine, Snapshot, abort, assign, emit, halt, parallel, pause, repeat, send, sequence, suspend,
-  when, with_signals, with_variable,
+  Machine, Snapshot, abort, assign, contender, emit, halt, parallel, pause, race, repeat, send,
+  sequence, suspend, wait_for, when, with_signals, with_variable,
 }
 import ./generator { Generator }
 import ./helpers { Name, Sample, after, attempt, play_on, start }
@@ -33,6 +33,16 @@ test "nothing is left of a body that was aborted" {
   passes: Sample = repeat(5, parallel([send(:s, :previous_value(:i)), pause()]))
   program: Sample = abort(:present(:a), with_signals([:valued(:s, 0)], passes), handler: halt())
   expect after(program, "i=3 - - a,i=1 -").snapshot() == after(program, "- a,i=1 -").snapshot()
+}
+
+test "nothing is left of a body that lost a race" {
+  passes: Sample = repeat(5, parallel([send(:s, :previous_value(:i)), pause()]))
+  program: Sample = race([
+    contender(with_signals([:valued(:s, 0)], passes)),
+    contender(wait_for(:present(:a)), halt()),
+  ])
+
+  expect after(program, "i=3 - - a,i=1").snapshot() == after(program, "- a,i=1").snapshot()
 }
 
 test "nothing is left of a program that has finished" {
