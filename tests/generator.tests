@@ -21,6 +21,8 @@ pub fn Generator.new(seed: u32) -> Generator { Generator { rng: random.new(seed)
 pub fn Generator.program(edit self) -> Sample {
   body: Sample = if @one_in(4) {
     @tangle()
+  } else if @one_in(4) {
+    :parallel([@statement(3, Scope {}), @contest()])
   } else {
     :parallel([@statement(3, Scope {}), @statement(4, Scope {})])
   }
@@ -32,7 +34,12 @@ pub fn Generator.program(edit self) -> Sample {
 pub fn Generator.careless_program(edit self) -> Sample {
   @is_careless = true
   scope = Scope { readable: ["v", "w"], writable: ["v", "w"] }
-  body = if @one_in(2) { @parallel(@rng.below(3), scope) } else { @statement(3, scope) }
+  body = if @one_in(2) {
+    Sample.parallel(@branches(@rng.below(3), scope))
+  } else {
+    @statement(3, scope)
+  }
+
   @is_careless = false
   :with_variable("v", :constant(0), :with_variable("w", :constant(1), body))
 }
@@ -82,6 +89,13 @@ fn Generator.tangle(edit self) -> Sample {
   }))
 }
 
+// A race with a trap to leave and a variable to share.
+fn Generator.contest(edit self) -> Sample {
+  scope = Scope { traps: ["t"], readable: ["v"], writable: ["v"] }
+  body: Sample = :sequence([@race(2, scope), @statement(1, scope), :pause])
+  :with_variable("v", :constant(0), :trap("t", body))
+}
+
 fn Generator.one_in(edit self, count: Int) -> Bool { @rng.below(count) == 0 }
 
 // The number of parts in a list, which is now and then none or one.
@@ -96,9 +110,9 @@ fn Generator.pick<T: Copy + Owned>(edit self, choices: [T]) -> T {
 fn Generator.statement(edit self, depth: Int, scope: Scope) -> Sample {
   if depth == 0 or @one_in(8) { return @simple_statement(scope) }
   inner = depth - 1
-  match @rng.below(16) {
+  match @rng.below(18) {
     0..=3 => :sequence(List.filled_by(@length(), _ => @statement(inner, scope)))
-    4 | 5 => @parallel(inner, scope)
+    4 | 5 => :parallel(@branches(inner, scope))
     6 => :when(@condition(2, scope), @statement(inner, scope), @statement(inner, scope))
     7 => {
       body = @statement(inner, scope)
@@ -123,6 +137,7 @@ fn Generator.statement(edit self, depth: Int, scope: Scope) -> Sample {
       :with_signals(signals.filter(_ => not @one_in(3)), @statement(depth, scope))
     }
     13 | 14 => @combinator(inner, scope)
+    15 | 16 => @race(inner, scope)
     else => {
       name: Text = @pick(["v", "w"])
       var within = copy scope
@@ -165,20 +180,24 @@ fn Generator.combinator(edit self, depth: Int, scope: Scope) -> Sample {
   if @is_longhand { long } else { short }
 }
 
+// The follow-ups share variables freely.
+fn Generator.race(edit self, depth: Int, scope: Scope) -> Sample {
+  :race(@branches(depth, scope)
+    .map(body => Contender { body, follow_up: @statement(depth, scope) }))
+}
+
 // Each variable that could be assigned either goes to one branch, or is only read by all of them.
-fn Generator.parallel(edit self, depth: Int, scope: Scope) -> Sample {
+fn Generator.branches(edit self, depth: Int, scope: Scope) -> List<Sample> {
   count = min(@length(), 3)
-  if @is_careless {
-    return :parallel(List.filled_by(count, _ => @statement(depth, scope)))
-  }
+  if @is_careless { return List.filled_by(count, _ => @statement(depth, scope)) }
 
   owners = Map.of(scope.writable, name => (name, @rng.below(count + 1)))
-  :parallel(List.filled_by(count, branch => {
+  List.filled_by(count, branch => {
     readable =
       scope.readable.filter(name => owners.get(name) == branch or owners.get(name) == count)
     writable = scope.writable.filter(name => owners.get(name) == branch)
     @statement(depth, Scope { traps: scope.traps, readable, writable })
-  }))
+  })
 }
 
 // Returns a statement that takes no notice of what has been declared.

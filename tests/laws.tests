@@ -1,7 +1,10 @@
 // The package's promises, tried on random programs.
-import lockstep { abort, exit, parallel, sequence, suspend, trap, wait_for, weak_abort }
+import lockstep {
+  Machine, abort, contender, exit, halt, parallel, race, send, sequence, suspend, trap, wait_for,
+  weak_abort,
+}
 import ./generator { Generator }
-import ./helpers { Sample, attempt, start }
+import ./helpers { Name, Sample, attempt, start }
 
 const programs = 20
 const instants = 10
@@ -86,6 +89,42 @@ test "strong preemption silences any body, and weak preemption changes none of i
   }
 }
 
+// Random programs never use s. Each body adds its own bit to s as it finishes, and each follow-up
+// adds ten times its body's bit.
+test "a race starts just the finished bodies' follow-ups, and its bodies then do nothing" (
+  seed: u32,
+) {
+  var generator = Generator.new(seed)
+  reported = helpers.outputs + [:valued(:s, 0)]
+  for _ in 0..programs {
+    contenders = [(Name.a, 1), (:b, 2)].map(((trigger, bit)) => {
+      body: Sample =
+        sequence([weak_abort(:present(trigger), generator.program()), send(:s, :constant(bit))])
+
+      follow_up: Sample = sequence([send(:s, :constant(10 * bit)), halt()])
+      contender(body, follow_up)
+    })
+
+    var racing = Machine.new(race(contenders), helpers.inputs, reported), is_won = false
+    var plain = Machine.new(parallel(contenders.map(it => it.body)), helpers.inputs, reported)
+    for _ in 0..instants {
+      if is_won {
+        expect attempt(edit racing, [:flag(:a), :flag(:b)]) == :emitted([])
+        continue
+      }
+
+      inputs = generator.inputs()
+      var expected = attempt(edit plain, inputs)
+      if edit expected is :emitted([.., :valued(:s, bits)]) {
+        bits += 10 * bits
+        is_won = true
+      }
+
+      expect attempt(edit racing, inputs) == expected
+    }
+  }
+}
+
 // Without this, the tests above could pass on programs that are always refused, or have finished.
 test "most random steps succeed, and the rest are refused in every way that a step can be" {
   var generator = Generator.new(1), successes = 0, finishes = 0, kinds = Set<Text>()
@@ -106,6 +145,6 @@ test "most random steps succeed, and the rest are refused in every way that a st
   expect finishes > 20
   expect kinds.keys().sorted() == [
     "action_refused", "collision", "instant_loop", "not_an_input", "presence_paradox",
-    "value_paradox", "wrong_type",
+    "tie_on_variable", "value_paradox", "wrong_type",
   ]
 }

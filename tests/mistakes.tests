@@ -1,8 +1,8 @@
 // Compares `Machine.new` with a plain search for every mistake in a program. Branches can only be
 // reordered because it refuses those that race on a variable.
 import lockstep {
-  Condition, Expression, Mistake, Signal, abort, assign, forever, halt, parallel, pause, repeat,
-  send, sequence, suspend, trap, weak_abort, when, with_signals, with_variable,
+  Condition, Expression, Mistake, Signal, abort, assign, contender, forever, halt, parallel, pause,
+  race, repeat, send, sequence, suspend, trap, weak_abort, when, with_signals, with_variable,
 }
 import ./generator { Generator }
 import ./helpers { Action, Name, Sample, attempt, inputs, outputs, start }
@@ -114,6 +114,13 @@ fn Scope.signal(self, name: Name, use: Use) -> Findings {
   }
 }
 
+// The variables from outside that some programs couldn't share as parallel branches.
+pub fn shared_variables(programs: [Sample]) -> List<Text> {
+  scope = Scope { signals: inputs + outputs, variables: ["v", "w", "pass"] }
+  side_by_side(programs.map(program => scope.search(program))).mistakes
+    .filter_map(mistake => if mistake is :shared_variable(name) { copy name } else { none })
+}
+
 fn mistakes_in(program: Sample) -> Set<Mistake<Name>> {
   Scope { signals: inputs + outputs }.search(program).mistakes
 }
@@ -181,6 +188,8 @@ test "a race is found wherever the two uses are" {
   hidden: Sample = each(
     sequence([halt(), use]),
     parallel([use, halt()]),
+    race([contender(use)]),
+    race([contender(halt(), use)]),
     when(:present(:a), pause(), use),
     abort(:present(:a), halt(), use),
     suspend(:present(:a), forever(repeat(0, use))),
@@ -190,4 +199,9 @@ test "a race is found wherever the two uses are" {
   branches: List<Sample> = each([writer, pause(), hidden], [hidden, pause(), writer])
   expect start(with_variable("v", :constant(0), parallel(branches))) fails :shared_variable("v")
   expect start(with_variable("v", :constant(0), sequence(branches))) succeeds
+
+  as_bodies: Sample = race(branches.map(branch => contender(branch)))
+  as_follow_ups: Sample = race(branches.map(branch => contender(pause(), branch)))
+  expect start(with_variable("v", :constant(0), as_bodies)) fails :shared_variable("v")
+  expect start(with_variable("v", :constant(0), as_follow_ups)) succeeds
 }

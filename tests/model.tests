@@ -4,6 +4,7 @@
 import lockstep { Abort, Cause, Condition, Contender, Expression, Machine, Signal }
 import ./generator { Generator }
 import ./helpers { Action, Name, Outcome, Sample, attempt, inputs, outputs, rules, start }
+import ./mistakes { shared_variables }
 import ./patches { patched, patched_signals, under_way }
 
 // The ways for a program to end an instant. The exits follow these two, innermost first.
@@ -194,7 +195,14 @@ fn Walk.run_race(edit self, contenders: [Contender<Name, Int, Action>], place: P
     all.rest = :race(List.filled_by(count, at => Contender { ..contenders[at], body: rests[at] }))
   }
 
-  won = all.ways.get(finished) else return all
+  var won: Needs = all.ways.get(finished) else return all
+  if won.is_empty() {
+    winners = List.filled_by(count, at => at).filter(at => bodies[at].ways.has(finished))
+    for name in shared_variables(winners.map(at => contenders[at].follow_up)) {
+      won = @refuse<Bool>(:tie_on_variable(name)).needs
+    }
+  }
+
   var afterward = List<Ending>(), can_finish = false
   for at, body in bodies {
     var own = Ending {}
