@@ -42,7 +42,7 @@
   functions may be called on that basis.
 - A refusal's causes are sorted by their messages. Those with the same message have no promised
   order, and many different actions that print alike take quadratic time to list.
-- Nesting is limited only by the stack. With an ordinary one, 30,000 levels work, and 100,000 nested
+- Nesting is limited only by the stack. With an ordinary one, 30,000 levels work, and 300,000 nested
   parallels make `Machine.new` panic.
 - Nothing is assumed about code that might not run. So `when(:present(x), emit(x), emit(x))` is a
   paradox, though both paths emit x.

@@ -2,8 +2,8 @@
 // need hours for them.
 import json { Json }
 import lockstep {
-  Machine, Program, Signal, abort, assign, emit, exit, forever, parallel, pause, repeat, restart_on,
-  send, sequence, sustain, trap, wait_for, when, with_variable,
+  Machine, Program, Signal, abort, assign, contender, emit, exit, forever, parallel, pause, race,
+  repeat, restart_on, send, sequence, sustain, trap, wait_for, when, with_variable,
 }
 
 type Large = Program<Int, Int, Text>
@@ -180,6 +180,36 @@ fn saves_many_branches() -> Bool {
   not machine.is_finished() and machine.step([]) == [] and machine.is_finished()
 }
 
+// Each body takes as many instants as its number, which its follow-up sends.
+fn runs_a_crowded_race(count: Size) -> Bool {
+  program: Large = race(List.filled_by(count, at => {
+    contender(repeat(at + 1, pause()), send(0, :constant(at + 1)))
+  }))
+
+  var machine = Machine.new(program, [], [:valued(0, 0)])
+  machine.step([]) == [] and machine.step([]) == [:valued(0, 1)] and machine.is_finished()
+}
+
+fn runs_a_race_within_a_second() -> Bool {
+  start = Clock.monotonic()
+  runs_a_crowded_race(10_000) and Clock.monotonic() - start < 1s
+}
+
+fn saves_a_large_tie() -> Bool {
+  follow_up: Large = sequence([pause(), send(1, :variable("v")), emit(0)])
+  tied: Large = race(List.filled(size, contender(pause(), follow_up)))
+  program: Large = lockstep.with_signals([:valued(1, 0)], with_variable("v", :constant(1), tied))
+  var machine = reloaded(program, 2).0
+  machine.step([], lockstep.Rules { merge: add }) == [:flag(0)] and machine.is_finished()
+}
+
+fn nests_races(depth: Size) -> Bool {
+  var program: Large = pause()
+  for _ in 0..depth { program = race([contender(program, emit(0))]) }
+  var machine = reloaded(program, 1).0
+  machine.step([]) == [:flag(0)] and machine.is_finished()
+}
+
 fn main() {
   timed("a chain of 100,000 signals in one instant", settles_a_chain)
   timed("a paradox through 100,001 signals", blames_a_ring)
@@ -197,4 +227,8 @@ fn main() {
   timed("a save halfway through 100,000 steps", saves_a_long_sequence)
   timed("a save inside 1,000 parallels", () => saves_a_nested_pause(1000))
   timed("a save of 100,000 branches with live data", saves_many_branches)
+  timed("a race of 10,000, within a second", runs_a_race_within_a_second)
+  timed("a race of 100,000", () => runs_a_crowded_race(size))
+  timed("a save of 100,000 tied follow-ups", saves_a_large_tie)
+  timed("a save inside 30,000 races", () => nests_races(30_000))
 }
