@@ -4,7 +4,9 @@ part code_terms
 
 import ../lockstep { Condition, Contender, Expression, From, Mistake, Program, Signal, Strength }
 import ./fingerprint { fingerprint_of }
-import ./races { clash, condition_reads, expression_reads, is_race_free, keep_apart, touches }
+import ./races {
+  bodies_keep_apart, clash, condition_reads, expression_reads, is_race_free, keep_apart, touches,
+}
 import ./usage { Usage, Use }
 
 pub type NodeId = index of Code.nodes
@@ -251,11 +253,34 @@ fn Compiler.compile_branches(edit self, branches: [Program<S, V, A>]) -> List<No
 // Its bodies are checked as branches are. They're compiled in place, since a list of them would be
 // a copy, which nested races would make again at every level.
 fn Compiler.compile_race(edit self, contenders: [Contender<S, V, A>]) -> RaceNode fails Mistake<S> {
+  claim if succeeds { @continues(old self) and bodies_keep_apart(contenders) }
+  claim if succeeds {
+    every contender in contenders {
+      is_race_free(contender.body) and is_race_free(contender.follow_up)
+    }
+  }
+
+  claim if succeeds {
+    every contender in contenders {
+      @has_noted_program(contender.body, old self)
+        and @has_noted_program(contender.follow_up, old self)
+    }
+  }
+
   var usage = Usage {}, bodies = List<NodeId>()
-  for contender in contenders {
+  for at, contender in contenders {
+    invariant @continues(old self) and every done in 0..at { is_race_free(contenders[done].body) }
+    invariant every done in 0..at { @has_noted_program(contenders[done].body, old self) }
+
+    invariant is_summary(usage, @uses, old @uses.size)
+    invariant bodies_keep_apart(contenders[..at])
+
     first_use = @uses.size
     bodies.push(@compile(contender.body))
     @check_branch(first_use, edit usage)
+    prove every earlier in 0..at {
+      every name: Text { not clash(contender.body, contenders[earlier].body, name) }
+    }
   }
 
   // The follow-ups only run side by side after a tie, so they aren't checked until there is one.
@@ -270,6 +295,13 @@ fn Compiler.compile_race(edit self, contenders: [Contender<S, V, A>]) -> RaceNod
 
 // Checks the branch that has just been compiled against those before it, and adds it to them.
 fn Compiler.check_branch(self, first_use: Size, edit others: Usage) fails Mistake<S> {
+  claim others.includes(old others)
+  claim if succeeds {
+    every at, use in @uses {
+      if at >= first_use { others.has(use) and not (old others).clashes_with(use) }
+    }
+  }
+
   if @uses[first_use..].first_where(use => others.clashes_with(use)) is some(use) {
     fail :shared_variable(@code.variables[use.variable])
   }

@@ -82,6 +82,17 @@ pub fn Ends.alongside(self, other: Ends, edit circuit: Circuit) -> Ends {
 // Returns the ends of two bodies in a race. It's as if they were side by side, except that
 // finishing beats a pause.
 pub fn Ends.against(take self, take other: Ends, edit circuit: Circuit) -> Ends {
+  // The race is won just when one body finishes and neither exits, and goes on just when both
+  // pause.
+  claim every later: List<Level> {
+    if circuit.allows(later) and circuit.rests_at(later) {
+      is_at(later, result.finished, :high)
+          == (wins(old self, old other, later) or wins(old other, old self, later))
+        and is_at(later, result.paused, :high)
+          == (is_at(later, (old self).paused, :high) and is_at(later, (old other).paused, :high))
+    }
+  }
+
   @swapped().alongside(other.swapped(), edit circuit).swapped()
 }
 
@@ -153,6 +164,11 @@ spec fn prevails(ends: Ends, other: Ends, way: Int, levels: [Level]) -> Bool {
 
 spec fn cannot_prevail(ends: Ends, other: Ends, way: Int, levels: [Level]) -> Bool {
   is_at(levels, ends.way(way), :low) or other.is_beyond(way + 1, levels)
+}
+
+spec fn wins(body: Ends, other: Ends, levels: [Level]) -> Bool {
+  is_at(levels, body.finished, :high)
+    and (is_at(levels, other.finished, :high) or is_at(levels, other.paused, :high))
 }
 
 spec fn is_either(wire: Wire, a: Wire, b: Wire, levels: [Level]) -> Bool {

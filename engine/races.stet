@@ -1,5 +1,5 @@
 // What it means for a program's branches to race on a variable. None of this is compiled.
-import ../lockstep { Condition, Expression, Program }
+import ../lockstep { Condition, Contender, Expression, Program }
 
 // Whether no branch of a parallel, or body of a `race`, assigns a variable that one beside it reads
 // or assigns.
@@ -9,10 +9,9 @@ pub spec fn is_race_free<S, V, A>(program: Program<S, V, A>) -> Bool {
     :sequence(steps) => every step in steps { is_race_free(step) }
     :parallel(branches) => keep_apart(branches)
       and every branch in branches { is_race_free(branch) }
-    :race(contenders) => keep_apart(contenders.map(contender => contender.body))
-      and every contender in contenders {
-        is_race_free(contender.body) and is_race_free(contender.follow_up)
-      }
+    :race(contenders) => bodies_keep_apart(contenders) and every contender in contenders {
+      is_race_free(contender.body) and is_race_free(contender.follow_up)
+    }
     :when(_, then, otherwise) => is_race_free(then) and is_race_free(otherwise)
     :abort(abort) => is_race_free(abort.body) and is_race_free(abort.handler)
     :forever(body, _) | :repeat(_, body) | :suspend(_, body) | :trap(_, body) => is_race_free(body)
@@ -24,6 +23,14 @@ pub spec fn keep_apart<S, V, A>(branches: [Program<S, V, A>]) -> Bool {
   every at, branch in branches {
     every earlier in 0..at {
       every name: Text { not clash(branch, branches[earlier], name) }
+    }
+  }
+}
+
+pub spec fn bodies_keep_apart<S, V, A>(contenders: [Contender<S, V, A>]) -> Bool {
+  every at, contender in contenders {
+    every earlier in 0..at {
+      every name: Text { not clash(contender.body, contenders[earlier].body, name) }
     }
   }
 }
