@@ -233,10 +233,13 @@ fn Compiler.compile_branches(edit self, branches: [Program<S, V, A>]) -> List<No
 
   var usage = Usage {}, compiled = List<NodeId>()
   for at, branch in branches {
+    // The branches so far are sound, and their uses have been noted.
     invariant @continues(old self) and every done in 0..at { is_race_free(branches[done]) }
     invariant every done in 0..at { @has_noted_program(branches[done], old self) }
 
     invariant is_summary(usage, @uses, old @uses.size)
+
+    // Each was checked against that summary of the ones before it.
     invariant keep_apart(branches[..at])
 
     first_use = @uses.size
@@ -278,9 +281,6 @@ fn Compiler.compile_race(edit self, contenders: [Contender<S, V, A>]) -> RaceNod
     first_use = @uses.size
     bodies.push(@compile(contender.body))
     @check_branch(first_use, edit usage)
-    prove every earlier in 0..at {
-      every name: Text { not clash(contender.body, contenders[earlier].body, name) }
-    }
   }
 
   // The follow-ups only run side by side after a tie, so they aren't checked until there is one.
