@@ -40,6 +40,7 @@ make many, or to go back to an earlier instant.
 | `emit(s)`, `sustain(s)` | Makes a flag present in this instant, or in every instant |
 | `send(s, value)` | Makes a valued signal present, with that value |
 | `sequence(steps)`, `parallel(branches)` | Runs them in turn, or together until all have finished |
+| `race(contenders)`, `contender(body, follow_up)` | Runs the bodies together until one finishes, and then its follow-up |
 | `when(condition, then, otherwise)` | Chooses in this instant |
 | `wait_for(condition)` | Finishes when the condition holds |
 | `forever(body, name)`, `repeat(count, body)` | Loops. Each pass of a `forever` has to pause |
@@ -52,13 +53,48 @@ make many, or to go back to an earlier instant.
 | `with_signals(signals, body)` | Declares local signals, which are new at each entry |
 | `with_variable(name, initial, body)`, `assign(name, value)` | Keeps data. If one branch assigns a variable, the branches beside it can't use it |
 
-`otherwise`, `name` and `handler` can be left out. Waits, aborts and `suspend` ignore the instant in
-which they start, unless you pass `from: :this_instant`. program.stet has the details of each.
+`follow_up`, `otherwise`, `name` and `handler` can be left out. Waits, aborts and `suspend` ignore
+the instant in which they start, unless you pass `from: :this_instant`. program.stet has the details
+of each.
 
 - **A condition** is `:present(s)`, `:absent(s)`, `:was_present(s)`, `:decide(action, values)`,
   `:negated(c)`, `:all_of(cs)` or `:any_of(cs)`.
 - **A value** is `:constant(v)`, `:value(s)`, `:previous_value(s)`, `:variable(name)` or
   `:compute(action, values)`.
+
+## Races
+
+A race's bodies run as parallel branches, and the first to finish wins. The others do that instant's
+work and are then stopped. The winner's follow-up starts in the same instant, and sees what the
+bodies assigned. If a body exits from the race, no follow-up starts. A race without contenders never
+finishes.
+
+**Bodies that finish in the same instant all win,** since their order makes no difference. Their
+follow-ups run as parallel branches, and the step is refused if one of those could assign a variable
+that another uses. To favor one contender, have the other give way, as the timer does here.
+
+```stet
+import local/lockstep {
+  Machine, Program, contender, emit, halt, pause, race, repeat, sequence, wait_for, when,
+}
+
+type Name = answer | score | too_late
+type Quiz = Program<Name, Int, Text>
+
+fn main() {
+  timer: Quiz = sequence([repeat(2, pause()), when(:present(:answer), halt())])
+  program: Quiz = race([
+    contender(wait_for(:present(:answer)), emit(:score)),
+    contender(timer, emit(:too_late)),
+  ])
+
+  var quiz = Machine.new(program, [:flag(:answer)], [:flag(:score), :flag(:too_late)])
+  for _ in 0..2 { _ = quiz.step([]) }
+  var unanswered = copy quiz
+  Console.print("{quiz.step([:flag(:answer)])}")  // [flag(score)]
+  Console.print("{unanswered.step([])}")          // [flag(too_late)]
+}
+```
 
 ## Values and actions
 
@@ -167,6 +203,7 @@ machine is then unchanged, and you can step it again with other inputs.
 | `value_paradox(s)` | `send(s, :value(s))`. Read `:previous_value(s)` |
 | `instant_loop(name)` | `forever(emit(s))` |
 | `collision(s)`, `wrong_type(s)`, `action_refused(action)` | Your `merge`, `fits`, `compute` or `decide` refused |
+| `tie_on_variable(name)` | Two bodies of a race finished together, and both follow-ups assign the variable |
 | `not_an_input(s)` | The step was given a signal that isn't an input |
 
 ## What's proved and what's tested
@@ -188,6 +225,8 @@ your functions may be asked the same thing several times.
 - The order of the emitters doesn't affect a presence. Nor does the order of the values affect their
   merge, if your `merge` is associative and commutative (engine/merging.stet, checked for Ints).
 - Two branches side by side end once both have, and their order doesn't affect how.
+- Two bodies of a race end it as won just when one finishes and the other finishes or pauses, and as
+  still running just when both pause. Which follow-ups then start is only tested.
 
 **Proved, of the circuit** (engine/circuit.stet):
 - It never guesses. A gate is decided only when its inputs force it, and the gates on a cycle can't
@@ -200,7 +239,8 @@ your functions may be asked the same thing several times.
   gates were added and visited.
 
 **Proved, of a machine** (lockstep.stet and engine/instant.stet):
-- `Machine.new` never accepts a program whose branches race on a variable.
+- `Machine.new` never accepts a program in which a parallel's branch, or a race's body, assigns a
+  variable that one beside it uses. Refusing tied follow-ups that do so is only tested.
 - A step never succeeds while work is still due, or if it reaches a fault that the engine has noted,
   such as a loop that didn't pause. Noting the faults, and finding paradoxes, are only tested.
 - A refused step leaves the machine exactly as it was.
@@ -225,12 +265,14 @@ the next instant, or what a refusal lists. Nor do they say that a whole step end
 orders of a whole program give the same result. So these are **only tested,** by examples and on
 random programs, which use every kind of piece, can finish, and get bad and repeated inputs:
 - Outputs, refusals and finishing match those of a separate, plain interpreter (tests/model.tests),
-  down to which signals a paradox is blamed on. That covers scopes, variables, preemption, and the
-  passes of a `repeat` that aren't unfolded.
+  down to which signals a paradox is blamed on. That covers scopes, variables, preemption, races and
+  their ties, and the passes of a `repeat` that aren't unfolded.
 - Every branch sees the presence and the value that the caller is told.
-- Reordering branches or inputs changes neither the outputs nor the refusals.
+- Reordering branches, contenders or inputs changes neither the outputs nor the refusals.
 - A strong abort or a suspension silences its body, and a weak abort or an exit changes none of the
   instant's work.
+- A race starts just the follow-ups of the bodies that have finished, and its bodies do nothing in
+  later instants.
 - `Machine.new` refuses just those programs that have a mistake, and names one that they have
   (tests/mistakes.tests).
 - A snapshot is accepted by its own program, and the restored machine then does just what the saved

@@ -28,15 +28,19 @@ example 1 | prints '[]
 []
 [flag(dispense)]'
 
-example 2 | prints '[valued(damage, 11), flag(flee)]'
+example 2 | prints '[flag(score)]
+[flag(too_late)]'
 
-example 3 | prints '[valued(shot, 20)]
+example 3 | prints '[valued(damage, 11), flag(flee)]'
+
+example 4 | prints '[valued(shot, 20)]
 [flag(reload)]'
 
 # Every kind of piece can be printed, compared and saved, and failures can be printed.
 prints 'compute("add", [constant("a \"b\""), value(x), previous_value(x), variable("v")])
 all_of([present(x), absent(x), any_of([was_present(x), negated(decide("odd", [value(x)]))])])
 Abort { trigger: present(x), body: pause, handler: emit(x), from: this_instant, strength: weak }
+Contender { body: pause, follow_up: emit(x) }
 parallel([pause, emit(x), send(x, value(x)), sequence([])])
 when(present(x), pause, emit(x))
 forever(pause, "main")
@@ -46,6 +50,7 @@ suspend(present(x), pause)
 trap("t", exit("t"))
 with_signals([flag(x), valued(y, "")], pause)
 with_variable("v", value(x), assign("v", value(y)))
+race([Contender { body: pause, follow_up: emit(x) }])
 valued(y, "a")
 true
 true
@@ -53,7 +58,7 @@ x is used where it isn'\''t declared
 y isn'\''t an input' <<'END'
 import bytes { Bytes }
 import json { Json }
-import local/lockstep { Abort, Condition, Expression, Machine, Program, Signal }
+import local/lockstep { Abort, Condition, Contender, Expression, Machine, Program, Signal }
 
 type Name = x | y
 type Sample = Program<Name, Text, Text>
@@ -77,6 +82,7 @@ fn main() {
     strength: :weak,
   }
 
+  contender = Contender<Name, Text, Text> { body: :pause, follow_up: :emit(:x) }
   programs: List<Sample> = [
     :parallel([:pause, :emit(:x), :send(:x, :value(:x)), :sequence([])]),
     :when(:present(:x), :pause, :emit(:x)),
@@ -87,9 +93,10 @@ fn main() {
     :trap("t", :exit("t")),
     :with_signals([:flag(:x), :valued(:y, "")], :pause),
     :with_variable("v", :value(:x), :assign("v", :value(:y))),
+    :race([contender]),
   ]
 
-  Console.print("{expression.text()}\n{condition.text()}\n{abort.text()}")
+  Console.print("{expression.text()}\n{condition.text()}\n{abort.text()}\n{contender.text()}")
   for program in programs { Console.print(program.text()) }
   Console.print(Signal<Name, Text>.valued(:y, "a").text())
 
