@@ -217,26 +217,33 @@ If more of its passes run than the step had unfolded, the step starts over with 
 your functions may be asked the same thing several times.
 
 **Proved, of signals** (engine/instant.stet and its parts):
-- Every test of a signal gets the same answer. The signal is present only if one of its emitters is
-  reached, and absent only once all are ruled out. The caller is told of just the outputs that are
-  present.
+- A signal has one presence in an instant. It's present only if one of its emitters is reached, and
+  absent only once all are ruled out. Every `:present` test gets that answer, and the caller is told
+  of just the outputs that are present. The other conditions, such as `:absent`, are only tested.
 - A signal has no value until each of its senders has sent one or been ruled out. If any were sent,
-  its value is the merge of them all.
+  its value is the merge of them all. That `:value` and the step's outputs give you this value is
+  only tested.
 - The order of the emitters doesn't affect a presence. Nor does the order of the values affect their
   merge, if your `merge` is associative and commutative (engine/merging.stet, checked for Ints).
-- Two branches side by side end once both have, and their order doesn't affect how.
-- Two bodies of a race end it as won just when one finishes and the other finishes or pauses, and as
-  still running just when both pause. Which follow-ups then start is only tested.
 
-**Proved, of the circuit** (engine/circuit.stet):
-- It never guesses. A gate is decided only when its inputs force it, and the gates on a cycle can't
-  justify each other. One that works on values takes its answer from that work, once its input is
-  on. A gate that has been decided never changes.
-- The wire that's returned for a gate acts as that gate, even when none had to be added.
+**Proved, of a pair of branches** (engine/ends.stet):
+- Two parallel branches are done with an instant once both are. Their order doesn't affect whether
+  the pair finishes, pauses or exits.
+- Two racing bodies have a winner exactly when one finishes and the other finishes or pauses. They
+  race on exactly when both pause.
+
+That a whole `parallel` or `race` follows these rules is only tested, even if it has just two
+branches. So is what happens after a win: which follow-ups start, and that the losers stop.
+
+**Proved, of the circuit** (engine/circuit.stet), whose gates stand for facts such as "this `emit`
+is reached":
+- It never guesses. A gate is decided only when its inputs force it, or by work that's due, such as
+  a call of your `decide`. Gates on a cycle can't justify each other, and no decision ever changes.
+- Leaving out a gate whose answer is already known makes no difference.
 - It settles as far as it can. A step only stops settling once no gate is forced and all the work
   that's due has been done, unless some of it has been refused or the step has to start over.
-- Two circuits with the same gates and answers settle to the same levels, in whatever order the
-  gates were added and visited.
+- Two circuits with the same gates, and the same answers from that work, reach the same decisions,
+  in whatever order the gates were added and visited.
 
 **Proved, of a machine** (lockstep.stet and engine/instant.stet):
 - `Machine.new` never accepts a program in which a parallel's branch, or a race's body, assigns a
