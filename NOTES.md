@@ -1,13 +1,7 @@
 # Notes
 
 ## Open questions about the spec
-- **Who wins a race when several bodies finish in the same instant?** The ticket doesn't say.
-  They're parallel branches, so by rule 3 the list's order can't decide. For now they all win: their
-  follow-ups run as parallel branches, and the race finishes once all of those have. So an answer
-  that comes just as the time runs out starts both follow-ups. If one of them could assign a
-  variable that another uses, their order would matter, so that step is refused with
-  `tie_on_variable`. The alternatives are to refuse every tie, or to exempt races from rule 3 and
-  let the first listed win.
+None.
 
 ## Rules that must always hold
 1. Within an instant, all my branches see the same presence and the same value for a signal.
@@ -52,6 +46,9 @@
 - A paradox names every signal on its cycle, including those that only code which might run would
   test or read. A cycle that also waits for another cycle, or for work that was refused, isn't
   named.
+- Bodies of a race that finish in the same instant all win, and their follow-ups run as parallel
+  branches. If one of those could assign a variable that another uses, the step is refused with
+  `tie_on_variable`.
 - A follow-up waits until every body of its race has ended the instant. So it's a paradox for it to
   emit a signal that a body is waiting to learn about in that instant.
 - A race's follow-ups may use the same variables as each other and as its bodies. Whether tied ones
