@@ -17,7 +17,7 @@ pub type VariableId = index of Code.variables
 
 // These mirror the cases of Program, Condition and Expression. Each declaration of a variable has
 // its own storage, so `with_variable` becomes an assignment followed by the body.
-pub type Node<V, A> =
+pub type Node<V: Owned, A> =
   | pause
   | emit(SignalId)
   | send(SignalId, Term<V, A>)
@@ -35,7 +35,7 @@ pub type Node<V, A> =
   | assign(VariableId, Term<V, A>)
   | race(RaceNode)
 
-pub data AbortNode<V, A> {
+pub data AbortNode<V: Owned, A> {
   trigger: Test<V, A>,
   body: NodeId,
   handler: NodeId,
@@ -53,7 +53,7 @@ pub data RaceNode {
 
 pub fn RaceNode.is_follow_up(self, child: NodeId) -> Bool { child >= @follow_ups[0] }
 
-pub type Test<V, A> =
+pub type Test<V: Owned, A> =
   | present(SignalId)
   | was_present(SignalId)
   | decide(A, List<Term<V, A>>)
@@ -61,8 +61,8 @@ pub type Test<V, A> =
   | all_of(List<Test<V, A>>)
   | any_of(List<Test<V, A>>)
 
-pub type Term<V, A> =
-  | constant(V)
+pub type Term<V: Owned, A> =
+  | constant(Frozen<V>)
   | value(SignalId)
   | previous_value(SignalId)
   | variable(VariableId)
@@ -73,6 +73,8 @@ pub data Code<S: Key + Copy + Owned, V: Copy + Owned, A: Copy + Owned> {
   nodes: List<Node<V, A>> = [],
   // The inputs come first, and then the outputs.
   signals: List<Signal<S, V>> = [],
+  // The valued signals' initial values again, in a form that every visit to a scope can share.
+  initial_values: Map<SignalId, Frozen<V>> = Map(),
   variables: List<Text> = [],
   // The body of each `with_variable`, and the variable that it declares.
   variable_scopes: Map<NodeId, VariableId> = Map(),
@@ -330,7 +332,7 @@ fn Compiler.compile_term(edit self, expression: Expression<S, V, A>) -> Term<V, 
   claim if succeeds { @has_noted_expression(expression, old self) }
 
   match expression {
-    :constant(value) => :constant(value)
+    :constant(value) => :constant(Frozen.of(value))
     :value(signal) => :value(@valued(@signal(signal)))
     :previous_value(signal) => :previous_value(@valued(@signal(signal)))
     :variable(name) => :variable(@use_variable(name, is_assignment: false))
@@ -349,6 +351,7 @@ fn Compiler.declare(edit self, signals: [Signal<S, V>]) -> List<SignalId> fails 
 
     id = SignalId(@code.signals.size)
     @code.signals.push(signal)
+    if signal is :valued(_, initial) { @code.initial_values[id] = Frozen.of(initial) }
     visible.push(id)
     id
   })

@@ -41,7 +41,7 @@ fn Instant.run(edit self, node: NodeId, entry: Entry, go: Wire) -> Ends {
     :send(signal, term) => Ends { finished: @send(signal, @evaluate_alone(term, go), go) }
     :assign(variable, term) => {
       value = @evaluate_alone(term, go)
-      Ends { finished: @schedule(value.ready, :assign(variable, value.cell)) }
+      Ends { finished: @schedule(value.ready, :assign(variable, value.source)) }
     }
     :sequence(steps) => @run_sequence(node, steps, entry, go)
     :parallel(branches) => match entry {
@@ -270,8 +270,8 @@ fn Instant.truth(edit self, test: Test<V, A>, edit go: Wire) -> Wire {
     :present(signal) => @presence(signal)
     :was_present(signal) => if @was_present(@net_of(signal)) { on } else { off }
     :decide(action, terms) => {
-      (cells, ready) = @evaluate_all(terms, edit go)
-      @schedule(ready, :decide(action, cells))
+      (arguments, ready) = @evaluate_all(terms, edit go)
+      @schedule(ready, :decide(action, arguments))
     }
     :negated(inner) => @circuit.opposite(@truth(inner, edit go))
     :all_of(parts) => {

@@ -16,8 +16,9 @@ import ./ends { Ends }
 import ./lookahead { Lookahead }
 import ./merging { merge_of }
 import ./memory { Change, Memory, Past }
+import ./slots { Slot, Slots }
 
-pub data Reaction<S, V> { outputs: List<Signal<S, V>>, changes: List<Change<V>> }
+pub data Reaction<S, V: Owned> { outputs: List<Signal<S, V>>, changes: List<Change<V>> }
 
 type Instant<S: Key + Copy + Owned + Shown, V: Copy + Owned, A: Equal + Copy + Owned + Shown> {
   code: read Code<S, V, A>,
@@ -29,9 +30,11 @@ type Instant<S: Key + Copy + Owned + Shown, V: Copy + Owned, A: Equal + Copy + O
   nets: List<Net> = [],
   // The net that each signal stands for in the code that's being unfolded.
   nets_in_scope: Map<SignalId, NetId> = Map(),
-  cells: List<V?> = [],
+  // The value of each net, once it has one. All that read a value share it, since it may be large.
+  values: List<Frozen<V>?> = [],
+  slots: Slots<V> = Slots.new(),
   // The latest value of each variable that this instant has assigned.
-  assigned: Map<VariableId, Cell> = Map(),
+  assigned: Map<VariableId, Frozen<V>> = Map(),
   // The jobs that are waiting for their triggers, by the wires of their questions.
   jobs: Map<Wire, Job<A>> = Map(),
   // Each is the cause of a refusal if its wire goes on.
@@ -43,18 +46,13 @@ type Instant<S: Key + Copy + Owned + Shown, V: Copy + Owned, A: Equal + Copy + O
   // have been ruled out. Whatever tests it is told the same.
   claim every net in @nets { net.is_wired(@circuit) }
   // A signal has no value to read until each of its senders has sent one or been ruled out.
-  claim every net in @nets {
-    Int(net.cell) < @cells.size
-      and (@cells[Int(net.cell)] is none or net.is_complete(@circuit.levels))
-  }
-  claim every at, net in @nets {
-    every earlier in 0..at { @nets[earlier].cell != net.cell }
-  }
+  claim @values.size == @nets.size
+    and every at, net in @nets { @values[at] is none or net.is_complete(@circuit.levels) }
   claim every question, job in @jobs {
     @circuit.trigger_of(question) is some(trigger) and @may_follow(job, trigger)
   }
-  // Whatever reads a value gets the same one.
-  claim every method { keeps_values(old @cells, @cells) }
+  // Whatever reads a signal's value gets the same one.
+  claim every method { keeps_values(old @values, @values) }
   // An emitter or a test is never forgotten, and a closed net gets no more emitters.
   claim every method {
     keeps_nets(old @nets, @nets) and @circuit.narrows(old @circuit)
@@ -181,7 +179,7 @@ fn Instant.changes(self, ends: Ends) -> List<Change<V>> {
   var changes: List<Change<V>> = [:phase(if @is_set(ends.finished) { :finished } else { :paused })]
   for _, input in @code.inputs { changes.push(@remember(@net_of(input))) }
   for output in @code.outputs { changes.push(@remember(@net_of(output))) }
-  for variable, cell in @assigned { changes.push(:variable(variable, @content(cell))) }
+  for variable, value in @assigned { changes.push(:variable(variable, value)) }
   @keep_paused(0, @visits.size, none, edit changes)
   changes
 }

@@ -42,7 +42,6 @@ spec fn keeps_nets(before: [Net], after: [Net]) -> Bool {
 spec fn keeps_net(before: Net, after: Net) -> Bool {
   if not before.is_open { return identical(after, before) }
   after.signal == before.signal
-    and after.cell == before.cell
     and before.emitters.is_prefix_of(after.emitters)
     and before.sent.is_prefix_of(after.sent)
     and (before.awaited_presence is none or after.awaited_presence == before.awaited_presence)
@@ -66,14 +65,10 @@ spec fn keeps_values<V>(before: [V?], after: [V?]) -> Bool {
     and every at, value in before { value is none or identical(after[at], value) }
 }
 
-// Whether a job can be done at these levels. Only a merge fills a signal's cell, and only once its
-// senders are settled.
+// Whether a job can be done at these levels. A signal is only merged once its senders are settled.
 spec fn Instant.may_do(self, job: Job<A>, levels: [Level]) -> Bool {
   match job {
     :merge(id) => Int(id) < @nets.size and @nets[Int(id)].is_complete(levels)
-    :compute(_, _, into) | :read_variable(_, into) => {
-      Int(into) < @cells.size and every net in @nets { net.cell != into }
-    }
     else => true
   }
 }
@@ -84,13 +79,15 @@ spec fn Instant.may_follow(self, job: Job<A>, trigger: Wire) -> Bool {
   }
 }
 
-spec fn Instant.merge_of_operands(self, operands: [Operand], name: S) -> V? {
-  values = operands.map(operand => if Int(operand.cell) < @cells.size {
-    @cells[Int(operand.cell)]
-  } else {
-    none
-  })
+spec fn Instant.value_at(self, source: Source) -> V? {
+  match source {
+    :slot(slot) => @slots.get(slot)?.value
+    :signal(id) => if Int(id) < @values.size { @values[Int(id)]?.value } else { none }
+  }
+}
 
+spec fn Instant.merge_of_operands(self, operands: [Operand], name: S) -> V? {
+  values = operands.map(operand => @value_at(operand.source))
   merge_of(values, (a, b) => merge_pair(@rules, name, a, b))
 }
 

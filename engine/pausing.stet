@@ -83,7 +83,7 @@ fn finishing<S: Key + Copy + Owned, V: Copy + Owned, A: Copy + Owned>(
   can_finish
 }
 
-fn children<V, A>(node: Node<V, A>) -> List<NodeId> {
+fn children<V: Owned, A>(node: Node<V, A>) -> List<NodeId> {
   match node {
     :pause | :emit(_) | :send(_, _) | :exit(_) | :assign(_, _) => []
     :sequence(parts) | :parallel(parts) => parts

@@ -91,14 +91,16 @@ fn load_live_data<S: Key + Copy + Owned + Shown, V: Copy + Owned, A: Copy + Owne
     memory.apply(:passes_started(id, saved.repeats[at].passes_started))
   }
 
-  for at, id in live.variables { memory.apply(:variable(id, saved.variables[at].value)) }
+  for at, id in live.variables {
+    memory.apply(:variable(id, Frozen.of(saved.variables[at].value)))
+  }
 }
 
 // Returns a saved signal's value, or none for a flag, if it's the signal that was declared.
 fn value_for<S: Key + Copy + Owned + Shown, V: Copy + Owned>(
   declared: Signal<S, V>,
   saved: Signal<S, V>,
-) -> V? fails RestoreRefusal<S> {
+) -> Frozen<V>? fails RestoreRefusal<S> {
   if saved.id() != declared.id() {
     // The fingerprint would have noticed any other change of name.
     fail if "{saved.id()}" == "{declared.id()}" { :different_program } else { :damaged }
@@ -106,7 +108,7 @@ fn value_for<S: Key + Copy + Owned + Shown, V: Copy + Owned>(
 
   match (declared, saved) {
     (:flag(_), :flag(_)) => none
-    (:valued(_, _), :valued(_, value)) => value
+    (:valued(_, _), :valued(_, value)) => Frozen.of(value)
     else => fail :damaged
   }
 }

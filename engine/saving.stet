@@ -32,7 +32,7 @@ fn live_data<S: Key + Copy + Owned, V: Copy + Owned, A: Copy + Owned>(
     signals: live.signals.map(id => saved_signal(id, code.signals[id], memory)),
     variables: live.variables.map(id => {
       value = memory.variables[id] else panic("a variable is set when its scope starts")
-      SavedVariable { id: Size(id), value }
+      SavedVariable { id: Size(id), value: value.into_owned() }
     }),
   }
 }
@@ -45,7 +45,10 @@ fn saved_signal<S: Copy + Owned, V: Copy + Owned>(
   past = memory.signals[id]
   signal: Signal<S, V> = match declared {
     :flag(name) => :flag(name)
-    :valued(name, _) => :valued(name, past.value else panic("an instant leaves it a value"))
+    :valued(name, _) => {
+      value = past.value else panic("an instant leaves it a value")
+      :valued(name, value.into_owned())
+    }
   }
 
   SavedSignal { id: Size(id), signal, was_present: past.was_present }

@@ -13,8 +13,7 @@ type Net {
   emitted: Wire = off,
   emitters: ProofOnly<List<Wire>> = proof_only([]),
   sent: List<Operand> = [],
-  cell: Cell,
-  // On once the cell has the signal's value. It's set when the net is closed.
+  // On once the signal has its value. It's set when the net is closed.
   merged: Wire = off,
   // The loose wires for those that tested or read the signal while it was open. Closing it connects
   // them.
@@ -28,7 +27,8 @@ fn Instant.net_of(self, signal: SignalId) -> NetId {
 
 fn Instant.open_net(edit self, signal: SignalId, entry: Entry) -> NetId {
   id = NetId(@nets.size)
-  @nets.push(Net { signal, entry, cell: @new_cell() })
+  @nets.push(Net { signal, entry })
+  @values.push(none)
   @nets_in_scope[signal] = id
   id
 }
@@ -71,7 +71,7 @@ fn Instant.receive(edit self, inputs: [Signal<S, V>]) {
     is_flag = @code.signals[signal] is :flag(_)
     match input {
       :flag(_) if is_flag => @emit(signal, on)
-      :valued(_, value) if not is_flag => _ = @send(signal, @known(value), on)
+      :valued(_, value) if not is_flag => _ = @send(signal, @known(Frozen.of(value)), on)
       else => @add_fault(on, :wrong_type(input.id()))
     }
   }
@@ -92,11 +92,11 @@ fn Instant.emit(edit self, signal: SignalId, go: Wire) {
 // control gets here, even if its value has to wait. The value mustn't be ready unless `go` is on.
 fn Instant.send(edit self, signal: SignalId, value: Operand, go: Wire) -> Wire {
   claim @net_in_scope(signal) is some(net)
-    and net.sent.has(Operand { cell: value.cell, ready: result })
+    and net.sent.has(Operand { source: value.source, ready: result })
 
   @emit(signal, go)
-  done = @schedule(value.ready, :check_type(signal, value.cell))
-  @nets[@net_of(signal)].sent.push(Operand { cell: value.cell, ready: done })
+  done = @schedule(value.ready, :check_type(signal, value.source))
+  @nets[@net_of(signal)].sent.push(Operand { source: value.source, ready: done })
   done
 }
 
@@ -111,13 +111,13 @@ fn Instant.presence(edit self, signal: SignalId) -> Wire {
 }
 
 fn Instant.value(edit self, id: NetId) -> Operand {
-  claim Int(id) < @nets.size and result.cell == @nets[Int(id)].cell
+  claim result.source == :signal(id)
 
   edit net = @nets[id]
-  if not net.is_open { return Operand { cell: net.cell, ready: net.merged } }
+  if not net.is_open { return Operand { source: :signal(id), ready: net.merged } }
   wire = net.awaited_value else @circuit.loose()
   net.awaited_value = wire
-  Operand { cell: net.cell, ready: wire }
+  Operand { source: :signal(id), ready: wire }
 }
 
 fn Instant.was_present(self, id: NetId) -> Bool {
@@ -125,16 +125,15 @@ fn Instant.was_present(self, id: NetId) -> Bool {
   net.entry == :resume and @memory.signals[net.signal].was_present
 }
 
-fn Instant.previous_value(self, id: NetId) -> read V {
+fn Instant.previous_value(self, id: NetId) -> Frozen<V> {
   net = @nets[id]
   if net.entry == :resume and @memory.signals[net.signal].value is some(value) { return value }
-  :valued(_, initial) = @code.signals[net.signal] else panic("a flag's value is never read")
-  initial
+  @code.initial_values.get(net.signal) else panic("a flag's value is never read")
 }
 
 fn Instant.remember(self, id: NetId) -> Change<V> {
   net = @nets[id]
-  :signal(net.signal, Past { was_present: @is_set(net.emitted), value: @cells[net.cell] })
+  :signal(net.signal, Past { was_present: @is_set(net.emitted), value: @values[Int(id)] })
 }
 
 // Every cycle in the circuit goes through a loose wire, so every deadlock has a signal to blame.
@@ -169,11 +168,11 @@ fn Instant.outputs(self) -> List<Signal<S, V>> {
         .filter(other => @has_reached_emitter(other))
         .map(other => @code.signals[other].id())
 
-    net = @nets[@net_of(signal)]
-    if not @is_set(net.emitted) { continue }
+    id = @net_of(signal)
+    if not @is_set(@nets[id].emitted) { continue }
     outputs.push(match @code.signals[signal] {
       :flag(name) => :flag(name)
-      :valued(name, _) => :valued(name, @content(net.cell))
+      :valued(name, _) => :valued(name, @content(:signal(id)))
     })
   }
 

@@ -2,19 +2,19 @@
 // has reached it and its arguments are known. So those functions never see a guess.
 part of instant
 
-// A place for one value, which a job may have yet to fill.
-type Cell = index of Instant.cells
+// Where a value is, or will be once a job has worked it out.
+type Source = slot(Slot) | signal(NetId)
 
-// The wire goes on once the cell has been filled.
-type Operand { cell: Cell, ready: Wire }
+// The wire goes on once the value is there.
+type Operand { source: Source, ready: Wire }
 
 type Job<A> =
-  | check_type(SignalId, Cell)
+  | check_type(SignalId, Source)
   | merge(NetId)
-  | compute(A, arguments: List<Cell>, into: Cell)
-  | decide(A, arguments: List<Cell>)
-  | read_variable(VariableId, into: Cell)
-  | assign(VariableId, Cell)
+  | compute(A, arguments: List<Source>, into: Slot)
+  | decide(A, arguments: List<Source>)
+  | read_variable(VariableId, into: Slot)
+  | assign(VariableId, Source)
   | ask_for_passes(repeat: NodeId)
   | check_tie(race: NodeId, finished: List<Wire>)
 
@@ -22,7 +22,7 @@ type Job<A> =
 fn Instant.evaluate_alone(edit self, term: Term<V, A>, go: Wire) -> Operand {
   var after_reads = go
   value = @evaluate(term, edit after_reads)
-  Operand { cell: value.cell, ready: @circuit.both(after_reads, value.ready) }
+  Operand { source: value.source, ready: @circuit.both(after_reads, value.ready) }
 }
 
 // Moves `go` past the reads of variables, which never have to wait. A condition can be settled
@@ -34,47 +34,62 @@ fn Instant.evaluate(edit self, term: Term<V, A>, edit go: Wire) -> Operand {
     :value(signal) => @value(@net_of(signal))
     :previous_value(signal) => @known(@previous_value(@net_of(signal)))
     :variable(variable) => {
-      cell = @new_cell()
-      go = @schedule(go, :read_variable(variable, cell))
-      Operand { cell, ready: go }
+      slot = @slots.reserve()
+      go = @schedule(go, :read_variable(variable, slot))
+      Operand { source: :slot(slot), ready: go }
     }
     :compute(action, terms) => {
-      (cells, ready) = @evaluate_all(terms, edit go)
-      cell = @new_cell()
-      Operand { cell, ready: @schedule(ready, :compute(action, cells, cell)) }
+      (arguments, ready) = @evaluate_all(terms, edit go)
+      slot = @slots.reserve()
+      Operand { source: :slot(slot), ready: @schedule(ready, :compute(action, arguments, slot)) }
     }
   }
 }
 
-// Returns the terms' cells, and a wire that goes on once control is here and they're all filled.
-fn Instant.evaluate_all(edit self, terms: [Term<V, A>], edit go: Wire) -> (List<Cell>, Wire) {
+// Returns the terms' sources, and a wire that goes on once control is here and they're all ready.
+fn Instant.evaluate_all(edit self, terms: [Term<V, A>], edit go: Wire) -> (List<Source>, Wire) {
   operands = terms.map(term => @evaluate(term, edit go))
   var ready = go
   for operand in operands { ready = @circuit.both(ready, operand.ready) }
-  (operands.map(operand => operand.cell), ready)
+  (operands.map(operand => operand.source), ready)
 }
 
-fn Instant.known(edit self, take value: V) -> Operand {
-  Operand { cell: @new_cell(value), ready: on }
+fn Instant.known(edit self, take value: Frozen<V>) -> Operand {
+  slot = @slots.reserve()
+  @slots.fill(slot, value)
+  Operand { source: :slot(slot), ready: on }
 }
 
-fn Instant.new_cell(edit self, take value: V? = none) -> Cell {
-  @cells.push(value)
-  Cell(@cells.size - 1)
+fn Instant.set_value(edit self, id: NetId, take value: Frozen<V>) {
+  require @values[Int(id)] is none
+  proved require @may_do(:merge(id), @circuit.levels)
+
+  @values[Int(id)] = value
 }
 
-fn Instant.fill(edit self, cell: Cell, take value: V?) {
-  require @cells[cell] is none
-  proved require every net in @nets { net.cell != cell or net.is_complete(@circuit.levels) }
-
-  @cells[cell] = value
+fn Instant.content(self, source: Source) -> read V {
+  match source {
+    :slot(slot) => (@slots.get(slot) else panic("a slot is only read once it's filled")).value
+    :signal(id) => @value_of(id).value
+  }
 }
 
-fn Instant.content(self, cell: Cell) -> read V {
-  @cells[cell] else panic("a cell is only read once it's ready")
+// Returns a value for the last time.
+fn Instant.use_up(edit self, source: Source) -> Frozen<V> {
+  match source {
+    :slot(slot) => @slots.release(slot)
+    :signal(id) => @value_of(id)
+  }
 }
 
-fn Instant.contents(self, cells: [Cell]) -> List<V> { cells.map(cell => copy @content(cell)) }
+fn Instant.value_of(self, id: NetId) -> read Frozen<V> {
+  @values[Int(id)] else panic("a signal is only read once it has its value")
+}
+
+// The user's functions take a list, so these are copies, which only last for the call.
+fn Instant.arguments(edit self, sources: [Source]) -> List<V> {
+  sources.map(source => @use_up(source).into_owned())
+}
 
 // Arranges to do a job if the trigger goes on, and returns a wire for its answer. The wire is off
 // if the trigger is. If the job has no answer, the wire stays unknown, and so does all that depends
@@ -103,28 +118,31 @@ fn Instant.perform(edit self, job: Job<A>) -> Bool? {
   claim if result is none or (old self).is_held_up() { @is_held_up() }
 
   match job {
-    :check_type(signal, cell) => {
+    :check_type(signal, source) => {
       name = @code.signals[signal].id()
-      if @rules.fits(name, @content(cell)) { true } else { @refuse_job(:wrong_type(name)) }
+      if @rules.fits(name, @content(source)) { true } else { @refuse_job(:wrong_type(name)) }
     }
     :merge(net) => @merge(net)
-    :compute(action, arguments, into) => {
-      @fill(into, @rules.compute(action, @contents(arguments)))
-      if @cells[into] is none { @refuse_job(:action_refused(action)) } else { true }
+    :compute(action, sources, into) => {
+      arguments = @arguments(sources)
+      value = @rules.compute(action, arguments) else return @refuse_job(:action_refused(action))
+      @slots.fill(into, Frozen.of(value))
+      true
     }
-    :decide(action, arguments) => {
-      @rules.decide(action, @contents(arguments)) else @refuse_job(:action_refused(action))
+    :decide(action, sources) => {
+      arguments = @arguments(sources)
+      @rules.decide(action, arguments) else @refuse_job(:action_refused(action))
     }
     :read_variable(variable, into) => {
-      @fill(into, match @assigned.get(variable) {
-        some(cell) => @cells[cell]
-        none => @memory.variables[variable]
+      @slots.fill(into, match @assigned.get(variable) {
+        some(value) => value
+        none => @memory.variables[variable] else panic("a variable is set when its scope starts")
       })
 
       true
     }
-    :assign(variable, cell) => {
-      @assigned[variable] = cell
+    :assign(variable, source) => {
+      @assigned[variable] = @use_up(source)
       true
     }
     :ask_for_passes(repeat) => {
@@ -150,7 +168,7 @@ fn Instant.refuse_job(edit self, take cause: Cause<S, A>) -> Bool? {
   none
 }
 
-// Fills a net's cell, once each of its senders has either sent a value or been ruled out.
+// Gives a net its value, once each of its senders has either sent a value or been ruled out.
 fn Instant.merge(edit self, id: NetId) -> Bool? {
   proved require @may_do(:merge(id), @circuit.levels)
   claim if result is none or (old self).is_held_up() { @is_held_up() }
@@ -160,34 +178,38 @@ fn Instant.merge(edit self, id: NetId) -> Bool? {
   // Each value that was sent is merged once, and nothing else is.
   claim if not arrived.is_empty() {
     identical(
-      @cells[Int(net.cell)],
+      @value_at(:signal(id)),
       (old self).merge_of_operands(arrived, (old @code).signals[net.signal].id()),
     )
   }
 
   signal = @nets[id].signal
-  cell = @nets[id].cell
   sent = @nets[id].sent.filter(operand => @circuit.is_on(operand.ready))
   if sent.is_empty() {
-    @fill(cell, @previous_value(id))
+    @set_value(id, @previous_value(id))
+    return true
+  }
+
+  if sent is [only] {
+    @set_value(id, @use_up(only.source))
     return true
   }
 
   name = @code.signals[signal].id()
-  @fill(cell, @merge_all(name, sent))
-  if @cells[cell] is none { return @refuse_job(:collision(name)) }
-  if sent.size > 1 { @perform(:check_type(signal, cell)) } else { true }
+  merged = @merge_all(name, sent) else return @refuse_job(:collision(name))
+  @set_value(id, Frozen.of(merged))
+  @perform(:check_type(signal, :signal(id)))
 }
 
 fn Instant.merge_all(self, name: S, sent: [Operand]) -> V? {
   claim identical(result, @merge_of_operands(sent, name))
 
-  var merged: V? = @content(sent[0].cell)
+  var merged: V? = @content(sent[0].source)
   for at in 1..sent.size {
     invariant identical(merged, @merge_of_operands(sent[..at], name))
 
     if merged is some(so_far) {
-      merged = merge_pair(@rules, name, so_far, @content(sent[at].cell))
+      merged = merge_pair(@rules, name, so_far, @content(sent[at].source))
     }
   }
 
