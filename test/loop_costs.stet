@@ -1,0 +1,68 @@
+// What loops may cost, in time and in memory.
+import lockstep {
+  Cause, Condition, Expression, Machine, Program, Rules, Signal, assign, contender, emit, exit,
+  race, repeat, sequence, trap, wait_for, when, with_variable,
+}
+import ./budget { Checks }
+
+type Name = x | silent
+type Action = minus | is_zero
+type Loops = Program<Name, Int, Action>
+type Signals = List<Signal<Name, Int>>
+
+fn compute(_action: Action, arguments: [Int]) -> Int? { arguments[0] - arguments[1] }
+fn decide(_action: Action, arguments: [Int]) -> Bool? { arguments[0] == 0 }
+
+type Outcome = paused(Signals) | finished(Signals) | refused(List<Cause<Name, Action>>)
+
+fn start(program: Loops) -> Machine<Name, Int, Action> {
+  Machine.new(program, [], [:flag(:x), :flag(:silent)])
+}
+
+fn step(edit machine: Machine<Name, Int, Action>) -> Outcome {
+  outputs = machine.step([], Rules { compute, decide }) catch refusal {
+    return :refused(refusal.causes)
+  }
+
+  if machine.is_finished() { :finished(outputs) } else { :paused(outputs) }
+}
+
+fn first_step(program: Loops) -> Outcome {
+  var machine = start(program)
+  step(edit machine)
+}
+
+const is_zero: Condition<Name, Int, Action> = :decide(:is_zero, [:variable("left")])
+
+fn take_off(amount: Expression<Name, Int, Action> = :constant(1)) -> Loops {
+  assign("left", :compute(:minus, [:variable("left"), amount]))
+}
+
+// Runs the body a number of times, in a repeat that's ended by an exit.
+fn loop_of(passes: Int, take body: Loops = sequence([])) -> Loops {
+  pass: Loops = sequence([when(is_zero, exit("done"), body), take_off()])
+  with_variable("left", :constant(passes), trap("done", repeat(1000, pass)))
+}
+
+fn try_short_loops_beside_nested_ones(edit checks: Checks) {
+  busy: Loops = sequence(List.filled_by(13, at => loop_of(10 * (at + 1))))
+  nested = loop_of(2, loop_of(2, loop_of(2)))
+  loser: Loops = wait_for(:present(:silent), :this_instant)
+  programs: List<(Text, Loops)> = [
+    ("in place of", sequence([emit(:x), when(:present(:x), busy, nested)])),
+    ("before", sequence([emit(:x), when(:present(:x), sequence([busy, nested]))])),
+    ("racing", race([contender(emit(:x), busy), contender(loser, nested)])),
+  ]
+
+  for (how, program) in programs {
+    checks.run("thirteen loops {how} nested ones", 1s, 100, () => {
+      first_step(program) == :finished([:flag(:x)])
+    })
+  }
+}
+
+fn main() {
+  var checks = Checks.new()
+  try_short_loops_beside_nested_ones(edit checks)
+  checks.finish()
+}
