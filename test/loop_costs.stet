@@ -1,11 +1,11 @@
 // What loops may cost, in time and in memory.
 import lockstep {
   Cause, Condition, Expression, Machine, Program, Rules, Signal, assign, contender, emit, exit,
-  race, repeat, sequence, trap, wait_for, when, with_variable,
+  parallel, race, repeat, sequence, trap, wait_for, when, with_variable,
 }
 import ./budget { Checks }
 
-type Name = x | silent
+type Name = x | silent | link(Int)
 type Action = minus | is_zero
 type Loops = Program<Name, Int, Action>
 type Signals = List<Signal<Name, Int>>
@@ -15,8 +15,10 @@ fn decide(_action: Action, arguments: [Int]) -> Bool? { arguments[0] == 0 }
 
 type Outcome = paused(Signals) | finished(Signals) | refused(List<Cause<Name, Action>>)
 
-fn start(program: Loops) -> Machine<Name, Int, Action> {
-  Machine.new(program, [], [:flag(:x), :flag(:silent)])
+const usual_outputs: Signals = [:flag(:x), :flag(:silent)]
+
+fn start(program: Loops, more_outputs: Signals = []) -> Machine<Name, Int, Action> {
+  Machine.new(program, [], usual_outputs + more_outputs)
 }
 
 fn step(edit machine: Machine<Name, Int, Action>) -> Outcome {
@@ -61,8 +63,29 @@ fn try_short_loops_beside_nested_ones(edit checks: Checks) {
   }
 }
 
+// Makes some passes, and in one of them, counting from 1, waits for the link before it.
+fn link(at: Int, passes: Size, waiting_pass: Int, take extra: Loops = sequence([])) -> Loops {
+  wait: Loops = wait_for(:present(:link(at)), :this_instant)
+  pass: Loops = sequence([take_off(), when(is_zero, wait), extra])
+  body: Loops = sequence([repeat(passes, pass), emit(:link(at + 1))])
+  with_variable("left", :constant(waiting_pass), body)
+}
+
+fn runs_chain(links: List<Loops>) -> Bool {
+  flags: Signals = List.filled_by(links.size + 1, at => :flag(:link(at)))
+  var machine = start(sequence([emit(:link(0)), when(:present(:link(0)), parallel(links))]), flags)
+  step(edit machine) == :finished(flags)
+}
+
+fn try_loops_that_wait_for_each_other(edit checks: Checks) {
+  links = List.filled_by(3000, at => link(at, passes: 10, waiting_pass: 3))
+  checks.run("a chain of 3,000 loops", 2s, 100, () => runs_chain(links))
+  checks.run("that chain reversed", 2s, 100, () => runs_chain(links.reversed()))
+}
+
 fn main() {
   var checks = Checks.new()
   try_short_loops_beside_nested_ones(edit checks)
+  try_loops_that_wait_for_each_other(edit checks)
   checks.finish()
 }
