@@ -3,6 +3,7 @@ import lockstep {
   Cause, Condition, Expression, Machine, Program, Rules, Signal, assign, contender, emit, exit,
   parallel, race, repeat, sequence, trap, wait_for, when, with_variable,
 }
+import random
 import ./budget { Checks }
 
 type Name = x | silent | link(Int)
@@ -83,9 +84,38 @@ fn try_loops_that_wait_for_each_other(edit checks: Checks) {
   checks.run("that chain reversed", 2s, 100, () => runs_chain(links.reversed()))
 }
 
+fn nest(depth: Int, passes: Int) -> Loops {
+  var program: Loops = sequence([])
+  for _ in 0..depth { program = loop_of(passes, program) }
+  program
+}
+
+// However loops are ordered, nested, left idle or made to wait, a step should only pay for its code
+// and the passes that run. Each of these makes some 20,000 passes.
+fn try_random_mixes(edit checks: Checks) {
+  for seed in 0..10 {
+    var rng = random.new(seed)
+    var links = List.filled_by(500, at => {
+      extra: Loops = match rng.below(4) {
+        0 => when(:present(:silent), nest(rng.below(12), passes: 2))
+        1 => when(:absent(:silent), nest(rng.below(3), passes: 1))
+        2 => loop_of(rng.below(5))
+        else => sequence([])
+      }
+
+      passes = 1 + rng.below(30)
+      link(at, passes, 1 + rng.below(passes), extra)
+    })
+
+    rng.shuffle(edit links)
+    checks.run("random mix {seed} of 500 loops", 2s, 100, () => runs_chain(links))
+  }
+}
+
 fn main() {
   var checks = Checks.new()
   try_short_loops_beside_nested_ones(edit checks)
   try_loops_that_wait_for_each_other(edit checks)
+  try_random_mixes(edit checks)
   checks.finish()
 }
