@@ -44,6 +44,42 @@ pub fn Generator.careless_program(edit self) -> Sample {
   :with_variable("v", :constant(0), :with_variable("w", :constant(1), body))
 }
 
+// Returns a program that's mostly repeats, whose passes differ and wait for each other's signals.
+pub fn Generator.looping_program(edit self) -> Sample {
+  branches = List.filled_by(1 + @rng.below(3), _ => @varied_repeat(@rng.below(4), Scope {}))
+  :forever(:sequence([:parallel(branches + [@simple_statement(Scope {})]), :pause]), "main")
+}
+
+fn Generator.varied_repeat(edit self, depth: Int, scope: Scope) -> Sample {
+  count_turn: Sample = :assign("turn", :compute(:add, [:variable("turn"), :constant(1)]))
+  inside = Scope { ..scope, readable: ["turn"] }
+  parts = List.filled_by(1 + @rng.below(2), _ => @part_of_pass(depth, inside))
+  :with_variable("turn", :constant(0), :repeat(@rng.below(6), :sequence([count_turn] + parts)))
+}
+
+fn Generator.part_of_pass(edit self, depth: Int, scope: Scope) -> Sample {
+  if depth == 0 {
+    return match @rng.below(4) {
+      0 => :send(@pick([Name.m, :n]), :variable("turn"))
+      1 => :when(@condition(0, scope), :sequence([]), :sequence([]))
+      else => @simple_statement(scope)
+    }
+  }
+
+  if @one_in(4) { return @varied_repeat(depth - 1, scope) }
+  label: Text = @pick(["t", "u"])
+  inside = Scope { ..scope, traps: scope.traps + [label] }
+  (a, b) = (@part_of_pass(depth - 1, inside), @part_of_pass(depth - 1, inside))
+  :trap(label, match @rng.below(8) {
+    0 => :sequence([a, b])
+    1 => :with_signals([:flag(:y), :valued(:n, 1)], :parallel([a, b]))
+    2 => :race([lockstep.contender(a, :emit(:z)), lockstep.contender(b)])
+    3 => lockstep.weak_abort(@condition(1, scope), a, b, :this_instant)
+    4 => :when(@condition(1, scope), a, b)
+    else => :when(:decide(:above(@rng.below(5)), [:variable("turn")]), a, b)
+  })
+}
+
 // Returns a program, and then the same one in longhand.
 pub fn Generator.program_in_both_forms(edit self) -> (Sample, Sample) {
   var twin = Generator { ..self, is_longhand: true }
