@@ -212,9 +212,8 @@ A step turns the code that might run in its instant into a circuit, and lets tha
 and memory grow with that code, and with the number of inputs and outputs. A small program steps in
 about a microsecond, and a chain of 100,000 dependent signals in about a tenth of a second.
 
-A `repeat` costs the passes that run and a few more, however large its count. Nested ones multiply.
-If more of its passes run than the step had unfolded, the step starts over with twice as many, so
-your functions may be asked the same thing several times.
+A `repeat` costs the passes that run and at most one more, however large its count. Nested ones
+multiply.
 
 **Proved, of signals** (engine/instant.stet and its parts):
 - A signal has one presence in an instant. It's present only if one of its emitters is reached, and

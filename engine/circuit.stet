@@ -78,6 +78,7 @@ pub fn Circuit.new() -> Circuit {
 pub fn Circuit.level(self, wire: Wire) -> Level { @levels[Int(wire)] }
 pub fn Circuit.is_on(self, wire: Wire) -> Bool { @level(wire) == :high }
 pub fn Circuit.is_off(self, wire: Wire) -> Bool { @level(wire) == :low }
+pub fn Circuit.is_loose(self, wire: Wire) -> Bool { @gates[wire] is :loose }
 
 // The next four add a gate only if their answer isn't one of the wires that are already there.
 

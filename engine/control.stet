@@ -12,8 +12,10 @@ type Visit {
   end: Size = 0,
   // If this starts a pass of a `repeat`, which one it is, counting from 1.
   pass_number: Size? = none,
-  // The nets of the signals that the node declares.
-  nets: List<NetId> = [],
+  // If this is the last pass of a `repeat` that put off others, one of those may pause instead.
+  stands_in_for: RepeatId? = none,
+  // The signals that the node declares.
+  scope: ScopeId? = none,
 }
 
 // A visit to a body of a race, and how that body ends the instant by itself.
@@ -63,9 +65,10 @@ fn Instant.run(edit self, node: NodeId, entry: Entry, go: Wire) -> Ends {
     :trap(body, _) => @run(body, entry, go).caught(edit @circuit)
     :exit(traps_passed) => Ends.of_exit(traps_passed, go)
     :with_signals(signals, body) => {
-      @visits[visit].nets = signals.map(signal => @open_net(signal, entry))
+      scope = @enter_scope(signals, entry)
+      @visits[visit].scope = scope
       inner = @run(body, entry, go)
-      for signal in signals { @close_net(@net_of(signal)) }
+      @leave_scope(scope)
       inner
     }
   }
@@ -174,46 +177,6 @@ fn Instant.run_forever(edit self, body: NodeId, name: Str, entry: Entry, go: Wir
   var ends = if entry == :start { Ends { finished: go } } else { @run(body, :resume, go) }
   @continue_with(edit ends, body)
   @add_fault(ends.take_finished(), :instant_loop(name))
-  ends
-}
-
-// A count can be far more than the passes that will run. So only a few of those that might start
-// are unfolded, and then two more stand in for all the rest. Until control reaches them, they might
-// do just what the rest might. It takes two to show that one pass waits for the end of another. If
-// control does get there, it goes no further, and `react` tries again with more passes.
-fn Instant.run_repeat(
-  edit self,
-  node: NodeId,
-  count: Size,
-  body: NodeId,
-  entry: Entry,
-  go: Wire,
-) -> Ends {
-  var ends = Ends { finished: go }, passes_left = count
-  if entry == :resume {
-    ends = @run(body, :resume, go)
-
-    // A restored repeat may have started more passes than its count. This one is then its last.
-    passes_left = max(count - @memory.passes_started[node], 0)
-  }
-
-  var uncertain_passes = 0
-  while passes_left > 0 and not @circuit.is_off(ends.finished) {
-    if not @circuit.is_on(ends.finished) {
-      if uncertain_passes == @lookahead.limit(node) and passes_left > 2 {
-        ends.finished = @schedule(ends.finished, :ask_for_passes(node))
-        passes_left = 2
-      }
-
-      uncertain_passes += 1
-    }
-
-    passes_left -= 1
-    pass = @visits.size
-    @continue_with(edit ends, body)
-    @visits[pass].pass_number = count - passes_left
-  }
-
   ends
 }
 

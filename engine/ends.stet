@@ -31,6 +31,21 @@ pub fn Ends.include(edit self, other: Ends, edit circuit: Circuit) {
 // Removes the finished wire and returns it, for a caller that has something to run afterward.
 pub fn Ends.take_finished(edit self) -> Wire { replace(edit @finished, off) }
 
+// Returns ends that finish when these do, and have a loose wire for each of their other ways.
+pub fn Ends.promise(self, edit circuit: Circuit) -> Ends {
+  paused = if circuit.is_off(@paused) { off } else { circuit.loose() }
+  exits = @exits.map(exit => if circuit.is_off(exit) { off } else { circuit.loose() })
+  Ends { finished: @finished, paused, exits }
+}
+
+// Returns each loose wire of a promise, with the other's wire for the same way to end.
+pub fn Ends.paired_with(self, other: Ends) -> List<(Wire, Wire)> {
+  var pairs: List<(Wire, Wire)> = [(@paused, other.paused)]
+  for at, exit in @exits { pairs.push((exit, other.exit(at))) }
+  pairs.retain(pair => pair.0 != off)
+  pairs
+}
+
 // Returns the ends of two branches that run side by side. They end once both have, in whichever of
 // their ways is stronger: a pause beats finishing, an exit beats a pause, and an outer exit beats
 // an inner one.

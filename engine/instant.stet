@@ -6,14 +6,14 @@
 // unknown, going on would take a guess.
 //
 // control.stet unfolds the statements, signals.stet wires up their signals, and values.stet calls
-// the user's functions as their arguments become known.
-part control, instant_terms, signals, values
+// the user's functions as their arguments become known. The passes of a `repeat` may be too many to
+// unfold at first, so repeats.stet adds them as the circuit settles.
+part control, instant_terms, repeats, signals, values
 
 import ../lockstep { Cause, Refusal, Rules, Signal }
 import ./circuit { Circuit, Level, Wire, is_at, is_known, off, on }
 import ./code { AbortNode, Code, NodeId, RaceNode, SignalId, Term, Test, VariableId }
 import ./ends { Ends }
-import ./lookahead { Lookahead }
 import ./merging { merge_of }
 import ./memory { Change, Memory, Past }
 import ./slots { Slot, Slots }
@@ -24,10 +24,14 @@ type Instant<S: Key + Copy + Owned + Shown, V: Copy + Owned, A: Equal + Copy + O
   code: read Code<S, V, A>,
   memory: read Memory<V>,
   rules: read Rules<S, V, A>,
-  lookahead: read Lookahead,
   circuit: Circuit = Circuit.new(),
   visits: List<Visit> = [],
+  scopes: List<Scope> = [],
   nets: List<Net> = [],
+  repeats: List<Repeat> = [],
+  // Where the code that's being unfolded is.
+  scope: ScopeId? = none,
+  position: Position = Position {},
   // The net that each signal stands for in the code that's being unfolded.
   nets_in_scope: Map<SignalId, NetId> = Map(),
   // The value of each net, once it has one. All that read a value share it, since it may be large.
@@ -39,8 +43,7 @@ type Instant<S: Key + Copy + Owned + Shown, V: Copy + Owned, A: Equal + Copy + O
   jobs: Map<Wire, Job<A>> = Map(),
   // Each is the cause of a refusal if its wire goes on.
   faults: List<(Wire, Cause<S, A>)> = [],
-  // The repeats that have turned out to need more passes than were unfolded.
-  short_repeats: Set<NodeId> = Set(),
+  chores: List<Chore> = [],
 }
   // A signal is only present if one of its emitters is reached, and only absent once all of them
   // have been ruled out. Whatever tests it is told the same.
@@ -59,48 +62,43 @@ type Instant<S: Key + Copy + Owned + Shown, V: Copy + Owned, A: Equal + Copy + O
   }
   claim every method except [settle] { @circuit.asked == old @circuit.asked }
 
+// An addition to the circuit, which waits until the circuit has settled as far as it can without
+// it.
+type Chore = continue_repeat(RepeatId) | rule_out(promise: Wire) | review_net(NetId)
+
 pub fn react<S: Key + Copy + Owned + Shown, V: Copy + Owned, A: Equal + Copy + Owned + Shown>(
   code: Code<S, V, A>,
   memory: Memory<V>,
   inputs: [Signal<S, V>],
   rules: Rules<S, V, A>,
 ) -> Reaction<S, V> fails Refusal<S, A> {
-  var lookahead = Lookahead.new()
-  loop {
-    var instant = Instant<S, V, A> { code, memory, rules, lookahead }
-    if memory.phase == :unstarted { instant.check_initial_values() }
-    instant.receive(inputs)
-    instant.refuse_for(instant.reached_faults())
+  var instant = Instant<S, V, A> { code, memory, rules }
+  if memory.phase == :unstarted { instant.check_initial_values() }
+  instant.receive(inputs)
+  instant.refuse_for(instant.reached_faults())
 
-    ends = instant.unfold_program()
-    instant.settle()
-    if instant.short_repeats.is_empty() {
-      instant.refuse_for(instant.reached_faults() + instant.paradoxes())
-      return instant.reaction(ends)
-    }
-
-    lookahead.raise(copy instant.short_repeats)
-  }
+  ends = instant.unfold_program()
+  instant.settle()
+  instant.refuse_for(instant.reached_faults() + instant.paradoxes())
+  instant.reaction(ends)
 }
 
 fn Instant.unfold_program(edit self) -> Ends {
-  for output in @code.outputs { _ = @open_net(output, :resume) }
+  scope = @enter_scope(@code.outputs, :resume)
   ends = match @memory.phase {
     :unstarted => @run(@code.root(), :start, on)
     :paused => @run(@code.root(), :resume, on)
     :finished => Ends { finished: on }
   }
 
-  for output in @code.outputs { @close_net(@net_of(output)) }
+  @leave_scope(scope)
   ends
 }
 
 fn Instant.settle(edit self) {
-  require @nets.all(net => not net.is_open)
   proved require @circuit.asked.is_empty()
 
-  // It goes as far as it can. A job that's due is only left without an answer if one was refused,
-  // or a repeat needs more passes.
+  // It goes as far as it can. A job that's due is only left without an answer if one was refused.
   claim @circuit.is_settled()
   claim if not @is_held_up() {
     every wire: Wire { not @circuit.is_waiting(wire) }
@@ -113,6 +111,36 @@ fn Instant.settle(edit self) {
     }
   }
 
+  @answer_questions()
+  while @chores.pop() is some(chore) {
+    @do_chore(chore)
+    @answer_questions()
+  }
+
+  @connect_loose_wires()
+  @answer_questions()
+}
+
+fn Instant.do_chore(edit self, chore: Chore) {
+  match chore {
+    :continue_repeat(id) => @continue_repeat(id)
+    :rule_out(promise) => if @circuit.is_loose(promise) { @circuit.connect(promise, off) }
+    :review_net(id) => @review_net(id)
+  }
+}
+
+// No more passes can start by now. This decides nothing, but shows what each stuck wire waits for.
+fn Instant.connect_loose_wires(edit self) {
+  for at in 0..@repeats.size {
+    if not @repeats[at].is_joined { @join_passes(RepeatId(at)) }
+  }
+
+  for at in 0..@nets.size {
+    if @nets[at].is_open { @close_net(NetId(at)) }
+  }
+}
+
+fn Instant.answer_questions(edit self) {
   while @circuit.next_question() is some(question) {
     invariant if not @is_held_up() {
       every wire in @circuit.asked { is_known(@circuit.levels, wire) }
@@ -180,26 +208,31 @@ fn Instant.changes(self, ends: Ends) -> List<Change<V>> {
   for _, input in @code.inputs { changes.push(@remember(@net_of(input))) }
   for output in @code.outputs { changes.push(@remember(@net_of(output))) }
   for variable, value in @assigned { changes.push(:variable(variable, value)) }
-  @keep_paused(0, @visits.size, none, edit changes)
+  if not @visits.is_empty() { @keep_paused(0, none, edit changes) }
   changes
 }
 
-// Adds the changes for the visits in a range that end the instant paused. A visit that doesn't is
-// skipped along with all that's inside it, which is how an abort or an exit discards its body.
-fn Instant.keep_paused(self, from: Size, to: Size, parent: NodeId?, edit changes: List<Change<V>>) {
-  var at = from
-  while at < to {
-    visit = @visits[at]
-    if @is_set(visit.paused) {
-      changes.push(:paused(visit.node, parent))
-      if visit.pass_number is some(count) and parent is some(repeat) {
-        changes.push(:passes_started(repeat, count))
-      }
+// Adds the changes for a visit, if it ends the instant paused. One that doesn't is skipped along
+// with all that's inside it, which is how an abort or an exit discards its body.
+fn Instant.keep_paused(self, at: Size, parent: NodeId?, edit changes: List<Change<V>>) {
+  visit = @visits[at]
+  if visit.stands_in_for is some(id) and @repeats[id].latest.visit is some(latest) {
+    @keep_paused(latest, parent, edit changes)
+  }
 
-      for net in visit.nets { changes.push(@remember(net)) }
-      @keep_paused(at + 1, visit.end, visit.node, edit changes)
-    }
+  if not @is_set(visit.paused) { return }
+  changes.push(:paused(visit.node, parent))
+  if visit.pass_number is some(count) and parent is some(repeat) {
+    changes.push(:passes_started(repeat, count))
+  }
 
-    at = visit.end
+  if visit.scope is some(id) {
+    for net in 0..@scopes[id].net_count { changes.push(@remember(@scopes[id].net(net))) }
+  }
+
+  var inner = at + 1
+  while inner < visit.end {
+    @keep_paused(inner, visit.node, edit changes)
+    inner = @visits[inner].end
   }
 }

@@ -86,14 +86,14 @@ spec fn Instant.value_at(self, source: Source) -> V? {
   }
 }
 
-spec fn Instant.merge_of_operands(self, operands: [Operand], name: S) -> V? {
+spec fn Instant.merge_of_operands(self, operands: [Sent], name: S) -> V? {
   values = operands.map(operand => @value_at(operand.source))
   merge_of(values, (a, b) => merge_pair(@rules, name, a, b))
 }
 
-// Whether a job was refused, or asked for passes that haven't been unfolded.
+// Whether a job was refused.
 spec fn Instant.is_held_up(self) -> Bool {
-  not @short_repeats.is_empty() or any fault in @faults { fault.0 == on }
+  any fault in @faults { fault.0 == on }
 }
 
 spec fn Instant.has_reached_fault(self) -> Bool {

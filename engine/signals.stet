@@ -2,6 +2,13 @@
 part of instant
 
 type NetId = index of Instant.nets
+type ScopeId = index of Instant.scopes
+
+// One visit to a scope. Its nets have consecutive ids, as do the repeats that put off passes in it.
+type Scope { outer: ScopeId?, first_net: Size, net_count: Size, first_repeat: Size }
+
+// The wire goes on once the value has been sent.
+type Sent { source: Source, ready: Wire, position: Position }
 
 // A signal in one visit to its scope. It's open while more emitters may yet be unfolded.
 type Net {
@@ -9,59 +16,118 @@ type Net {
   // How the scope was entered. A signal whose scope has just started has no past.
   entry: Entry,
   is_open: Bool = true,
+  // Whether it was left open after its scope had been unfolded, for passes that were put off.
+  is_watched: Bool = false,
   // On if any of the emitters that have been unfolded so far is reached.
   emitted: Wire = off,
   emitters: ProofOnly<List<Wire>> = proof_only([]),
-  sent: List<Operand> = [],
+  // Whether `emitted` is the signal's presence, which no later emitter could change.
+  is_announced: Bool = false,
+  sent: List<Sent> = [],
+  // On once each of those has been sent or ruled out.
+  all_sent: Wire = on,
   // On once the signal has its value. It's set when the net is closed.
   merged: Wire = off,
-  // The loose wires for those that tested or read the signal while it was open. Closing it connects
-  // them.
+  // The loose wires for those that tested the signal before it was announced, or read it before it
+  // was closed.
   awaited_presence: Wire? = none,
   awaited_value: Wire? = none,
 }
+
+fn Instant.enter_scope(edit self, signals: [SignalId], entry: Entry) -> ScopeId {
+  id = ScopeId(@scopes.size)
+  @scopes.push(Scope {
+    outer: @scope,
+    first_net: @nets.size,
+    net_count: signals.size,
+    first_repeat: @repeats.size,
+  })
+
+  for signal in signals { @open_net(signal, entry) }
+  @scope = id
+  id
+}
+
+fn Instant.leave_scope(edit self, id: ScopeId) {
+  scope = @scopes[id]
+  is_complete = @repeats.size == scope.first_repeat
+  for at in 0..scope.net_count {
+    if is_complete { @close_net(scope.net(at)) } else { @watch_net(scope.net(at)) }
+  }
+
+  @scope = scope.outer
+}
+
+// Goes back into a scope that has been left, to unfold more of its code.
+fn Instant.return_to(edit self, innermost: ScopeId?) {
+  @scope = innermost
+  var next = innermost
+  while next is some(id) {
+    scope = @scopes[id]
+    for at in 0..scope.net_count {
+      // Another visit to the scope would have replaced all of its nets.
+      signal = @nets[scope.net(at)].signal
+      if @net_of(signal) == scope.net(at) { break }
+      @nets_in_scope[signal] = scope.net(at)
+    }
+
+    next = scope.outer
+  }
+}
+
+fn Scope.net(self, at: Size) -> NetId { NetId(@first_net + at) }
 
 fn Instant.net_of(self, signal: SignalId) -> NetId {
   @nets_in_scope.get(signal) else panic("a signal is only used inside its scope")
 }
 
-fn Instant.open_net(edit self, signal: SignalId, entry: Entry) -> NetId {
-  id = NetId(@nets.size)
+fn Instant.open_net(edit self, signal: SignalId, entry: Entry) {
+  @nets_in_scope[signal] = NetId(@nets.size)
   @nets.push(Net { signal, entry })
   @values.push(none)
-  @nets_in_scope[signal] = id
-  id
+}
+
+fn Instant.announce(edit self, id: NetId) {
+  edit net = @nets[id]
+  if net.is_announced { return }
+  if net.awaited_presence is some(wire) { @circuit.connect(wire, net.emitted) }
+  net.is_announced = true
 }
 
 fn Instant.close_net(edit self, id: NetId) {
   require @nets[id].is_open
 
-  if @nets[id].awaited_presence is some(wire) { @circuit.connect(wire, @nets[id].emitted) }
   @nets[id].is_open = false
+  @announce(id)
   if @code.signals[@nets[id].signal] is :valued(_, _) {
-    var all_settled = on
-    for at, operand in @nets[id].sent {
-      invariant @circuit.narrows(old @circuit)
-      invariant every net in @nets { net.is_wired(@circuit) }
-      invariant every later: List<Level> {
-        if @circuit.allows(later) and is_at(later, all_settled, :high) {
-          every earlier in 0..at { is_known(later, @nets[Int(id)].sent[earlier].ready) }
-        }
-      }
-
-      all_settled = @circuit.both(all_settled, @circuit.decided(operand.ready))
-    }
-
-    @nets[id].merged = @schedule(all_settled, :merge(id))
+    @nets[id].merged = @schedule(@nets[id].all_sent, :merge(id))
   }
 
   if @nets[id].awaited_value is some(wire) { @circuit.connect(wire, @nets[id].merged) }
 }
 
+fn Instant.watch_net(edit self, id: NetId) {
+  @nets[id].is_watched = true
+  @remind(@circuit.decided(@nets[id].emitted), :review_net(id))
+  if not @nets[id].sent.is_empty() { @remind(@nets[id].all_sent, :review_net(id)) }
+}
+
+// A pass that has been put off can only emit what its stand-in might. So once the emitters so far
+// are settled, no more can be reached.
+fn Instant.review_net(edit self, id: NetId) {
+  net = @nets[id]
+  if not net.is_open { return }
+  if @circuit.is_off(net.emitted) or (not net.sent.is_empty() and @circuit.is_on(net.all_sent)) {
+    @close_net(id)
+  } else if @circuit.is_on(net.emitted) {
+    @announce(id)
+  }
+}
+
 // The program can't emit an input, so these nets are closed before it's unfolded. Code that the
 // inputs rule out is then never unfolded at all.
 fn Instant.receive(edit self, inputs: [Signal<S, V>]) {
-  for _, signal in @code.inputs { _ = @open_net(signal, :resume) }
+  for _, signal in @code.inputs { @open_net(signal, :resume) }
   for input in inputs {
     signal = @code.inputs.get(input.id()) else {
       @add_fault(on, :not_an_input(input.id()))
@@ -82,21 +148,32 @@ fn Instant.receive(edit self, inputs: [Signal<S, V>]) {
 fn Instant.emit(edit self, signal: SignalId, go: Wire) {
   claim @net_in_scope(signal) is some(net) and net.emitters.has(go)
 
-  edit net = @nets[@net_of(signal)]
-  if not net.is_open { panic("a signal is only emitted while its net is open") }
+  id = @net_of(signal)
+  edit net = @nets[id]
+
+  // This one's stand-in was ruled out, so it will be too, as the circuit settles.
+  if not net.is_open { return @forbid(go) }
+  was_present = @circuit.is_on(net.emitted)
   net.emitted = @circuit.either(net.emitted, go)
   net.emitters = proof_only(net.emitters + [go])
+  if net.is_watched and not was_present { @remind(@circuit.decided(net.emitted), :review_net(id)) }
 }
 
 // Returns the wire that goes on once the value has been sent. The signal is present as soon as
 // control gets here, even if its value has to wait. The value mustn't be ready unless `go` is on.
 fn Instant.send(edit self, signal: SignalId, value: Operand, go: Wire) -> Wire {
   claim @net_in_scope(signal) is some(net)
-    and net.sent.has(Operand { source: value.source, ready: result })
+    and any sent in net.sent { sent.source == value.source and sent.ready == result }
 
   @emit(signal, go)
   done = @schedule(value.ready, :check_type(signal, value.source))
-  @nets[@net_of(signal)].sent.push(Operand { source: value.source, ready: done })
+  position = @next_position()
+  id = @net_of(signal)
+  edit net = @nets[id]
+  if not net.is_open { return done }
+  net.sent.push(Sent { source: value.source, ready: done, position })
+  net.all_sent = @circuit.both(net.all_sent, @circuit.decided(done))
+  if net.is_watched and not @circuit.is_on(done) { @remind(net.all_sent, :review_net(id)) }
   done
 }
 
@@ -104,7 +181,7 @@ fn Instant.presence(edit self, signal: SignalId) -> Wire {
   claim @net_in_scope(signal) is some(net) and net.is_tested_by(result)
 
   edit net = @nets[@net_of(signal)]
-  if not net.is_open { return net.emitted }
+  if net.is_announced { return net.emitted }
   wire = net.awaited_presence else @circuit.loose()
   net.awaited_presence = wire
   wire

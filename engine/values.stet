@@ -15,7 +15,8 @@ type Job<A> =
   | decide(A, arguments: List<Source>)
   | read_variable(VariableId, into: Slot)
   | assign(VariableId, Source)
-  | ask_for_passes(repeat: NodeId)
+  | remind(Chore)
+  | forbidden
   | check_tie(race: NodeId, finished: List<Wire>)
 
 // Returns a term's value, which is ready only if control gets here.
@@ -112,6 +113,10 @@ fn Instant.schedule(edit self, trigger: Wire, take job: Job<A>) -> Wire {
   }
 }
 
+fn Instant.remind(edit self, trigger: Wire, chore: Chore) { _ = @schedule(trigger, :remind(chore)) }
+
+fn Instant.forbid(edit self, go: Wire) { _ = @schedule(go, :forbidden) }
+
 // Returns the job's answer, or records why it has none.
 fn Instant.perform(edit self, job: Job<A>) -> Bool? {
   proved require @may_do(job, @circuit.levels)
@@ -145,10 +150,11 @@ fn Instant.perform(edit self, job: Job<A>) -> Bool? {
       @assigned[variable] = @use_up(source)
       true
     }
-    :ask_for_passes(repeat) => {
-      _ = @short_repeats.add(repeat)
-      none
+    :remind(chore) => {
+      @chores.push(chore)
+      true
     }
+    :forbidden => panic("no emitter is reached after its net has been closed")
     :check_tie(race, finished) => @check_tie(race, finished)
   }
 }
@@ -184,7 +190,7 @@ fn Instant.merge(edit self, id: NetId) -> Bool? {
   }
 
   signal = @nets[id].signal
-  sent = @nets[id].sent.filter(operand => @circuit.is_on(operand.ready))
+  sent = @arrivals(id)
   if sent.is_empty() {
     @set_value(id, @previous_value(id))
     return true
@@ -201,7 +207,14 @@ fn Instant.merge(edit self, id: NetId) -> Bool? {
   @perform(:check_type(signal, :signal(id)))
 }
 
-fn Instant.merge_all(self, name: S, sent: [Operand]) -> V? {
+// Returns the values that were sent to a net, in the program's order.
+fn Instant.arrivals(self, id: NetId) -> List<Sent> {
+  var arrived = @nets[id].sent.filter(sent => @circuit.is_on(sent.ready))
+  arrived.sort_with((a, b) => comes_before(a.position, b.position, @repeats))
+  arrived
+}
+
+fn Instant.merge_all(self, name: S, sent: [Sent]) -> V? {
   claim identical(result, @merge_of_operands(sent, name))
 
   var merged: V? = @content(sent[0].source)

@@ -1,0 +1,174 @@
+// Unfolds the passes of a `repeat` as control reaches them, since its count can be far more than
+// the passes that will run.
+//
+// Once it's uncertain whether the next pass will start, only the last one is unfolded. Until
+// control reaches that, it might do just what those before it might, so it stands in for them: it
+// keeps the signals that they might emit from being absent, and shows how they might end.
+part of instant
+
+type RepeatId = index of Instant.repeats
+
+// A visit to a repeat that has put off some of its passes.
+type Repeat {
+  node: NodeId,
+  scope: ScopeId?,
+  position: Position,
+  // The passes that haven't started, including the last, and whether the first of them does.
+  passes_left: Size,
+  next: Wire,
+  // The latest of the passes that were put off. Those before it have finished.
+  latest: Pass = Pass {},
+  last: Ends,
+  // These are loose wires, which are connected once there's no pass left to unfold. They say
+  // whether the last pass starts, and whether any of the passes pauses or exits.
+  last_go: Wire,
+  promised: Ends,
+  is_joined: Bool = false,
+}
+
+// A pass that can't pause has nothing to be remembered, so its visits aren't kept.
+type Pass { ends: Ends = Ends {}, visit: Size? = none }
+
+fn Instant.run_repeat(
+  edit self,
+  node: NodeId,
+  count: Size,
+  body: NodeId,
+  entry: Entry,
+  go: Wire,
+) -> Ends {
+  var ends = Ends { finished: go }, passes_left = count
+  if entry == :resume {
+    ends = @run(body, :resume, go)
+
+    // A restored repeat may have started more passes than its count. This one is then its last.
+    passes_left = max(count - @memory.passes_started[node], 0)
+  }
+
+  while passes_left > 0 and not @circuit.is_off(ends.finished) {
+    next = ends.take_finished()
+    if passes_left > 1 and not @circuit.is_on(next) {
+      ends.include(@put_off_passes(node, passes_left, next), edit @circuit)
+      break
+    }
+
+    passes_left -= 1
+    ends.include(@run_pass(body, count - passes_left, next).ends, edit @circuit)
+  }
+
+  ends
+}
+
+fn Instant.run_pass(edit self, body: NodeId, number: Size, go: Wire) -> Pass {
+  visit = @visits.size
+  ends = @run(body, :start, go)
+  if @circuit.is_off(ends.paused) {
+    @visits.truncate(visit)
+    return Pass { ends }
+  }
+
+  @visits[visit].pass_number = number
+  Pass { ends, visit }
+}
+
+// Returns the ends of all the passes that are left.
+fn Instant.put_off_passes(edit self, node: NodeId, passes_left: Size, next: Wire) -> Ends {
+  :repeat(count, body) = @code.nodes[node] else panic("only a repeat has passes")
+  position = @next_position()
+  last_go = @circuit.loose()
+  last = @run_pass(body, count, last_go)
+
+  // If a pass can't finish in this instant, no other can follow it, so this one is the next.
+  if @circuit.is_off(last.ends.finished) {
+    if last.visit is some(visit) { @visits[visit].pass_number = count - passes_left + 1 }
+    @circuit.connect(last_go, next)
+    return last.ends
+  }
+
+  id = RepeatId(@repeats.size)
+  promised = last.ends.promise(edit @circuit)
+  @repeats.push(Repeat {
+    node,
+    scope: @scope,
+    position,
+    passes_left,
+    next,
+    last: last.ends,
+    last_go,
+    promised,
+  })
+
+  if last.visit is some(visit) { @visits[visit].stands_in_for = id }
+  for (promise, way) in promised.paired_with(last.ends) {
+    @remind(@circuit.opposite(way), :rule_out(promise))
+  }
+
+  @remind(@circuit.decided(next), :continue_repeat(id))
+  promised
+}
+
+// Unfolds the passes that are now certain to start.
+fn Instant.continue_repeat(edit self, id: RepeatId) {
+  :repeat(count, body) = @code.nodes[@repeats[id].node] else panic("only a repeat has passes")
+  var passes_left = @repeats[id].passes_left, next = @repeats[id].next
+  if @circuit.is_on(next) { @return_to(@repeats[id].scope) }
+  @position.within = id
+  while passes_left > 1 and @circuit.is_on(next) {
+    passes_left -= 1
+    var pass = @run_pass(body, count - passes_left, on)
+    next = pass.ends.take_finished()
+    @repeats[id].latest = pass
+  }
+
+  @repeats[id].passes_left = passes_left
+  @repeats[id].next = next
+  if passes_left == 1 or @circuit.is_off(next) {
+    @join_passes(id)
+  } else {
+    @remind(@circuit.decided(next), :continue_repeat(id))
+  }
+}
+
+// Connects a repeat's loose wires, once no more of its passes will be unfolded.
+fn Instant.join_passes(edit self, id: RepeatId) {
+  edit repeat = @repeats[id]
+  repeat.is_joined = true
+  repeat.last.include(repeat.latest.ends, edit @circuit)
+  for (promise, way) in repeat.promised.paired_with(repeat.last) {
+    if @circuit.is_loose(promise) { @circuit.connect(promise, way) }
+  }
+
+  // If it's stuck, the last pass still stands in for several, each of which waits for the end of
+  // another. So it waits for its own end, and a paradox is blamed as if they were all there.
+  var go = repeat.next
+  if repeat.passes_left > 1 and not @circuit.is_off(go) {
+    go = @circuit.either(go, repeat.last.finished)
+  }
+
+  @circuit.connect(repeat.last_go, go)
+}
+
+// Where a send or a repeat would have been unfolded, if no pass had been put off. Values are merged
+// in that order, so that a sum of floats doesn't depend on when the passes were unfolded.
+type Position { within: RepeatId? = none, serial: Size = 0 }
+
+fn Instant.next_position(edit self) -> Position {
+  @position.serial += 1
+  @position
+}
+
+fn comes_before(first: Position, second: Position, repeats: [Repeat]) -> Bool {
+  var a = first, b = second
+  while a.within != b.within {
+    // A repeat has a higher id than any that it's within, so the higher can't hold the other.
+    inner = max(a.repeat_index(), b.repeat_index())
+    edit moved = if inner == a.repeat_index() { a } else { b }
+    moved = repeats[inner].position
+  }
+
+  a.serial < b.serial
+}
+
+fn Position.repeat_index(self) -> Int {
+  if @within is some(id) { Int(id) } else { -1 }
+}
