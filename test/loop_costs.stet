@@ -6,7 +6,7 @@ import lockstep {
 import random
 import ./budget { Checks }
 
-type Name = x | silent | link(Int)
+type Name = i | x | silent | link(Int)
 type Action = minus | is_zero
 type Loops = Program<Name, Int, Action>
 type Signals = List<Signal<Name, Int>>
@@ -19,11 +19,11 @@ type Outcome = paused(Signals) | finished(Signals) | refused(List<Cause<Name, Ac
 const usual_outputs: Signals = [:flag(:x), :flag(:silent)]
 
 fn start(program: Loops, more_outputs: Signals = []) -> Machine<Name, Int, Action> {
-  Machine.new(program, [], usual_outputs + more_outputs)
+  Machine.new(program, [:valued(:i, 0)], usual_outputs + more_outputs)
 }
 
-fn step(edit machine: Machine<Name, Int, Action>) -> Outcome {
-  outputs = machine.step([], Rules { compute, decide }) catch refusal {
+fn step(edit machine: Machine<Name, Int, Action>, inputs: Signals = []) -> Outcome {
+  outputs = machine.step(inputs, Rules { compute, decide }) catch refusal {
     return :refused(refusal.causes)
   }
 
@@ -112,10 +112,33 @@ fn try_random_mixes(edit checks: Checks) {
   }
 }
 
+const trillion = 1_000_000_000_000
+
+fn count_down(from: Expression<Name, Int, Action>) -> Loops {
+  pass: Loops = sequence([when(is_zero, exit("done")), take_off()])
+  with_variable("left", from, trap("done", repeat(trillion, pass)))
+}
+
+fn try_a_missed_exit(edit checks: Checks) {
+  program: Loops = sequence([count_down(:value(:i)), emit(:x)])
+  checks.run("a count down from -1", 5s, 100, () => {
+    var machine = start(program)
+    step(edit machine, [:valued(:i, -1)]) is :refused(_)
+      and step(edit machine, [:valued(:i, 5)]) == :finished([:flag(:x)])
+  })
+
+  checks.run("the longest count down", 10s, 100, () => {
+    var within = start(program), beyond = start(program)
+    step(edit within, [:valued(:i, 999_999)]) == :finished([:flag(:x)])
+      and step(edit beyond, [:valued(:i, 1_000_000)]) is :refused(_)
+  })
+}
+
 fn main() {
   var checks = Checks.new()
   try_short_loops_beside_nested_ones(edit checks)
   try_loops_that_wait_for_each_other(edit checks)
   try_random_mixes(edit checks)
+  try_a_missed_exit(edit checks)
   checks.finish()
 }
