@@ -57,6 +57,8 @@ pub type Cause<S, A> =
   // Several bodies of a race finished together. One of their follow-ups could assign the variable,
   // and another could use it, so their order would matter.
   | tie_on_variable(Text)
+  // More than `max_passes` passes of repeats would start in this instant. It's reported alone.
+  | too_many_passes
 
 pub Cause<S: Shown, A: Shown> is Shown {
   fn text(self) -> Text {
@@ -70,6 +72,7 @@ pub Cause<S: Shown, A: Shown> is Shown {
       :collision(signal) => "{signal} was sent values that can't be merged"
       :action_refused(action) => "the action {action} was refused"
       :tie_on_variable(name) => "a race was tied, and the follow-ups share the variable {name}"
+      :too_many_passes => "repeats would start more than {max_passes.with_commas()} passes"
     }
   }
 }

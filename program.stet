@@ -148,6 +148,9 @@ pub fn forever<S, V, A>(take body: Program<S, V, A>, take name: Text = "") -> Pr
   :forever(body, name)
 }
 
+// The most passes that one step may start, counting those of all its repeats together.
+pub const max_passes = 1_000_000
+
 // Runs the body a number of times, one pass after another. The passes may share an instant. A step
 // pays for those that run and not for the count, so to loop on data, give a large one and `exit`.
 pub fn repeat<S, V, A>(count: Size, take body: Program<S, V, A>) -> Program<S, V, A> {

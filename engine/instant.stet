@@ -191,7 +191,7 @@ fn signal_of<S: Copy + Owned, A>(cause: Cause<S, A>) -> S? {
   match cause {
     :presence_paradox(signal) | :value_paradox(signal) | :not_an_input(signal) => signal
     :wrong_type(signal) | :collision(signal) => signal
-    :instant_loop(_) | :action_refused(_) | :tie_on_variable(_) => none
+    :instant_loop(_) | :action_refused(_) | :tie_on_variable(_) | :too_many_passes => none
   }
 }
 

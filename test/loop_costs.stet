@@ -1,29 +1,30 @@
 // What loops may cost, in time and in memory.
 import lockstep {
   Cause, Condition, Expression, Machine, Program, Rules, Signal, assign, contender, emit, exit,
-  parallel, race, repeat, sequence, trap, wait_for, when, with_variable,
+  parallel, pause, race, repeat, send, sequence, trap, wait_for, when, with_variable,
 }
 import random
 import ./budget { Checks }
 
-type Name = i | x | silent | link(Int)
+type Name = i | m | x | silent | link(Int)
 type Action = minus | is_zero
 type Loops = Program<Name, Int, Action>
 type Signals = List<Signal<Name, Int>>
 
 fn compute(_action: Action, arguments: [Int]) -> Int? { arguments[0] - arguments[1] }
 fn decide(_action: Action, arguments: [Int]) -> Bool? { arguments[0] == 0 }
+fn merge(_signal: Name, a: Int, b: Int) -> Int? { a + b }
 
 type Outcome = paused(Signals) | finished(Signals) | refused(List<Cause<Name, Action>>)
 
-const usual_outputs: Signals = [:flag(:x), :flag(:silent)]
+const usual_outputs: Signals = [:valued(:m, 0), :flag(:x), :flag(:silent)]
 
 fn start(program: Loops, more_outputs: Signals = []) -> Machine<Name, Int, Action> {
   Machine.new(program, [:valued(:i, 0)], usual_outputs + more_outputs)
 }
 
 fn step(edit machine: Machine<Name, Int, Action>, inputs: Signals = []) -> Outcome {
-  outputs = machine.step(inputs, Rules { compute, decide }) catch refusal {
+  outputs = machine.step(inputs, Rules { compute, decide, merge }) catch refusal {
     return :refused(refusal.causes)
   }
 
@@ -113,6 +114,7 @@ fn try_random_mixes(edit checks: Checks) {
 }
 
 const trillion = 1_000_000_000_000
+const too_many: Outcome = :refused([:too_many_passes])
 
 fn count_down(from: Expression<Name, Int, Action>) -> Loops {
   pass: Loops = sequence([when(is_zero, exit("done")), take_off()])
@@ -123,15 +125,90 @@ fn try_a_missed_exit(edit checks: Checks) {
   program: Loops = sequence([count_down(:value(:i)), emit(:x)])
   checks.run("a count down from -1", 5s, 100, () => {
     var machine = start(program)
-    step(edit machine, [:valued(:i, -1)]) is :refused(_)
+    step(edit machine, [:valued(:i, -1)]) == too_many
       and step(edit machine, [:valued(:i, 5)]) == :finished([:flag(:x)])
   })
 
   checks.run("the longest count down", 10s, 100, () => {
     var within = start(program), beyond = start(program)
     step(edit within, [:valued(:i, 999_999)]) == :finished([:flag(:x)])
-      and step(edit beyond, [:valued(:i, 1_000_000)]) is :refused(_)
+      and step(edit beyond, [:valued(:i, 1_000_000)]) == too_many
   })
+}
+
+fn ones(count: Size) -> Loops { repeat(count, send(:m, :constant(1))) }
+
+fn try_the_limit(edit checks: Checks) {
+  million: Outcome = :finished([:valued(:m, 1_000_000)])
+  cases: List<(Text, Loops, Outcome)> = [
+    ("1,000,000", ones(1_000_000), million),
+    ("1,000,001", ones(1_000_001), too_many),
+    ("500,000 twice", parallel([ones(500_000), ones(500_000)]), million),
+    ("500,000 and 500,001", parallel([ones(500_000), ones(500_001)]), too_many),
+    ("500,001 and 500,000", parallel([ones(500_001), ones(500_000)]), too_many),
+    ("1,000 of 999", repeat(1000, ones(999)), :finished([:valued(:m, 999_000)])),
+    ("1,000 of 1,000", repeat(1000, ones(1000)), too_many),
+  ]
+
+  for (what, program, outcome) in cases {
+    checks.run("{what}", 10s, 300, () => first_step(program) == outcome)
+    checks.run("{what}, after a test", 10s, 300, () => {
+      first_step(when(:absent(:silent), program)) == outcome
+    })
+  }
+
+  checks.run("600,000 in each of two steps", 10s, 300, () => {
+    var machine = start(sequence([ones(600_000), pause(), ones(600_000)]))
+    step(edit machine) == :paused([:valued(:m, 600_000)])
+      and step(edit machine) == :finished([:valued(:m, 600_000)])
+  })
+
+  checks.run("1,000,000 in a pass from an earlier instant", 10s, 300, () => {
+    var machine = start(repeat(1, sequence([pause(), ones(1_000_000)])))
+    step(edit machine) == :paused([]) and step(edit machine) == million
+  })
+
+  checks.run("a trillion that might have run", 1s, 100, () => {
+    first_step(when(:absent(:silent), emit(:x), ones(trillion))) == :finished([:flag(:x)])
+  })
+}
+
+// Returns a program that starts just this many passes, and finishes.
+fn shape(passes: Int, depth: Size, edit rng: random.Rng) -> Loops {
+  decreases depth
+
+  if passes == 0 { return sequence([]) }
+  if depth == 0 {
+    return match rng.below(3) {
+      0 => repeat(passes, sequence([]))
+      1 => repeat(passes, when(:present(:silent), pause()))
+      else => count_down(:constant(passes - 1))
+    }
+  }
+
+  share = rng.below(passes)
+  inner = depth - 1
+  match rng.below(4) {
+    0 => sequence([shape(share, inner, edit rng), shape(passes - share, inner, edit rng)])
+    1 => parallel([shape(share, inner, edit rng), shape(passes - share, inner, edit rng)])
+    2 => when(:absent(:silent), shape(passes, inner, edit rng), shape(share, inner, edit rng))
+    else => {
+      count = 1 + rng.below(min(passes, 10))
+      nested: Loops = repeat(count, shape(passes / count - 1, inner, edit rng))
+      sequence([nested, shape(passes % count, inner, edit rng)])
+    }
+  }
+}
+
+fn try_random_shapes_at_the_limit(edit checks: Checks) {
+  for seed in 0..10 {
+    checks.run("random shapes {seed}, at the limit and beyond", 10s, 100, () => {
+      var rng = random.new(seed)
+      first_step(shape(1_000_000, 4, edit rng)) == :finished([])
+        and first_step(shape(1_000_001, 4, edit rng)) == too_many
+        and first_step(shape(trillion, 4, edit rng)) == too_many
+    })
+  }
 }
 
 fn main() {
@@ -140,5 +217,7 @@ fn main() {
   try_loops_that_wait_for_each_other(edit checks)
   try_random_mixes(edit checks)
   try_a_missed_exit(edit checks)
+  try_the_limit(edit checks)
+  try_random_shapes_at_the_limit(edit checks)
   checks.finish()
 }
