@@ -9,9 +9,9 @@ None.
    that is missing one of the instant's emissions. The only exception is in a step that's refused
    for an endless loop, as described below.
 3. Reordering my parallel branches changes nothing, as long as my merge is associative and
-   commutative.
+   commutative. That includes the causes of a refusal, even at the limit on passes.
 4. A step never guesses and never spins. If it can't go on, it tells me why, and if it can go on
-   without guessing, it does.
+   without guessing, and within the limit on passes, it does.
 5. A step that is refused leaves my machine exactly as it was.
 6. A strong abort or a suspension keeps its body from doing anything in that instant, and a weak
    abort or an exit lets the instant's work finish first.
@@ -27,6 +27,9 @@ None.
 12. Once a race is won, its bodies do nothing in any later instant, unless the race is started
     again.
 13. A program or a save that worked with an earlier version of the package gives the same answers.
+    The exceptions are a step with too many passes, and the causes that a refusal for an endless
+    loop may leave out.
+14. However large a repeat's count, a step ends with its outputs or a refusal.
 
 ## Other rules that a user would notice
 - A step is refused as soon as one pass of a `forever` starts and finishes in the same instant, even
@@ -34,6 +37,7 @@ None.
 - That refusal may list causes that follow from it. The loop stops after its one pass, so a signal
   that a later pass, or the code after the loop, would have emitted counts as absent, and your
   functions may be called on that basis.
+- A refusal for too many passes lists no other cause.
 - A refusal's causes are sorted by their messages. Those with the same message have no promised
   order, and many different actions that print alike take quadratic time to list.
 - Nesting is limited only by the stack. With an ordinary one, 30,000 levels work, and 300,000 nested
@@ -61,7 +65,7 @@ None.
   on the program's order.
 - `fits` isn't asked about variables, or about the values in the middle of a merge.
 - A restore doesn't check variables' values. One that was damaged into another value is restored as
-  it is, and a later step may panic in your functions, or loop in a huge `repeat`, because of it.
+  it is, and a later step may panic in your functions, or have too many passes, because of it.
 - A restore compares the names of inputs, outputs and live signals exactly, and other local signals
   by how they print. So renaming one of those throughout, to a name that prints alike, isn't
   noticed, and changing how a name prints makes a different program.

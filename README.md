@@ -62,6 +62,11 @@ of each.
 - **A value** is `:constant(v)`, `:value(s)`, `:previous_value(s)`, `:variable(name)` or
   `:compute(action, values)`.
 
+**To loop on data** within an instant, give a `repeat` a large count, and leave it by an `exit`. A
+step may start at most **1,000,000 passes** (`max_passes`), counting those of all its repeats, inner
+and outer alike. One that would start more is refused with `too_many_passes`. The pass that exits
+counts, but not those that only might have run, or that started in an earlier instant.
+
 ## Races
 
 A race's bodies run as parallel branches, and the first to finish wins. The others do that instant's
@@ -202,6 +207,7 @@ machine is then unchanged, and you can step it again with other inputs.
 | `presence_paradox(s)` | `when(:absent(s), emit(s))`. Test `:was_present(s)`, or pause first |
 | `value_paradox(s)` | `send(s, :value(s))`. Read `:previous_value(s)` |
 | `instant_loop(name)` | `forever(emit(s))` |
+| `too_many_passes` | A loop on data missed its exit, so the step would start over 1,000,000 passes |
 | `collision(s)`, `wrong_type(s)`, `action_refused(action)` | Your `merge`, `fits`, `compute` or `decide` refused |
 | `tie_on_variable(name)` | Two bodies of a race finished together, and both follow-ups assign the variable |
 | `not_an_input(s)` | The step was given a signal that isn't an input |

@@ -43,7 +43,8 @@ pub fn Machine.step(
 ) -> List<Signal<S, V>> fails Refusal<S, A> {
   claim if fails { identical(self, old self) }
 
-  instant.Reaction { outputs, changes } = instant.react(@code.value, @memory, inputs, rules)
+  instant.Reaction { outputs, changes } =
+    instant.react(@code.value, @memory, inputs, rules, max_passes)
   for change in take changes { @memory.apply(change) }
   outputs
 }

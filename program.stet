@@ -153,6 +153,8 @@ pub const max_passes = 1_000_000
 
 // Runs the body a number of times, one pass after another. The passes may share an instant. A step
 // pays for those that run and not for the count, so to loop on data, give a large one and `exit`.
+// A step in which all the repeats together would start more than 1,000,000 passes is refused with
+// `:too_many_passes`, as happens if such a loop misses its exit.
 pub fn repeat<S, V, A>(count: Size, take body: Program<S, V, A>) -> Program<S, V, A> {
   :repeat(count, body)
 }

@@ -16,6 +16,7 @@ import ./code { AbortNode, Code, NodeId, RaceNode, SignalId, Term, Test, Variabl
 import ./ends { Ends }
 import ./merging { merge_of }
 import ./memory { Change, Memory, Past }
+import ./passes { Passes }
 import ./slots { Slot, Slots }
 
 pub data Reaction<S, V: Owned> { outputs: List<Signal<S, V>>, changes: List<Change<V>> }
@@ -24,6 +25,7 @@ type Instant<S: Key + Copy + Owned + Shown, V: Copy + Owned, A: Equal + Copy + O
   code: read Code<S, V, A>,
   memory: read Memory<V>,
   rules: read Rules<S, V, A>,
+  passes: Passes,
   circuit: Circuit = Circuit.new(),
   visits: List<Visit> = [],
   scopes: List<Scope> = [],
@@ -71,14 +73,18 @@ pub fn react<S: Key + Copy + Owned + Shown, V: Copy + Owned, A: Equal + Copy + O
   memory: Memory<V>,
   inputs: [Signal<S, V>],
   rules: Rules<S, V, A>,
+  pass_limit: Size,
 ) -> Reaction<S, V> fails Refusal<S, A> {
-  var instant = Instant<S, V, A> { code, memory, rules }
+  var instant = Instant<S, V, A> { code, memory, rules, passes: Passes.new(pass_limit) }
   if memory.phase == :unstarted { instant.check_initial_values() }
   instant.receive(inputs)
   instant.refuse_for(instant.reached_faults())
 
   ends = instant.unfold_program()
   instant.settle()
+
+  // Which passes got to start depends on the order of the branches, and so do the faults they met.
+  if instant.passes.are_too_many { fail Refusal { causes: [:too_many_passes] } }
   instant.refuse_for(instant.reached_faults() + instant.paradoxes())
   instant.reaction(ends)
 }

@@ -46,7 +46,7 @@ fn Instant.run_repeat(
   }
 
   while passes_left > 0 and not @circuit.is_off(ends.finished) {
-    next = ends.take_finished()
+    next = @admit(ends.take_finished())
     if passes_left > 1 and not @circuit.is_on(next) {
       ends.include(@put_off_passes(node, passes_left, next), edit @circuit)
       break
@@ -58,6 +58,9 @@ fn Instant.run_repeat(
 
   ends
 }
+
+// Counts a pass if control reaches it, and returns the wire on which it starts.
+fn Instant.admit(edit self, go: Wire) -> Wire { @schedule(go, :start_pass) }
 
 fn Instant.run_pass(edit self, body: NodeId, number: Size, go: Wire) -> Pass {
   visit = @visits.size
@@ -116,7 +119,7 @@ fn Instant.continue_repeat(edit self, id: RepeatId) {
   while passes_left > 1 and @circuit.is_on(next) {
     passes_left -= 1
     var pass = @run_pass(body, count - passes_left, on)
-    next = pass.ends.take_finished()
+    next = @admit(pass.ends.take_finished())
     @repeats[id].latest = pass
   }
 

@@ -15,6 +15,7 @@ type Job<A> =
   | decide(A, arguments: List<Source>)
   | read_variable(VariableId, into: Slot)
   | assign(VariableId, Source)
+  | start_pass
   | remind(Chore)
   | forbidden
   | check_tie(race: NodeId, finished: List<Wire>)
@@ -150,6 +151,7 @@ fn Instant.perform(edit self, job: Job<A>) -> Bool? {
       @assigned[variable] = @use_up(source)
       true
     }
+    :start_pass => if @passes.start() { true } else { @refuse_job(:too_many_passes) }
     :remind(chore) => {
       @chores.push(chore)
       true

@@ -175,6 +175,7 @@ fn try_the_limit(edit checks: Checks) {
 
 // Returns a program that starts just this many passes, and finishes.
 fn shape(passes: Int, depth: Size, edit rng: random.Rng) -> Loops {
+  // allow(deep-input): the depth is a small constant.
   decreases depth
 
   if passes == 0 { return sequence([]) }

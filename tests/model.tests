@@ -2,6 +2,9 @@
 // engine. It walks the whole program again and again, learning a few facts about the signals each
 // time, until a walk teaches it nothing. Its state is the program that remains to be run.
 import lockstep { Abort, Cause, Condition, Contender, Expression, Machine, Signal }
+import ../engine/code { Code }
+import ../engine/instant as engine
+import ../engine/memory { Memory }
 import ./generator { Generator }
 import ./helpers { Action, Name, Outcome, Sample, attempt, inputs, outputs, rules, start }
 import ./mistakes { shared_variables }
@@ -51,6 +54,7 @@ data Walk {
   emissions: List<Emission> = [],
   variables: List<(Text, Int?)> = [],
   faults: Set<Cause<Name, Action>> = Set(),
+  passes_started: Size = 0,
   // What each fact that's still unknown is waiting for.
   waits: Map<Need, Needs> = Map(),
 }
@@ -132,7 +136,10 @@ fn Walk.run(edit self, program: Sample, place: Place) -> Ending {
       pass.without(finished).wrapped(rest => :sequence([rest, program]))
     }
     :repeat(0, _) => ended(finished, place.needs)
-    :repeat(count, body) => @run(:sequence([body, :repeat(count - 1, body)]), place)
+    :repeat(count, body) => {
+      if place.needs.is_empty() { @passes_started += 1 }
+      @run(:sequence([body, :repeat(count - 1, body)]), place)
+    }
     :abort(abort) => @run_abort(abort, place)
     :suspend(condition, body) => @run(body, place).wrapped(rest => {
       :sequence([wait_until(:negated(condition)), :suspend(condition, rest)])
@@ -430,10 +437,10 @@ fn settle(program: Sample) -> (Walk, Ending) {
 }
 
 // The interface is the outermost scope of what remains, until the program finishes.
-type Model { remaining: Sample, is_finished: Bool = false }
+type Model { remaining: Sample, pass_limit: Size, is_finished: Bool = false }
 
-fn Model.new(program: Sample) -> Model {
-  Model { remaining: :with_signals(inputs + outputs, program) }
+fn Model.new(program: Sample, pass_limit: Size = 1_000_000) -> Model {
+  Model { remaining: :with_signals(inputs + outputs, program), pass_limit }
 }
 
 fn Model.step(edit self, supplied: [Signal<Name, Int>]) -> Outcome {
@@ -454,6 +461,7 @@ fn Model.step(edit self, supplied: [Signal<Name, Int>]) -> Outcome {
   if not reception.faults.is_empty() { return :refused(reception.causes()) }
 
   (walk, ending) = settle(:with_signals(interface, :parallel(emitters + [program])))
+  if walk.passes_started > @pass_limit { return :refused([:too_many_passes]) }
   rest = ending.rest else return :refused(walk.causes())
   if not walk.faults.is_empty() { return :refused(walk.causes()) }
 
@@ -495,6 +503,38 @@ test "they agree after a save is restored into a retuned program" (seed: u32) {
       supplied = generator.inputs()
       expect attempt(edit machine, supplied) == model.step(supplied)
       expect machine.is_finished() == model.is_finished
+    }
+  }
+}
+
+// A machine whose limit on passes is low enough for small programs to reach.
+type Limited { code: Code<Name, Int, Action>, memory: Memory<Int>, pass_limit: Size }
+
+fn Limited.new(program: Sample, pass_limit: Size) -> Limited {
+  compiled = Code.new(program, inputs, outputs)
+  Limited { code: compiled, memory: Memory<Int>.new(compiled), pass_limit }
+}
+
+fn Limited.step(edit self, supplied: [Signal<Name, Int>]) -> Outcome {
+  reaction = engine.react(@code, @memory, supplied, rules(), @pass_limit) catch refusal {
+    return :refused(refusal.causes)
+  }
+
+  for change in reaction.changes { @memory.apply(change) }
+  :emitted(reaction.outputs)
+}
+
+test "they agree on which steps have too many passes, in any order of the branches" (seed: u32) {
+  var generator = Generator.new(seed)
+  for pass_limit in 0..16 {
+    program = generator.looping_program()
+    var machine = Limited.new(program, pass_limit), model = Model.new(program, pass_limit)
+    var reordered = Limited.new(generator.shuffled(program), pass_limit)
+    for _ in 0..3 {
+      supplied = generator.inputs()
+      outcome = machine.step(supplied)
+      expect reordered.step(supplied) == outcome
+      expect outcome == model.step(supplied)
     }
   }
 }
