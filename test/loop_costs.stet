@@ -1,23 +1,27 @@
 // What loops may cost, in time and in memory.
 import lockstep {
   Cause, Condition, Expression, Machine, Program, Rules, Signal, assign, contender, emit, exit,
-  parallel, pause, race, repeat, send, sequence, trap, wait_for, when, with_variable,
+  forever, parallel, pause, race, repeat, send, sequence, trap, wait_for, when, with_variable,
 }
 import random
 import ./budget { Checks }
 
-type Name = i | m | x | silent | link(Int)
-type Action = minus | is_zero
+type Name = i | m | x | stride | silent | link(Int)
+type Action = minus | is_zero | is_spent
 type Loops = Program<Name, Int, Action>
 type Signals = List<Signal<Name, Int>>
 
 fn compute(_action: Action, arguments: [Int]) -> Int? { arguments[0] - arguments[1] }
-fn decide(_action: Action, arguments: [Int]) -> Bool? { arguments[0] == 0 }
+
+fn decide(action: Action, arguments: [Int]) -> Bool? {
+  if action == :is_zero { arguments[0] == 0 } else { arguments[0] <= 0 }
+}
+
 fn merge(_signal: Name, a: Int, b: Int) -> Int? { a + b }
 
 type Outcome = paused(Signals) | finished(Signals) | refused(List<Cause<Name, Action>>)
 
-const usual_outputs: Signals = [:valued(:m, 0), :flag(:x), :flag(:silent)]
+const usual_outputs: Signals = [:valued(:m, 0), :flag(:x), :valued(:stride, 0), :flag(:silent)]
 
 fn start(program: Loops, more_outputs: Signals = []) -> Machine<Name, Int, Action> {
   Machine.new(program, [:valued(:i, 0)], usual_outputs + more_outputs)
@@ -174,10 +178,8 @@ fn try_the_limit(edit checks: Checks) {
 }
 
 // Returns a program that starts just this many passes, and finishes.
+// allow(may-not-terminate): the depth is small, and each call lowers it.
 fn shape(passes: Int, depth: Size, edit rng: random.Rng) -> Loops {
-  // allow(deep-input): the depth is a small constant.
-  decreases depth
-
   if passes == 0 { return sequence([]) }
   if depth == 0 {
     return match rng.below(3) {
@@ -212,6 +214,32 @@ fn try_random_shapes_at_the_limit(edit checks: Checks) {
   }
 }
 
+const endless: Outcome = :refused([:instant_loop("count")])
+
+fn spend(amount: Expression<Name, Int, Action>) -> Loops {
+  sequence([when(:decide(:is_spent, [:variable("left")]), exit("done")), take_off(amount)])
+}
+
+fn from_twelve(take passes: Loops) -> Loops {
+  with_variable("left", :constant(12), trap("done", passes))
+}
+
+fn try_an_endless_loop_beside_a_walk(edit checks: Checks) {
+  walk = from_twelve(repeat(1_000_000_000, spend(:value(:stride))))
+  cases: List<(Text, Loops, Outcome)> = [
+    ("an endless loop", forever(spend(:constant(1)), "count"), endless),
+    ("that loop mended", repeat(1000, spend(:constant(1))), :finished([:valued(:stride, 4)])),
+  ]
+
+  for (what, count, outcome) in cases {
+    sender: Loops = sequence([from_twelve(count), send(:stride, :constant(4))])
+    checks.run("a walk beside {what}", 1s, 100, () => {
+      first_step(parallel([sender, walk])) == outcome
+        and first_step(parallel([walk, sender])) == outcome
+    })
+  }
+}
+
 fn main() {
   var checks = Checks.new()
   try_short_loops_beside_nested_ones(edit checks)
@@ -220,5 +248,6 @@ fn main() {
   try_a_missed_exit(edit checks)
   try_the_limit(edit checks)
   try_random_shapes_at_the_limit(edit checks)
+  try_an_endless_loop_beside_a_walk(edit checks)
   checks.finish()
 }
