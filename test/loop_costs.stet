@@ -240,6 +240,36 @@ fn try_an_endless_loop_beside_a_walk(edit checks: Checks) {
   }
 }
 
+// No repeat may keep an endless loop from being named, even if that has work to do first.
+fn try_endless_loops_beside_any_runaway(edit checks: Checks) {
+  runaways: List<(Text, Loops)> = [
+    ("a plain repeat", ones(trillion)),
+    ("one after a test", when(:absent(:silent), ones(trillion))),
+    ("one that tests in each pass", repeat(trillion, when(:present(:silent), pause()))),
+    ("a nest of short loops", nest(30, passes: 2)),
+    ("3,000 missed exits", parallel(List.filled(3000, count_down(:constant(-1))))),
+  ]
+
+  delays: List<Loops> = [
+    sequence([]),
+    when(:present(:silent), pause()),
+    sequence(List.filled(30, loop_of(100))),
+    nest(3, passes: 4),
+  ]
+
+  slip: Loops = forever(emit(:x), "count")
+  for (what, runaway) in runaways {
+    for at, delay in delays {
+      checks.run("endless loop {at} beside {what}", 2s, 100, () => {
+        branches: List<Loops> = [sequence([delay, slip]), runaway]
+        first_step(parallel(branches)) == endless
+          and first_step(parallel(branches.reversed())) == endless
+          and first_step(sequence([repeat(600_000, sequence([])), parallel(branches)])) == endless
+      })
+    }
+  }
+}
+
 fn main() {
   var checks = Checks.new()
   try_short_loops_beside_nested_ones(edit checks)
@@ -249,5 +279,6 @@ fn main() {
   try_the_limit(edit checks)
   try_random_shapes_at_the_limit(edit checks)
   try_an_endless_loop_beside_a_walk(edit checks)
+  try_endless_loops_beside_any_runaway(edit checks)
   checks.finish()
 }
