@@ -37,7 +37,11 @@ None.
 - That refusal may list causes that follow from it. The loop stops after its one pass, so a signal
   that a later pass, or the code after the loop, would have emitted counts as absent, and your
   functions may be called on that basis.
-- A refusal for too many passes lists no other cause.
+- That refusal also leaves out causes that only further passes of a long repeat would have led to.
+  Each repeat still gets at least 1,000 passes. In a program with over 100 repeats, it gets an equal
+  share of 100,000, and at least one.
+- A refusal for too many passes lists no other cause. Long repeats take turns, so an endless loop is
+  named in its place, unless the limit is used up before that loop is reached or in the same turn.
 - A refusal's causes are sorted by their messages. Those with the same message have no promised
   order, and many different actions that print alike take quadratic time to list.
 - Nesting is limited only by the stack. With an ordinary one, 30,000 levels work, and 300,000 nested

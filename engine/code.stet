@@ -80,6 +80,7 @@ pub data Code<S: Key + Copy + Owned, V: Copy + Owned, A: Copy + Owned> {
   variable_scopes: Map<NodeId, VariableId> = Map(),
   // Every use of a variable, in the order of the nodes.
   uses: List<Use> = [],
+  repeat_count: Size = 0,
   inputs: Map<S, SignalId> = Map(),
   outputs: List<SignalId> = [],
   fingerprint: Text = "",
@@ -98,6 +99,7 @@ pub fn Code.new<S: Key + Copy + Owned + Shown, V: Copy + Owned, A: Copy + Owned>
   compiler.code.outputs.extend(ids[inputs.size..])
   _ = compiler.compile(program)
   compiler.code.uses = take compiler.uses
+  compiler.code.repeat_count = compiler.code.nodes.count(node => node is :repeat(_, _))
   compiler.code.fingerprint = fingerprint_of(program, inputs, outputs)
   compiler.code
 }

@@ -176,6 +176,7 @@ fn Instant.split(edit self, go: Wire, truth: Wire) -> (Wire, Wire) {
 fn Instant.run_forever(edit self, body: NodeId, name: Str, entry: Entry, go: Wire) -> Ends {
   var ends = if entry == :start { Ends { finished: go } } else { @run(body, :resume, go) }
   @continue_with(edit ends, body)
+  @loops_endlessly = @circuit.either(@loops_endlessly, ends.finished)
   @add_fault(ends.take_finished(), :instant_loop(name))
   ends
 }

@@ -45,6 +45,8 @@ type Instant<S: Key + Copy + Owned + Shown, V: Copy + Owned, A: Equal + Copy + O
   jobs: Map<Wire, Job<A>> = Map(),
   // Each is the cause of a refusal if its wire goes on.
   faults: List<(Wire, Cause<S, A>)> = [],
+  // On if any of those that are reached is an endless loop.
+  loops_endlessly: Wire = off,
   chores: List<Chore> = [],
 }
   // A signal is only present if one of its emitters is reached, and only absent once all of them
@@ -75,7 +77,8 @@ pub fn react<S: Key + Copy + Owned + Shown, V: Copy + Owned, A: Equal + Copy + O
   rules: Rules<S, V, A>,
   pass_limit: Size,
 ) -> Reaction<S, V> fails Refusal<S, A> {
-  var instant = Instant<S, V, A> { code, memory, rules, passes: Passes.new(pass_limit) }
+  passes = Passes.new(pass_limit, code.repeat_count)
+  var instant = Instant<S, V, A> { code, memory, rules, passes }
   if memory.phase == :unstarted { instant.check_initial_values() }
   instant.receive(inputs)
   instant.refuse_for(instant.reached_faults())
@@ -117,14 +120,25 @@ fn Instant.settle(edit self) {
     }
   }
 
-  @answer_questions()
-  while @chores.pop() is some(chore) {
-    @do_chore(chore)
+  loop {
     @answer_questions()
+    if @chores.pop() is some(chore) {
+      @do_chore(chore)
+    } else if @passes.are_any_held() and not @circuit.is_on(@loops_endlessly) {
+      @take_turn()
+    } else {
+      break
+    }
   }
 
   @connect_loose_wires()
   @answer_questions()
+}
+
+fn Instant.take_turn(edit self) {
+  for pass in @passes.next_turn() {
+    @answer(pass.question, :start_pass(pass.repeat, pass.question))
+  }
 }
 
 fn Instant.do_chore(edit self, chore: Chore) {
@@ -153,8 +167,12 @@ fn Instant.answer_questions(edit self) {
     }
 
     job = @jobs.swap_remove(question) else panic("each question is asked once, for a job")
-    if @perform(job) is some(answer) { @circuit.answer(question, answer) }
+    @answer(question, job)
   }
+}
+
+fn Instant.answer(edit self, question: Wire, job: Job<A>) {
+  if @perform(job) is some(answer) { @circuit.answer(question, answer) }
 }
 
 // Reads a wire once the circuit has settled with nothing to refuse.

@@ -46,7 +46,7 @@ fn Instant.run_repeat(
   }
 
   while passes_left > 0 and not @circuit.is_off(ends.finished) {
-    next = @admit(ends.take_finished())
+    next = @admit(node, ends.take_finished())
     if passes_left > 1 and not @circuit.is_on(next) {
       ends.include(@put_off_passes(node, passes_left, next), edit @circuit)
       break
@@ -60,7 +60,13 @@ fn Instant.run_repeat(
 }
 
 // Counts a pass if control reaches it, and returns the wire on which it starts.
-fn Instant.admit(edit self, go: Wire) -> Wire { @schedule(go, :start_pass) }
+fn Instant.admit(edit self, repeat: NodeId, go: Wire) -> Wire {
+  if @circuit.is_off(go) { return off }
+  if @circuit.is_on(go) and @passes.start(repeat) == :started { return on }
+  question = @circuit.question(go)
+  @jobs[question] = :start_pass(repeat, question)
+  question
+}
 
 fn Instant.run_pass(edit self, body: NodeId, number: Size, go: Wire) -> Pass {
   visit = @visits.size
@@ -112,14 +118,15 @@ fn Instant.put_off_passes(edit self, node: NodeId, passes_left: Size, next: Wire
 
 // Unfolds the passes that are now certain to start.
 fn Instant.continue_repeat(edit self, id: RepeatId) {
-  :repeat(count, body) = @code.nodes[@repeats[id].node] else panic("only a repeat has passes")
+  node = @repeats[id].node
+  :repeat(count, body) = @code.nodes[node] else panic("only a repeat has passes")
   var passes_left = @repeats[id].passes_left, next = @repeats[id].next
   if @circuit.is_on(next) { @return_to(@repeats[id].scope) }
   @position.within = id
   while passes_left > 1 and @circuit.is_on(next) {
     passes_left -= 1
     var pass = @run_pass(body, count - passes_left, on)
-    next = @admit(pass.ends.take_finished())
+    next = @admit(node, pass.ends.take_finished())
     @repeats[id].latest = pass
   }
 

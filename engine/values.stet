@@ -15,7 +15,7 @@ type Job<A> =
   | decide(A, arguments: List<Source>)
   | read_variable(VariableId, into: Slot)
   | assign(VariableId, Source)
-  | start_pass
+  | start_pass(repeat: NodeId, question: Wire)
   | remind(Chore)
   | forbidden
   | check_tie(race: NodeId, finished: List<Wire>)
@@ -151,7 +151,14 @@ fn Instant.perform(edit self, job: Job<A>) -> Bool? {
       @assigned[variable] = @use_up(source)
       true
     }
-    :start_pass => if @passes.start() { true } else { @refuse_job(:too_many_passes) }
+    :start_pass(repeat, question) => match @passes.start(repeat) {
+      :started => true
+      :too_many => @refuse_job(:too_many_passes)
+      :held => {
+        @passes.hold(repeat, question)
+        none
+      }
+    }
     :remind(chore) => {
       @chores.push(chore)
       true

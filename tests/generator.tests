@@ -62,6 +62,7 @@ fn Generator.part_of_pass(edit self, depth: Int, scope: Scope) -> Sample {
     return match @rng.below(4) {
       0 => :send(@pick([Name.m, :n]), :variable("turn"))
       1 => :when(@condition(0, scope), :sequence([]), :sequence([]))
+      2 if @one_in(8) => :forever(@simple_statement(scope), @pick(["p", "q"]))
       else => @simple_statement(scope)
     }
   }

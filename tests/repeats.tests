@@ -1,8 +1,8 @@
 // A `repeat` with a very large count is how a program loops on data within one instant, so the
 // passes that never run mustn't cost anything.
 import lockstep {
-  Condition, Refusal, assign, emit, exit, nothing, parallel, pause, repeat, send, sequence, trap,
-  wait_for, when, with_variable,
+  Condition, Refusal, assign, emit, exit, forever, nothing, parallel, pause, repeat, send, sequence,
+  trap, wait_for, when, with_variable,
 }
 import ./helpers { Action, Name, Sample, play }
 
@@ -72,4 +72,40 @@ test "a repeat makes all its passes before anything after it runs, or its signal
     when(:decide(:above(count - 1), [:value(:m)]), emit(:y), send(:n, :compute(:crash, [])))
   expect play(parallel([sequence([ones, emit(:z)]), early]), "-")
     == if count == 0 { "y,z end" } else { "y,z,m={count} end" }
+}
+
+test "an endless loop stops a long repeat, and the causes that were met by then are all listed" {
+  late_fault: Sample = sequence([repeat(1000, nothing()), send(:m, :constant(-1))])
+  var branches: List<Sample> = [
+    repeat(plenty, emit(:y)),
+    forever(nothing(), "slip"),
+    when(:present(:y), when(:absent(:x), emit(:x))),
+    late_fault,
+  ]
+
+  if each(true, false) { branches.reverse() }
+  expect play(parallel(branches), "-") fails Refusal {
+    causes: [:wrong_type(:m), :instant_loop("slip"), :presence_paradox(:x)],
+  }
+}
+
+test "what only waits for a repeat that was stopped isn't blamed" {
+  looping: Sample = sequence([repeat(5000, nothing()), emit(:x)])
+  program: Sample = parallel([looping, when(:present(:x), emit(:x))])
+  expect play(program, "-") == "x end"
+  expect play(parallel([program, forever(nothing(), "slip")]), "-") fails Refusal {
+    causes: [:instant_loop("slip")],
+  }
+}
+
+test "no other cause stops a long repeat" {
+  late_fault: Sample = sequence([repeat(5000, nothing()), send(:n, :constant(-1))])
+  expect play(parallel([send(:m, :constant(-1)), late_fault]), "-") fails Refusal {
+    causes: [:wrong_type(:m), :wrong_type(:n)],
+  }
+}
+
+test "a refusal for too many passes gives the limit" {
+  refusal = Refusal<Name, Action> { causes: [:too_many_passes] }
+  expect "{refusal}" == "repeats would start more than 1,000,000 passes"
 }
