@@ -25,8 +25,7 @@ fn Instant.run(edit self, node: NodeId, entry: Entry, go: Wire) -> Ends {
   // An emitter that control might reach is counted.
   claim if not is_at(old @circuit.levels, go, :low) {
     match old @code.nodes[node] {
-      :emit(signal) | :send(signal, _) =>
-        @net_in_scope(signal) is some(net) and net.emitters.has(go)
+      :emit(signal) | :send(signal, _) => @net_in_scope(signal) is some(net) and net.counts(go)
       else => true
     }
   }
@@ -176,8 +175,7 @@ fn Instant.split(edit self, go: Wire, truth: Wire) -> (Wire, Wire) {
 fn Instant.run_forever(edit self, body: NodeId, name: Str, entry: Entry, go: Wire) -> Ends {
   var ends = if entry == :start { Ends { finished: go } } else { @run(body, :resume, go) }
   @continue_with(edit ends, body)
-  @loops_endlessly = @circuit.either(@loops_endlessly, ends.finished)
-  @add_fault(ends.take_finished(), :instant_loop(name))
+  @add_endless_loop(ends.take_finished(), name)
   ends
 }
 

@@ -53,10 +53,16 @@ type Instant<S: Key + Copy + Owned + Shown, V: Copy + Owned, A: Equal + Copy + O
   // have been ruled out. Whatever tests it is told the same.
   claim every net in @nets { net.is_wired(@circuit) }
   // A signal has no value to read until each of its senders has sent one or been ruled out.
+  claim every net in @nets { net.waits_for_senders(@circuit) }
   claim @values.size == @nets.size
     and every at, net in @nets { @values[at] is none or net.is_complete(@circuit.levels) }
   claim every question, job in @jobs {
     @circuit.trigger_of(question) is some(trigger) and @may_follow(job, trigger)
+  }
+  claim every later: List<Level> {
+    if @circuit.allows(later) and is_at(later, @loops_endlessly, :high) {
+      any fault in @faults { is_at(later, fault.0, :high) }
+    }
   }
   // Whatever reads a signal's value gets the same one.
   claim every method { keeps_values(old @values, @values) }
@@ -64,7 +70,18 @@ type Instant<S: Key + Copy + Owned + Shown, V: Copy + Owned, A: Equal + Copy + O
   claim every method {
     keeps_nets(old @nets, @nets) and @circuit.narrows(old @circuit)
   }
-  claim every method except [settle] { @circuit.asked == old @circuit.asked }
+  claim every method except [settle, advance, answer_questions] {
+    @circuit.asked == old @circuit.asked
+  }
+  // Nor is a job that was refused, or a pass that's waiting for its turn.
+  claim every method {
+    if (old self).has_refused_job() { @has_refused_job() }
+  }
+  claim every method except [settle, advance, take_turn] {
+    every question: Wire {
+      if (old @passes).is_holding(question) { @passes.is_holding(question) }
+    }
+  }
 
 // An addition to the circuit, which waits until the circuit has settled as far as it can without
 // it.
@@ -107,9 +124,10 @@ fn Instant.unfold_program(edit self) -> Ends {
 fn Instant.settle(edit self) {
   proved require @circuit.asked.is_empty()
 
-  // It goes as far as it can. A job that's due is only left without an answer if one was refused.
+  // It goes as far as it can. A job that's due is only left without an answer in a step that's
+  // refused.
   claim @circuit.is_settled()
-  claim if not @is_held_up() {
+  claim if not @has_reached_fault() and not @passes.are_too_many {
     every wire: Wire { not @circuit.is_waiting(wire) }
   }
 
@@ -120,25 +138,54 @@ fn Instant.settle(edit self) {
     }
   }
 
+  @advance()
+  @connect_loose_wires()
+  @advance()
+  if @nets.any(net => net.is_open) { panic("nothing is unfolded once the wires are connected") }
+  prove @circuit.allows(@circuit.levels)
+  prove if is_at(@circuit.levels, @loops_endlessly, :high) { @has_reached_fault() }
+  prove every wire: Wire {
+    if @circuit.is_waiting(wire) { @has_dealt_with(wire) }
+  }
+
+  prove if @has_refused_job() { @has_reached_fault() }
+  prove if not @passes.are_any_held() {
+    every wire: Wire { not @passes.is_holding(wire) }
+  }
+}
+
+fn Instant.advance(edit self) {
+  proved require @has_dealt_with_all()
+  claim @has_dealt_with_all() and @circuit.is_settled()
+
+  // A repeat is only left waiting for its turn if there are too many passes, or an endless loop.
+  claim if @passes.are_any_held() {
+    @passes.are_too_many or is_at(@circuit.levels, @loops_endlessly, :high)
+  }
+
   loop {
+    invariant @has_dealt_with_all()
+
     @answer_questions()
     if @chores.pop() is some(chore) {
       @do_chore(chore)
-    } else if @passes.are_any_held() and not @circuit.is_on(@loops_endlessly) {
+    } else if @needs_turn() {
       @take_turn()
     } else {
-      break
+      return
     }
   }
+}
 
-  @connect_loose_wires()
-  @answer_questions()
+fn Instant.needs_turn(self) -> Bool {
+  @passes.are_any_held() and not @passes.are_too_many and not @circuit.is_on(@loops_endlessly)
 }
 
 fn Instant.take_turn(edit self) {
-  for pass in @passes.next_turn() {
-    @answer(pass.question, :start_pass(pass.repeat, pass.question))
-  }
+  proved require @has_dealt_with_all()
+  claim @has_dealt_with_all()
+
+  for pass in @passes.next_turn() { @answer(pass.question, :start_pass(pass.repeat)) }
 }
 
 fn Instant.do_chore(edit self, chore: Chore) {
@@ -161,10 +208,11 @@ fn Instant.connect_loose_wires(edit self) {
 }
 
 fn Instant.answer_questions(edit self) {
+  proved require @has_dealt_with_all()
+  claim @has_dealt_with_all() and @circuit.is_settled()
+
   while @circuit.next_question() is some(question) {
-    invariant if not @is_held_up() {
-      every wire in @circuit.asked { is_known(@circuit.levels, wire) }
-    }
+    invariant @has_dealt_with_all()
 
     job = @jobs.swap_remove(question) else panic("each question is asked once, for a job")
     @answer(question, job)
@@ -172,7 +220,14 @@ fn Instant.answer_questions(edit self) {
 }
 
 fn Instant.answer(edit self, question: Wire, job: Job<A>) {
-  if @perform(job) is some(answer) { @circuit.answer(question, answer) }
+  proved require @may_do(job, @circuit.levels)
+  claim @has_dealt_with(question)
+
+  if @perform(job) is some(answer) {
+    @circuit.answer(question, answer)
+  } else if job is :start_pass(repeat) {
+    @passes.hold(repeat, question)
+  }
 }
 
 // Reads a wire once the circuit has settled with nothing to refuse.
@@ -186,6 +241,12 @@ fn Instant.is_set(self, wire: Wire) -> Bool {
 
 fn Instant.add_fault(edit self, wire: Wire, take cause: Cause<S, A>) {
   if not @circuit.is_off(wire) { @faults.push((wire, cause)) }
+}
+
+fn Instant.add_endless_loop(edit self, wire: Wire, name: Str) {
+  if @circuit.is_off(wire) { return }
+  @faults.push((wire, :instant_loop(name)))
+  @loops_endlessly = @circuit.either(@loops_endlessly, wire)
 }
 
 fn Instant.reached_faults(self) -> List<Cause<S, A>> {
@@ -221,7 +282,7 @@ fn signal_of<S: Copy + Owned, A>(cause: Cause<S, A>) -> S? {
 
 fn Instant.reaction(self, ends: Ends) -> Reaction<S, V> {
   // A step only succeeds if it has reached no fault, and has left no work undone.
-  proved require not @has_reached_fault(), @circuit.is_settled()
+  proved require not @has_reached_fault(), not @passes.are_too_many, @circuit.is_settled()
   proved require every wire: Wire { not @circuit.is_waiting(wire) }
 
   Reaction { outputs: @outputs(), changes: @changes(ends) }

@@ -23,16 +23,29 @@ spec fn acts_as_any(circuit: Circuit, wire: Wire, sources: [Wire]) -> Bool {
     }
 }
 
-// A net's loose wire is connected when it's closed, which is before the circuit starts to settle.
+// A net's loose wire is connected when it's announced, which waits until it's closed or present.
 spec fn Net.is_wired(self, circuit: Circuit) -> Bool {
   acts_as_any(circuit, @emitted, @emitters)
-    and if not @is_open and @awaited_presence is some(wire) {
+    and (@is_announced or @is_open)
+    and (not @is_announced or not @is_open or is_at(circuit.levels, @emitted, :high))
+    and if @is_announced and @awaited_presence is some(wire) {
       acts_as_any(circuit, wire, @emitters)
     }
 }
 
+spec fn Net.waits_for_senders(self, circuit: Circuit) -> Bool {
+  every later: List<Level> {
+    if circuit.allows(later) and is_at(later, @all_sent, :high) {
+      every sent in @sent { is_known(later, sent.ready) }
+    }
+  }
+}
+
+// An emitter that's unfolded after its net has been closed panics if it's reached.
+spec fn Net.counts(self, emitter: Wire) -> Bool { @emitters.has(emitter) or not @is_open }
+
 spec fn Net.is_tested_by(self, wire: Wire) -> Bool {
-  @awaited_presence == wire or (not @is_open and @emitted == wire)
+  @awaited_presence == wire or (@is_announced and @emitted == wire)
 }
 
 spec fn keeps_nets(before: [Net], after: [Net]) -> Bool {
@@ -42,6 +55,7 @@ spec fn keeps_nets(before: [Net], after: [Net]) -> Bool {
 spec fn keeps_net(before: Net, after: Net) -> Bool {
   if not before.is_open { return identical(after, before) }
   after.signal == before.signal
+    and (not before.is_announced or (after.is_announced and after.emitted == before.emitted))
     and before.emitters.is_prefix_of(after.emitters)
     and before.sent.is_prefix_of(after.sent)
     and (before.awaited_presence is none or after.awaited_presence == before.awaited_presence)
@@ -91,11 +105,19 @@ spec fn Instant.merge_of_operands(self, operands: [Sent], name: S) -> V? {
   merge_of(values, (a, b) => merge_pair(@rules, name, a, b))
 }
 
-// Whether a job was refused.
-spec fn Instant.is_held_up(self) -> Bool {
+spec fn Instant.has_refused_job(self) -> Bool {
   any fault in @faults { fault.0 == on }
 }
 
 spec fn Instant.has_reached_fault(self) -> Bool {
   any fault in @faults { is_at(@circuit.levels, fault.0, :high) }
+}
+
+// Whether a question that has been asked is accounted for.
+spec fn Instant.has_dealt_with(self, question: Wire) -> Bool {
+  is_known(@circuit.levels, question) or @passes.is_holding(question) or @has_refused_job()
+}
+
+spec fn Instant.has_dealt_with_all(self) -> Bool {
+  every question in @circuit.asked { @has_dealt_with(question) }
 }

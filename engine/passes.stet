@@ -7,8 +7,6 @@
 import ./circuit { Wire }
 import ./code { NodeId }
 
-pub type Verdict = started | held | too_many
-
 // A pass that control has reached. It starts when the question is answered.
 pub data HeldPass { repeat: NodeId, question: Wire, allowance: Size }
 
@@ -32,23 +30,28 @@ pub fn Passes.new(limit: Size, repeat_count: Size) -> Passes {
   Passes { limit, first_allowance: max(limit / max(10 * repeat_count, 1000), 1) }
 }
 
-pub fn Passes.start(edit self, repeat: NodeId) -> Verdict {
-  claim @started == old @started + if result == :started { 1 } else { 0 }
-  claim @are_too_many == (old @are_too_many or result == :too_many)
+// Returns false if the pass has to wait for its turn, or would be one too many.
+pub fn Passes.start(edit self, repeat: NodeId) -> Bool {
+  claim @started == old @started + if result { 1 } else { 0 }
+  claim @are_too_many or not old @are_too_many
 
   edit tally = @tallies.get_or_insert(repeat, Tally { allowance: @first_allowance })
-  if tally.started == tally.allowance { return :held }
+  if tally.started == tally.allowance { return false }
   if @started == @limit {
     @are_too_many = true
-    return :too_many
+    return false
   }
 
   tally.started += 1
   @started += 1
-  :started
+  true
 }
 
 pub fn Passes.hold(edit self, repeat: NodeId, question: Wire) {
+  claim every wire: Wire {
+    @is_holding(wire) == ((old self).is_holding(wire) or wire == question)
+  }
+
   @held.push(HeldPass { repeat, question, allowance: @tally(repeat).allowance }, goes_before)
 }
 
@@ -56,6 +59,13 @@ pub fn Passes.are_any_held(self) -> Bool { not @held.is_empty() }
 
 // Returns the passes whose turn it is, and raises their repeats' allowances.
 pub fn Passes.next_turn(edit self) -> List<HeldPass> {
+  // No pass is forgotten.
+  claim every wire: Wire {
+    if (old self).is_holding(wire) {
+      @is_holding(wire) or result.any(pass => pass.question == wire)
+    }
+  }
+
   var turn = List<HeldPass>()
   while @held.peek() is some(next) and (turn.is_empty() or not goes_before(turn[0], next)) {
     turn.push(@held.pop(goes_before) else panic("there's a next one"))
@@ -66,7 +76,11 @@ pub fn Passes.next_turn(edit self) -> List<HeldPass> {
 }
 
 fn Passes.tally(self, repeat: NodeId) -> edit Tally {
-  @tallies.get(repeat) else panic("a repeat is only held once it has started a pass")
+  @tallies.get(repeat) else panic("a repeat is only held after it has tried to start a pass")
 }
 
 fn goes_before(a: HeldPass, b: HeldPass) -> Bool { a.allowance < b.allowance }
+
+pub spec fn Passes.is_holding(self, question: Wire) -> Bool {
+  any pass in @held.items() { pass.question == question }
+}

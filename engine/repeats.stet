@@ -62,9 +62,9 @@ fn Instant.run_repeat(
 // Counts a pass if control reaches it, and returns the wire on which it starts.
 fn Instant.admit(edit self, repeat: NodeId, go: Wire) -> Wire {
   if @circuit.is_off(go) { return off }
-  if @circuit.is_on(go) and @passes.start(repeat) == :started { return on }
+  if @circuit.is_on(go) and @passes.start(repeat) { return on }
   question = @circuit.question(go)
-  @jobs[question] = :start_pass(repeat, question)
+  @jobs[question] = :start_pass(repeat)
   question
 }
 

@@ -87,18 +87,17 @@ fn Instant.open_net(edit self, signal: SignalId, entry: Entry) {
   @values.push(none)
 }
 
-fn Instant.announce(edit self, id: NetId) {
-  edit net = @nets[id]
-  if net.is_announced { return }
-  if net.awaited_presence is some(wire) { @circuit.connect(wire, net.emitted) }
-  net.is_announced = true
+fn Net.announce(edit self, edit circuit: Circuit) {
+  if not @is_announced and @awaited_presence is some(wire) { circuit.connect(wire, @emitted) }
+  @is_announced = true
 }
 
 fn Instant.close_net(edit self, id: NetId) {
   require @nets[id].is_open
+  claim @nets.size == old @nets.size and not @nets[Int(id)].is_open
 
   @nets[id].is_open = false
-  @announce(id)
+  @nets[id].announce(edit @circuit)
   if @code.signals[@nets[id].signal] is :valued(_, _) {
     @nets[id].merged = @schedule(@nets[id].all_sent, :merge(id))
   }
@@ -107,6 +106,8 @@ fn Instant.close_net(edit self, id: NetId) {
 }
 
 fn Instant.watch_net(edit self, id: NetId) {
+  require @nets[id].is_open
+
   @nets[id].is_watched = true
   @remind(@circuit.decided(@nets[id].emitted), :review_net(id))
   if not @nets[id].sent.is_empty() { @remind(@nets[id].all_sent, :review_net(id)) }
@@ -120,7 +121,7 @@ fn Instant.review_net(edit self, id: NetId) {
   if @circuit.is_off(net.emitted) or (not net.sent.is_empty() and @circuit.is_on(net.all_sent)) {
     @close_net(id)
   } else if @circuit.is_on(net.emitted) {
-    @announce(id)
+    @nets[id].announce(edit @circuit)
   }
 }
 
@@ -146,7 +147,7 @@ fn Instant.receive(edit self, inputs: [Signal<S, V>]) {
 }
 
 fn Instant.emit(edit self, signal: SignalId, go: Wire) {
-  claim @net_in_scope(signal) is some(net) and net.emitters.has(go)
+  claim @net_in_scope(signal) is some(net) and net.counts(go)
 
   id = @net_of(signal)
   edit net = @nets[id]
@@ -154,16 +155,26 @@ fn Instant.emit(edit self, signal: SignalId, go: Wire) {
   // This one's stand-in was ruled out, so it will be too, as the circuit settles.
   if not net.is_open { return @forbid(go) }
   was_present = @circuit.is_on(net.emitted)
-  net.emitted = @circuit.either(net.emitted, go)
-  net.emitters = proof_only(net.emitters + [go])
+  net.add_emitter(go, edit @circuit)
   if net.is_watched and not was_present { @remind(@circuit.decided(net.emitted), :review_net(id)) }
+}
+
+fn Net.add_emitter(edit self, go: Wire, edit circuit: Circuit) {
+  proved require @is_open and @is_wired(circuit)
+  claim @is_wired(circuit) and circuit.narrows(old circuit) and keeps_net(old self, self)
+
+  @emitted = circuit.either(@emitted, go)
+  @emitters = proof_only(@emitters + [go])
 }
 
 // Returns the wire that goes on once the value has been sent. The signal is present as soon as
 // control gets here, even if its value has to wait. The value mustn't be ready unless `go` is on.
 fn Instant.send(edit self, signal: SignalId, value: Operand, go: Wire) -> Wire {
   claim @net_in_scope(signal) is some(net)
-    and any sent in net.sent { sent.source == value.source and sent.ready == result }
+    and net.counts(go)
+    and if net.is_open {
+      any sent in net.sent { sent.source == value.source and sent.ready == result }
+    }
 
   @emit(signal, go)
   done = @schedule(value.ready, :check_type(signal, value.source))
@@ -171,10 +182,18 @@ fn Instant.send(edit self, signal: SignalId, value: Operand, go: Wire) -> Wire {
   id = @net_of(signal)
   edit net = @nets[id]
   if not net.is_open { return done }
-  net.sent.push(Sent { source: value.source, ready: done, position })
-  net.all_sent = @circuit.both(net.all_sent, @circuit.decided(done))
+  net.add_sender(Sent { source: value.source, ready: done, position }, edit @circuit)
   if net.is_watched and not @circuit.is_on(done) { @remind(net.all_sent, :review_net(id)) }
   done
+}
+
+fn Net.add_sender(edit self, sent: Sent, edit circuit: Circuit) {
+  proved require @is_open and @is_wired(circuit) and @waits_for_senders(circuit)
+  claim @is_wired(circuit) and @waits_for_senders(circuit)
+  claim circuit.narrows(old circuit) and keeps_net(old self, self)
+
+  @sent.push(sent)
+  @all_sent = circuit.both(@all_sent, circuit.decided(sent.ready))
 }
 
 fn Instant.presence(edit self, signal: SignalId) -> Wire {

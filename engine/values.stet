@@ -15,7 +15,7 @@ type Job<A> =
   | decide(A, arguments: List<Source>)
   | read_variable(VariableId, into: Slot)
   | assign(VariableId, Source)
-  | start_pass(repeat: NodeId, question: Wire)
+  | start_pass(repeat: NodeId)
   | remind(Chore)
   | forbidden
   | check_tie(race: NodeId, finished: List<Wire>)
@@ -121,7 +121,7 @@ fn Instant.forbid(edit self, go: Wire) { _ = @schedule(go, :forbidden) }
 // Returns the job's answer, or records why it has none.
 fn Instant.perform(edit self, job: Job<A>) -> Bool? {
   proved require @may_do(job, @circuit.levels)
-  claim if result is none or (old self).is_held_up() { @is_held_up() }
+  claim if result is none and job is not :start_pass(_) { @has_refused_job() }
 
   match job {
     :check_type(signal, source) => {
@@ -151,14 +151,7 @@ fn Instant.perform(edit self, job: Job<A>) -> Bool? {
       @assigned[variable] = @use_up(source)
       true
     }
-    :start_pass(repeat, question) => match @passes.start(repeat) {
-      :started => true
-      :too_many => @refuse_job(:too_many_passes)
-      :held => {
-        @passes.hold(repeat, question)
-        none
-      }
-    }
+    :start_pass(repeat) => if @passes.start(repeat) { true } else { none }
     :remind(chore) => {
       @chores.push(chore)
       true
@@ -171,6 +164,8 @@ fn Instant.perform(edit self, job: Job<A>) -> Bool? {
 // Lets the winners' follow-ups start, unless their order would matter. Every body has ended the
 // instant by now, so it's known which have finished.
 fn Instant.check_tie(edit self, node: NodeId, finished: [Wire]) -> Bool? {
+  claim if result is none { @has_refused_job() }
+
   :race(race) = @code.nodes[node] else panic("only a race can be tied")
   winners = List.filled_by(finished.size, at => at).filter(at => @circuit.is_on(finished[at]))
   contested = @code.contested_variables(race, winners)
@@ -179,16 +174,19 @@ fn Instant.check_tie(edit self, node: NodeId, finished: [Wire]) -> Bool? {
 }
 
 fn Instant.refuse_job(edit self, take cause: Cause<S, A>) -> Bool? {
+  claim @has_refused_job()
+
   @add_fault(on, cause)
   none
 }
 
 // Gives a net its value, once each of its senders has either sent a value or been ruled out.
 fn Instant.merge(edit self, id: NetId) -> Bool? {
+  require @values[Int(id)] is none
   proved require @may_do(:merge(id), @circuit.levels)
-  claim if result is none or (old self).is_held_up() { @is_held_up() }
+  claim if result is none { @has_refused_job() }
   spec net = (old @nets)[Int(id)]
-  spec arrived = net.sent.filter(operand => is_at(old @circuit.levels, operand.ready, :high))
+  spec arrived = (old self).arrivals(id)
 
   // Each value that was sent is merged once, and nothing else is.
   claim if not arrived.is_empty() {
@@ -199,6 +197,7 @@ fn Instant.merge(edit self, id: NetId) -> Bool? {
   }
 
   signal = @nets[id].signal
+  name = @code.signals[signal].id()
   sent = @arrivals(id)
   if sent.is_empty() {
     @set_value(id, @previous_value(id))
@@ -210,7 +209,6 @@ fn Instant.merge(edit self, id: NetId) -> Bool? {
     return true
   }
 
-  name = @code.signals[signal].id()
   merged = @merge_all(name, sent) else return @refuse_job(:collision(name))
   @set_value(id, Frozen.of(merged))
   @perform(:check_type(signal, :signal(id)))
@@ -218,6 +216,12 @@ fn Instant.merge(edit self, id: NetId) -> Bool? {
 
 // Returns the values that were sent to a net, in the program's order.
 fn Instant.arrivals(self, id: NetId) -> List<Sent> {
+  claim Int(id) < @nets.size
+    and is_permutation(
+      result,
+      @nets[Int(id)].sent.filter(sent => is_at(@circuit.levels, sent.ready, :high)),
+    )
+
   var arrived = @nets[id].sent.filter(sent => @circuit.is_on(sent.ready))
   arrived.sort_with((a, b) => comes_before(a.position, b.position, @repeats))
   arrived
