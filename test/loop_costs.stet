@@ -270,6 +270,28 @@ fn try_endless_loops_beside_any_runaway(edit checks: Checks) {
   }
 }
 
+fn waits_in_nest(depth: Int, take innermost: Loops) -> Bool {
+  var program = innermost
+  for _ in 0..depth { program = repeat(4, program) }
+  first_step(parallel([program, when(:absent(:silent), program)])) == :paused([])
+}
+
+// These are the costs that README.md gives.
+fn try_the_costliest_loops(edit checks: Checks) {
+  wait: Loops = wait_for(:present(:silent), :this_instant)
+  checks.run("a wait in 12 nested repeats", 1s, 10, () => waits_in_nest(12, wait))
+  checks.run("a wait in 1,000 nested repeats", 20s, 1000, () => waits_in_nest(1000, wait))
+  checks.run("a pause in 3,000 nested repeats", 1s, 100, () => waits_in_nest(3000, pause()))
+
+  local: Loops = lockstep.with_signals([:flag(:silent)], when(:present(:silent), emit(:x)))
+  checks.run("a runaway with a local signal", 30s, 1000, () => {
+    first_step(repeat(trillion, local)) == too_many
+  })
+
+  links = List.filled_by(30_000, at => link(at, passes: 10, waiting_pass: 3))
+  checks.run("a chain of 30,000 loops", 10s, 1000, () => runs_chain(links))
+}
+
 fn main() {
   var checks = Checks.new()
   try_short_loops_beside_nested_ones(edit checks)
@@ -280,5 +302,6 @@ fn main() {
   try_random_shapes_at_the_limit(edit checks)
   try_an_endless_loop_beside_a_walk(edit checks)
   try_endless_loops_beside_any_runaway(edit checks)
+  try_the_costliest_loops(edit checks)
   checks.finish()
 }

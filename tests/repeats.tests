@@ -109,3 +109,22 @@ test "a refusal for too many passes gives the limit" {
   refusal = Refusal<Name, Action> { causes: [:too_many_passes] }
   expect "{refusal}" == "repeats would start more than 1,000,000 passes"
 }
+
+test "a pass can hold an emitter that was ruled out before the pass started" {
+  relay: Sample = lockstep.with_signals([:flag(:s)], parallel([
+    when(:present(:y), emit(:s)),
+    when(:present(:s), each(emit(:x), send(:m, :constant(1)))),
+  ]))
+
+  looping: Sample = when(:all_of([:absent(:x), :absent(:m)]), repeat(5, relay))
+  expect play(sequence([looping, emit(:z)]), "-") == "z end"
+}
+
+// Each pass waits for x, which is only absent because no later pass can exit or pause.
+test "a repeat's ways to end are ruled out while its passes are still waiting" {
+  ending: Sample = each(exit("out"), pause())
+  pass: Sample = sequence([when(:present(:y), ending), when(:absent(:x), emit(:z))])
+  looping: Sample = lockstep.weak_abort(:absent(:a), repeat(5, pass), exit("out"), :this_instant)
+  left_early: Sample = trap("out", sequence([looping, exit("done")]))
+  expect play(trap("done", sequence([left_early, emit(:x)])), "-") == "z end"
+}
