@@ -212,19 +212,36 @@ machine is then unchanged, and you can step it again with other inputs.
 | `tie_on_variable(name)` | Two bodies of a race finished together, and both follow-ups assign the variable |
 | `not_an_input(s)` | The step was given a signal that isn't an input |
 
-## What's proved and what's tested
+A refusal for too many passes lists no other cause. One for an endless loop stops any long repeats,
+so it leaves out the causes that only their further passes would have led to.
+
+## What a step costs
 
 A step turns the code that might run in its instant into a circuit, and lets that settle. Its time
 and memory grow with that code, and with the number of inputs and outputs. A small program steps in
 about a microsecond, and a chain of 100,000 dependent signals in about a tenth of a second.
 
-A `repeat` costs the passes that run and at most one more, however large its count. Nested ones
-multiply.
+- **A `repeat`** takes time for the passes that start and at most one more, however large its count,
+  and whatever it waits for. A count down of a million takes about a quarter of a second.
+- **Its memory** doesn't grow with passes that only use variables and emit flags. A pass that sends,
+  declares a signal or has to wait keeps some until the step ends. A million passes take about
+  100 MB for each `send` in them, and about 500 MB if each declares a signal and tests it.
+- **Nested repeats** multiply their passes. Each level may also pay for one more pass of all that's
+  inside it, so a very deep nest can cost the square of its depth, even in a step that only waits.
+  Twelve levels take under a millisecond, and 1,000 take about a second and 400 MB.
+- **A value** is shared by all that read it, so reading it again takes no more memory. But `compute`
+  and `decide` are given copies for the length of the call, so each call takes time for its
+  arguments' size. A value that your functions make is dropped after its last use, unless it goes to
+  a signal, which may keep it until the step ends.
+
+## What's proved and what's tested
 
 **Proved, of signals** (engine/instant.stet and its parts):
 - A signal has one presence in an instant. It's present only if one of its emitters is reached, and
   absent only once all are ruled out. Every `:present` test gets that answer, and the caller is told
   of just the outputs that are present. The other conditions, such as `:absent`, are only tested.
+  This is about the emitters that are in the circuit by then. A repeat's passes may be added later,
+  and it's checked at run time that none of them emits a signal that's already settled.
 - A signal has no value until each of its senders has sent one or been ruled out. If any were sent,
   its value is the merge of them all. That `:value` and the step's outputs give you this value is
   only tested.
@@ -246,7 +263,7 @@ is reached":
   a call of your `decide`. Gates on a cycle can't justify each other, and no decision ever changes.
 - Leaving out a gate whose answer is already known makes no difference.
 - It settles as far as it can. A step only stops settling once no gate is forced and all the work
-  that's due has been done, unless some of it has been refused or the step has to start over.
+  that's due has been done, unless the step is refused.
 - Two circuits with the same gates, and the same answers from that work, reach the same decisions,
   in whatever order the gates were added and visited.
 
@@ -255,6 +272,8 @@ is reached":
   variable that one beside it uses. Refusing tied follow-ups that do so is only tested.
 - A step never succeeds while work is still due, or if it reaches a fault that the engine has noted,
   such as a loop that didn't pause. Noting the faults, and finding paradoxes, are only tested.
+- A step never succeeds with more passes counted than its limit, and only finds that there are too
+  many once it has counted that many. That it counts just the passes that start is only tested.
 - A refused step leaves the machine exactly as it was.
 
 **Proved, of a restore** (lockstep.stet and engine/restoring.stet):
@@ -278,7 +297,11 @@ orders of a whole program give the same result. So these are **only tested,** by
 random programs, which use every kind of piece, can finish, and get bad and repeated inputs:
 - Outputs, refusals and finishing match those of a separate, plain interpreter (tests/model.tests),
   down to which signals a paradox is blamed on. That covers scopes, variables, preemption, races and
-  their ties, and the passes of a `repeat` that aren't unfolded.
+  their ties, and the counting of passes, for which the limit is lowered.
+- A `repeat` does what its passes would if they were written out (tests/unrolling.tests).
+- The time and memory that loops and large values take, the limit on passes at its real size, and
+  that an endless loop is named beside a runaway repeat (test/loop_costs.stet and
+  test/large_values.stet, which have their own programs).
 - Every branch sees the presence and the value that the caller is told.
 - Reordering branches, contenders or inputs changes neither the outputs nor the refusals.
 - A strong abort or a suspension silences its body, and a weak abort or an exit changes none of the
@@ -293,9 +316,9 @@ random programs, which use every kind of piece, can finish, and get bad and repe
   (tests/damage.tests and test/saved_oven.sh).
 
 **Checked at run time,** on every step, where a bug in the engine would panic:
-- A value never changes once it's known, so every reader gets the same one.
-- No emitter is added to a signal after its scope has been wired up, and every scope is wired up
-  before the circuit settles. The proofs about signals rest on this check and the one above.
+- A signal's value never changes once it's known, so every reader gets the same one.
+- No emitter is reached after its signal has been found absent or given its value, and every signal
+  is wired up before the step ends. The proofs about signals rest on this check and the one above.
 - Nothing is read before it's known, and the engine's indexes are in range.
 
 Nothing checks that your `merge` is associative and commutative.
