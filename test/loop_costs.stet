@@ -1,7 +1,8 @@
 // What loops may cost, in time and in memory.
 import lockstep {
   Cause, Condition, Expression, Machine, Program, Rules, Signal, assign, contender, emit, exit,
-  forever, parallel, pause, race, repeat, send, sequence, trap, wait_for, when, with_variable,
+  forever, parallel, pause, race, repeat, send, sequence, trap, wait_for, when, with_signals,
+  with_variable,
 }
 import random
 import ./budget { Checks }
@@ -87,6 +88,20 @@ fn try_loops_that_wait_for_each_other(edit checks: Checks) {
   links = List.filled_by(3000, at => link(at, passes: 10, waiting_pass: 3))
   checks.run("a chain of 3,000 loops", 2s, 100, () => runs_chain(links))
   checks.run("that chain reversed", 2s, 100, () => runs_chain(links.reversed()))
+}
+
+// Each link declares the flag that it emits, so the links after it are inside that scope.
+fn try_a_chain_of_scopes(edit checks: Checks) {
+  var rest: Loops = emit(:x)
+  for at in reverse 0..15_000 {
+    own = link(at, passes: 10, waiting_pass: 3)
+    rest = with_signals([:flag(:link(at + 1))], sequence([own, rest]))
+  }
+
+  program: Loops = with_signals([:flag(:link(0))], sequence([emit(:link(0)), rest]))
+  checks.run("a chain of 15,000 loops in nested scopes", 2s, 300, () => {
+    first_step(program) == :finished([:flag(:x)])
+  })
 }
 
 fn nest(depth: Int, passes: Int) -> Loops {
@@ -283,7 +298,7 @@ fn try_the_costliest_loops(edit checks: Checks) {
   checks.run("a wait in 1,000 nested repeats", 20s, 1000, () => waits_in_nest(1000, wait))
   checks.run("a pause in 3,000 nested repeats", 1s, 100, () => waits_in_nest(3000, pause()))
 
-  local: Loops = lockstep.with_signals([:flag(:silent)], when(:present(:silent), emit(:x)))
+  local: Loops = with_signals([:flag(:silent)], when(:present(:silent), emit(:x)))
   checks.run("a runaway with a local signal", 30s, 1000, () => {
     first_step(repeat(trillion, local)) == too_many
   })
@@ -296,6 +311,7 @@ fn main() {
   var checks = Checks.new()
   try_short_loops_beside_nested_ones(edit checks)
   try_loops_that_wait_for_each_other(edit checks)
+  try_a_chain_of_scopes(edit checks)
   try_random_mixes(edit checks)
   try_a_missed_exit(edit checks)
   try_the_limit(edit checks)
