@@ -104,6 +104,36 @@ fn try_a_chain_of_scopes(edit checks: Checks) {
   })
 }
 
+type Piece = signals | variable | trap | branch | test | abort | suspension | race | forever
+
+fn inside(piece: Piece, take body: Loops) -> Loops {
+  match piece {
+    :signals => with_signals([:flag(:stride)], body)
+    :variable => with_variable("spare", :constant(0), body)
+    :trap => trap("spare", body)
+    :branch => parallel([body, when(:present(:silent), pause())])
+    :test => when(:absent(:silent), body)
+    :abort => lockstep.weak_abort(:present(:silent), body, from: :this_instant)
+    :suspension => lockstep.suspend(:present(:silent), body, :this_instant)
+    :race => race([contender(body), contender(pause())])
+    :forever => forever(sequence([body, pause()]))
+  }
+}
+
+// A pass shouldn't pay for the pieces that are around its repeat. Each of these has to wait.
+fn try_passes_deep_in_any_piece(edit checks: Checks) {
+  pass: Loops = with_signals([:flag(:silent)], when(:absent(:silent), send(:m, :constant(1))))
+  loops: Loops = parallel(List.filled(1000, repeat(100, pass)))
+  sum: Signals = [:valued(:m, 100_000)]
+  for piece in Piece.all {
+    var program = copy loops
+    for _ in 0..5000 { program = inside(piece, program) }
+    checks.run("100,000 passes in 5,000 levels of {piece}", 2s, 300, () => {
+      first_step(program) == if piece == :forever { :paused(sum) } else { :finished(sum) }
+    })
+  }
+}
+
 fn nest(depth: Int, passes: Int) -> Loops {
   var program: Loops = sequence([])
   for _ in 0..depth { program = loop_of(passes, program) }
@@ -312,6 +342,7 @@ fn main() {
   try_short_loops_beside_nested_ones(edit checks)
   try_loops_that_wait_for_each_other(edit checks)
   try_a_chain_of_scopes(edit checks)
+  try_passes_deep_in_any_piece(edit checks)
   try_random_mixes(edit checks)
   try_a_missed_exit(edit checks)
   try_the_limit(edit checks)
