@@ -222,7 +222,8 @@ and memory grow with that code, and with the number of inputs and outputs. A sma
 about a microsecond, and a chain of 100,000 dependent signals in about a tenth of a second.
 
 - **A `repeat`** takes time for the passes that start and at most one more, however large its count,
-  and whatever it waits for. A count down of a million takes about a quarter of a second.
+  and whatever it waits for. A count down of a million takes about a quarter of a second. Going from
+  one that waited to another also takes a moment for each `with_signals` that's around only one.
 - **Its memory** doesn't grow with passes that only use variables and emit flags. A pass that sends,
   declares a signal or has to wait keeps some until the step ends. A million passes take about
   100 MB for each `send` in them, and about 500 MB if each declares a signal and tests it.

@@ -58,11 +58,15 @@ fn Instant.leave_scope(edit self, id: ScopeId) {
   @scope = scope.outer
 }
 
-// Goes back into a scope that has been left, to unfold more of its code.
+// Goes back into a scope that has been left, to unfold more of its code. The scopes that it shares
+// with the current one still have their nets in place.
 fn Instant.return_to(edit self, innermost: ScopeId?) {
-  @scope = innermost
-  var next = innermost
+  var current = replace(edit @scope, innermost), next = innermost
   while next is some(id) {
+    // A scope has a higher id than any that it's within.
+    while current is some(left) and left > id { current = @scopes[left].outer }
+    if current == id { return }
+
     scope = @scopes[id]
     for at in 0..scope.net_count {
       // Another visit to the scope would have replaced all of its nets.
