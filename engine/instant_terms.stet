@@ -44,6 +44,12 @@ spec fn Net.waits_for_senders(self, circuit: Circuit) -> Bool {
 // An emitter that's unfolded after its net has been closed panics if it's reached.
 spec fn Net.counts(self, emitter: Wire) -> Bool { @emitters.has(emitter) or not @is_open }
 
+// Whether a wire is off, or has a job that panics if it goes on.
+spec fn Instant.forbids(self, wire: Wire) -> Bool {
+  is_at(@circuit.levels, wire, :low)
+    or any question, job in @jobs { job is :forbidden and @circuit.trigger_of(question) == wire }
+}
+
 spec fn Net.is_tested_by(self, wire: Wire) -> Bool {
   @awaited_presence == wire or (@is_announced and @emitted == wire)
 }

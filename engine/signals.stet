@@ -151,7 +151,9 @@ fn Instant.receive(edit self, inputs: [Signal<S, V>]) {
 }
 
 fn Instant.emit(edit self, signal: SignalId, go: Wire) {
-  claim @net_in_scope(signal) is some(net) and net.counts(go)
+  claim @net_in_scope(signal) is some(net)
+    and net.counts(go)
+    and (net.emitters.has(go) or @forbids(go))
 
   id = @net_of(signal)
   edit net = @nets[id]

@@ -98,6 +98,7 @@ fn Instant.arguments(edit self, sources: [Source]) -> List<V> {
 // on it.
 fn Instant.schedule(edit self, trigger: Wire, take job: Job<A>) -> Wire {
   proved require @may_follow(job, trigger)
+  claim if job is :forbidden { @forbids(trigger) }
 
   match @circuit.level(trigger) {
     :low => off
@@ -116,12 +117,19 @@ fn Instant.schedule(edit self, trigger: Wire, take job: Job<A>) -> Wire {
 
 fn Instant.remind(edit self, trigger: Wire, chore: Chore) { _ = @schedule(trigger, :remind(chore)) }
 
-fn Instant.forbid(edit self, go: Wire) { _ = @schedule(go, :forbidden) }
+fn Instant.forbid(edit self, go: Wire) {
+  claim @forbids(go)
+
+  _ = @schedule(go, :forbidden)
+}
 
 // Returns the job's answer, or records why it has none.
 fn Instant.perform(edit self, job: Job<A>) -> Bool? {
   proved require @may_do(job, @circuit.levels)
   claim if result is none and job is not :start_pass(_) { @has_refused_job() }
+
+  // It never returns from this one.
+  claim job is not :forbidden
 
   match job {
     :check_type(signal, source) => {
