@@ -128,3 +128,13 @@ test "a repeat's ways to end are ruled out while its passes are still waiting" {
   left_early: Sample = trap("out", sequence([looping, exit("done")]))
   expect play(trap("done", sequence([left_early, emit(:x)])), "-") == "z end"
 }
+
+// The main loop leaves n's scope and enters it again in one instant, with a repeat in each visit.
+test "a pass that starts late uses the signals of its own visit to each scope" {
+  var ones: Sample = when(:absent(:x), repeat(3, send(:n, :constant(1))))
+  for _ in 0..each(0..3) { ones = lockstep.with_signals([:flag(:s)], ones) }
+  entering: Sample = sequence([ones, send(:m, :value(:n))])
+  leaving: Sample = sequence([ones, ones, send(:single, :value(:n))])
+  visit: Sample = lockstep.with_signals([:valued(:n, 0)], sequence([entering, pause(), leaving]))
+  expect play(forever(visit), "- - -") == "m=3 m=3,single=6 m=3,single=6"
+}
