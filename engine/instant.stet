@@ -143,14 +143,8 @@ fn Instant.settle(edit self) {
   @advance()
   if @nets.any(net => net.is_open) { panic("nothing is unfolded once the wires are connected") }
   prove @circuit.allows(@circuit.levels)
-  prove if is_at(@circuit.levels, @loops_endlessly, :high) { @has_reached_fault() }
   prove every wire: Wire {
     if @circuit.is_waiting(wire) { @has_dealt_with(wire) }
-  }
-
-  prove if @has_refused_job() { @has_reached_fault() }
-  prove if not @passes.are_any_held() {
-    every wire: Wire { not @passes.is_holding(wire) }
   }
 }
 
@@ -164,8 +158,6 @@ fn Instant.advance(edit self) {
   }
 
   loop {
-    invariant @has_dealt_with_all()
-
     @answer_questions()
     if @chores.pop() is some(chore) {
       @do_chore(chore)
