@@ -189,7 +189,13 @@ fn Instant.send(edit self, signal: SignalId, value: Operand, go: Wire) -> Wire {
   edit net = @nets[id]
   if not net.is_open { return done }
   net.add_sender(Sent { source: value.source, ready: done, position }, edit @circuit)
+  spec place = net.sent.size - 1
   if net.is_watched and not @circuit.is_on(done) { @remind(net.all_sent, :review_net(id)) }
+
+  // The reminder leaves it where it was put.
+  prove @nets[Int(id)].sent.get(place) is some(sent)
+    and sent.source == value.source
+    and sent.ready == done
   done
 }
 
@@ -197,6 +203,7 @@ fn Net.add_sender(edit self, sent: Sent, edit circuit: Circuit) {
   proved require @is_open and @is_wired(circuit) and @waits_for_senders(circuit)
   claim @is_wired(circuit) and @waits_for_senders(circuit)
   claim circuit.narrows(old circuit) and keeps_net(old self, self)
+  claim @sent == old @sent + [sent]
 
   @sent.push(sent)
   @all_sent = circuit.both(@all_sent, circuit.decided(sent.ready))
