@@ -98,9 +98,10 @@ fn try_a_chain_of_scopes(edit checks: Checks) {
     rest = with_signals([:flag(:link(at + 1))], sequence([own, rest]))
   }
 
-  program: Loops = with_signals([:flag(:link(0))], sequence([emit(:link(0)), rest]))
+  unstarted = start(with_signals([:flag(:link(0))], sequence([emit(:link(0)), rest])))
   checks.run("a chain of 15,000 loops in nested scopes", 2s, 300, () => {
-    first_step(program) == :finished([:flag(:x)])
+    var machine = copy unstarted
+    step(edit machine) == :finished([:flag(:x)])
   })
 }
 
@@ -305,12 +306,16 @@ fn try_endless_loops_beside_any_runaway(edit checks: Checks) {
   slip: Loops = forever(emit(:x), "count")
   for (what, runaway) in runaways {
     for at, delay in delays {
-      checks.run("endless loop {at} beside {what}", 2s, 100, () => {
-        branches: List<Loops> = [sequence([delay, slip]), runaway]
-        first_step(parallel(branches)) == endless
-          and first_step(parallel(branches.reversed())) == endless
-          and first_step(sequence([repeat(600_000, sequence([])), parallel(branches)])) == endless
-      })
+      branches: List<Loops> = [sequence([delay, slip]), runaway]
+      programs: List<(Text, Loops)> = [
+        ("before", parallel(copy branches)),
+        ("after", parallel(branches.reversed())),
+        ("late, beside", sequence([repeat(600_000, sequence([])), parallel(branches)])),
+      ]
+
+      for (how, program) in programs {
+        checks.run("endless loop {at} {how} {what}", 2s, 100, () => first_step(program) == endless)
+      }
     }
   }
 }
