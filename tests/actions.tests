@@ -1,5 +1,6 @@
 import lockstep {
-  Refusal, abort, emit, forever, halt, parallel, pause, send, sequence, wait_for, weak_abort, when,
+  Refusal, abort, emit, forever, halt, nothing, parallel, pause, send, sequence, wait_for,
+  weak_abort, when,
 }
 import ./helpers { Sample, play, start }
 
@@ -47,6 +48,17 @@ test "an action can refuse, and what waits for it isn't blamed" {
   expect play(program, "i=0") fails Refusal { causes: [:action_refused(:divide)] }
   expect play(when(:any_of([:present(:a), :decide(:add, [])]), halt()), "a") fails Refusal {
     causes: [:action_refused(:add)],
+  }
+}
+
+test "an action can be given a signal's old value in a step that has an endless loop" {
+  sender: Sample = send(:m, :constant(4))
+  divider: Sample = send(:n, :compute(:divide, [:constant(12), :value(:m)]))
+  expect play(parallel(each([sender, divider], [divider, sender])), "-") == "m=4,n=3 end"
+
+  stuck: Sample = sequence([forever(nothing(), "count"), sender])
+  expect play(parallel(each([stuck, divider], [divider, stuck])), "-") fails Refusal {
+    causes: [:action_refused(:divide), :instant_loop("count")],
   }
 }
 

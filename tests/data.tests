@@ -1,6 +1,9 @@
 // Programs, machines and failures are all plain values.
 import json { Json }
-import lockstep { Machine, Mistake, Program, Refusal, emit, parallel, pause, sequence, when }
+import lockstep {
+  Machine, Mistake, Program, Refusal, abort, contender, emit, nothing, parallel, pause, race,
+  sequence, when,
+}
 import ./generator { Generator }
 import ./helpers { Action, Name, Sample, start }
 
@@ -10,6 +13,22 @@ test "a program can be written as JSON and read back" (seed: u32) {
   var generator = Generator.new(seed)
   saved = Saved { program: generator.program() }
   expect json.decode<Saved>(json.encode_deep(saved)) == saved
+}
+
+fn nested(depth: Size, wrap: fn(Sample) -> Sample) -> Saved {
+  var program: Sample = pause()
+  for _ in 0..depth { program = wrap(program) }
+  Saved { program }
+}
+
+fn in_abort(body: Sample) -> Sample { abort(:present(:a), body) }
+fn after_race(follow_up: Sample) -> Sample { race([contender(nothing(), follow_up)]) }
+
+test "JSON has room for 127 nested aborts or races" {
+  deepest = each(nested(127, in_abort), nested(127, after_race))
+  expect json.decode<Saved>(json.encode_deep(deepest)) == deepest
+  expect json.encode_deep(nested(128, in_abort)) fails TooDeep { .. }
+  expect json.encode_deep(nested(128, after_race)) fails TooDeep { .. }
 }
 
 test "a copy of a machine runs on by itself" {

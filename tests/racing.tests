@@ -1,9 +1,9 @@
 // Races, and which of their follow-ups run.
 import lockstep {
-  Contender, Refusal, assign, contender, emit, exit, forever, halt, nothing, pause, race, repeat,
-  send, sequence, sustain, trap, wait_for, when, with_variable,
+  Contender, Refusal, Rules, assign, contender, emit, exit, forever, halt, nothing, pause, race,
+  repeat, send, sequence, sustain, trap, wait_for, when, with_variable,
 }
-import ./helpers { Action, Name, Sample, after, play, resume, start }
+import ./helpers { Action, Name, Sample, after, play, play_on, restored, resume, start }
 
 fn answer_or_timeout(count: Size) -> Sample {
   race([contender(wait_for(:present(:a)), emit(:x)), contender(repeat(count, pause()), emit(:y))])
@@ -98,6 +98,20 @@ test "bodies that finish together all win, in either order" {
   expect play(race(each(copy contenders, contenders.reversed())), "- - -") == "- x,y x end"
 }
 
+test "what tied follow-ups send to one signal is merged, so it can name a winner that doesn't exist" {
+  program: Sample = race([
+    contender(wait_for(:present(:a)), send(:m, :constant(1))),
+    contender(pause(), send(:m, :constant(2))),
+  ])
+
+  expect play(program, "- a") == "- m=3 end"
+
+  var machine = after(program, "-")
+  never_merging = Rules<Name, Int, Action> {}
+  expect machine.step([:flag(:a)], never_merging) fails Refusal { causes: [:collision(:m)] }
+  expect machine.step([], never_merging) == [:valued(:m, 2)] and machine.is_finished()
+}
+
 fn scoring(on_a: Sample, on_b: Sample) -> Sample {
   racing: Sample = race([
     contender(wait_for(:present(:a)), on_a),
@@ -161,4 +175,22 @@ test "so is one that was tied, or has no contenders" {
 
   expect resume(tied, after(tied, "-"), "- -") == "x y end"
   expect resume(race([]), after(race([]), "-"), "- -") == "- -"
+}
+
+fn timers(first: Size, second: Size) -> Sample {
+  racing: Sample = race([
+    contender(repeat(first, pause()), assign("v", :constant(1))),
+    contender(repeat(second, pause()), assign("v", :constant(2))),
+  ])
+
+  with_variable("v", :constant(0), sequence([racing, send(:m, :variable("v"))]))
+}
+
+test "lower counts can leave a restored race tied at every step, until they're raised again" {
+  var stuck = restored(timers(2, 3), after(timers(5, 9), "- - - -"))
+  for _ in 0..2 {
+    expect play_on(edit stuck, "-") fails Refusal { causes: [:tie_on_variable("v")] }
+  }
+
+  expect resume(timers(5, 9), stuck, "- -") == "- m=1 end"
 }
