@@ -199,7 +199,7 @@ does.
 ## Failures
 
 `Machine.new` fails with a `Mistake` for what's wrong on any input, such as an undeclared signal or
-two branches that race on a variable. `step` fails with a `Refusal` that lists its causes. The
+two branches that clash over a variable. `step` fails with a `Refusal` that lists its causes. The
 machine is then unchanged, and you can step it again with other inputs.
 
 | Cause | Example |

@@ -9,7 +9,7 @@ part program, problems, rules, snapshot
 import ./engine/code { Code }
 import ./engine/instant
 import ./engine/memory { Memory }
-import ./engine/races
+import ./engine/clashes
 import ./engine/restoring
 import ./engine/saving
 
@@ -26,7 +26,7 @@ pub fn Machine.new(
   inputs: [Signal<S, V>],
   outputs: [Signal<S, V>],
 ) -> Machine<S, V, A> fails Mistake<S> {
-  claim if succeeds { races.is_race_free(program) }
+  claim if succeeds { clashes.is_clash_free(program) }
 
   code = Code.new(program, inputs, outputs)
   memory = Memory<V>.new(code)

@@ -4,8 +4,8 @@ part code_terms
 
 import ../lockstep { Condition, Contender, Expression, From, Mistake, Program, Signal, Strength }
 import ./fingerprint { fingerprint_of }
-import ./races {
-  bodies_keep_apart, clash, condition_reads, expression_reads, is_race_free, keep_apart, touches,
+import ./clashes {
+  bodies_keep_apart, clash, condition_reads, expression_reads, is_clash_free, keep_apart, touches,
 }
 import ./usage { Usage, Use }
 
@@ -91,7 +91,7 @@ pub fn Code.new<S: Key + Copy + Owned + Shown, V: Copy + Owned, A: Copy + Owned>
   inputs: [Signal<S, V>],
   outputs: [Signal<S, V>],
 ) -> Code<S, V, A> fails Mistake<S> {
-  claim if succeeds { is_race_free(program) }
+  claim if succeeds { is_clash_free(program) }
 
   var compiler = Compiler<S, V, A> { code: Code {} }
   ids = compiler.declare(inputs + outputs)
@@ -143,7 +143,7 @@ type Compiler<S: Key + Copy + Owned, V: Copy + Owned, A: Copy + Owned> {
 }
 
 fn Compiler.compile(edit self, program: Program<S, V, A>) -> NodeId fails Mistake<S> {
-  claim if succeeds { is_race_free(program) and @continues(old self) }
+  claim if succeeds { is_clash_free(program) and @continues(old self) }
   claim if succeeds { @has_noted_program(program, old self) }
 
   node: Node<V, A> = match program {
@@ -210,7 +210,7 @@ fn Compiler.add(edit self, take node: Node<V, A>) -> NodeId {
 
 fn Compiler.compile_steps(edit self, steps: [Program<S, V, A>]) -> List<NodeId> fails Mistake<S> {
   claim if succeeds {
-    @continues(old self) and every step in steps { is_race_free(step) }
+    @continues(old self) and every step in steps { is_clash_free(step) }
   }
 
   claim if succeeds {
@@ -223,12 +223,12 @@ fn Compiler.compile_steps(edit self, steps: [Program<S, V, A>]) -> List<NodeId> 
   compiled
 }
 
-// Refuses branches that could race on a variable.
+// Refuses branches that could clash over a variable.
 fn Compiler.compile_branches(edit self, branches: [Program<S, V, A>]) -> List<NodeId>
     fails Mistake<S> {
   claim if succeeds { keep_apart(branches) }
   claim if succeeds {
-    @continues(old self) and every branch in branches { is_race_free(branch) }
+    @continues(old self) and every branch in branches { is_clash_free(branch) }
   }
 
   claim if succeeds {
@@ -238,7 +238,7 @@ fn Compiler.compile_branches(edit self, branches: [Program<S, V, A>]) -> List<No
   var usage = Usage {}, compiled = List<NodeId>()
   for at, branch in branches {
     // The branches so far are sound, and their uses have been noted.
-    invariant @continues(old self) and every done in 0..at { is_race_free(branches[done]) }
+    invariant @continues(old self) and every done in 0..at { is_clash_free(branches[done]) }
     invariant every done in 0..at { @has_noted_program(branches[done], old self) }
 
     invariant is_summary(usage, @uses, old @uses.size)
@@ -263,7 +263,7 @@ fn Compiler.compile_race(edit self, contenders: [Contender<S, V, A>]) -> RaceNod
   claim if succeeds { @continues(old self) and bodies_keep_apart(contenders) }
   claim if succeeds {
     every contender in contenders {
-      is_race_free(contender.body) and is_race_free(contender.follow_up)
+      is_clash_free(contender.body) and is_clash_free(contender.follow_up)
     }
   }
 
@@ -276,7 +276,7 @@ fn Compiler.compile_race(edit self, contenders: [Contender<S, V, A>]) -> RaceNod
 
   var usage = Usage {}, bodies = List<NodeId>()
   for at, contender in contenders {
-    invariant @continues(old self) and every done in 0..at { is_race_free(contenders[done].body) }
+    invariant @continues(old self) and every done in 0..at { is_clash_free(contenders[done].body) }
     invariant every done in 0..at { @has_noted_program(contenders[done].body, old self) }
 
     invariant is_summary(usage, @uses, old @uses.size)

@@ -1,5 +1,5 @@
 // Compares `Machine.new` with a plain search for every mistake in a program. Branches can only be
-// reordered because it refuses those that race on a variable.
+// reordered because it refuses those that clash over a variable.
 import lockstep {
   Condition, Expression, Mistake, Signal, abort, assign, contender, forever, halt, parallel, pause,
   race, repeat, send, sequence, suspend, trap, weak_abort, when, with_signals, with_variable,
@@ -138,7 +138,7 @@ test "a program is refused exactly when it has a mistake, and for one that it ha
   }
 }
 
-// This doesn't rely on the search above to say what a race is.
+// This doesn't rely on the search above to say what a clash is.
 test "any program that's accepted can be reordered, however it uses variables" (seed: u32) {
   var generator = Generator.new(seed)
   for _ in 0..30 {
@@ -152,23 +152,23 @@ test "any program that's accepted can be reordered, however it uses variables" (
   }
 }
 
-test "many careless programs are valid, many only race, and the rest make every other mistake" {
-  var generator = Generator.new(1), valid = 0, races = 0, kinds = Set<Text>()
+test "many careless programs are valid, many only clash, and the rest make every other mistake" {
+  var generator = Generator.new(1), valid = 0, clashes = 0, kinds = Set<Text>()
   for _ in 0..1000 {
     mistakes = mistakes_in(generator.careless_program())
     if mistakes.is_empty() { valid += 1 }
-    if mistakes.keys() is [:shared_variable(_)] { races += 1 }
+    if mistakes.keys() is [:shared_variable(_)] { clashes += 1 }
     kinds.extend(mistakes.map(mistake => "{mistake.name}"))
   }
 
-  expect valid > 200 and races > 50
+  expect valid > 200 and clashes > 50
   expect kinds.keys().sorted() == [
     "declared_twice", "emits_input", "exit_outside_trap", "has_no_value", "needs_value",
     "shared_variable", "undeclared_signal", "undeclared_variable",
   ]
 }
 
-test "a race is found wherever the two uses are" {
+test "a clash is found wherever the two uses are" {
   value: Expression<Name, Int, Action> = :compute(:add, [:constant(1), :variable("v")])
   condition: Condition<Name, Int, Action> =
     :negated(:all_of([:present(:a), :any_of([:decide(:above(0), [value])])]))

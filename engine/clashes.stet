@@ -1,21 +1,21 @@
-// What it means for a program's branches to race on a variable. None of this is compiled.
+// What it means for a program's branches to clash over a variable. None of this is compiled.
 import ../lockstep { Condition, Contender, Expression, Program }
 
 // Whether no branch of a parallel, or body of a `race`, assigns a variable that one beside it reads
 // or assigns.
-pub spec fn is_race_free<S, V, A>(program: Program<S, V, A>) -> Bool {
+pub spec fn is_clash_free<S, V, A>(program: Program<S, V, A>) -> Bool {
   match program {
     :pause | :emit(_) | :send(_, _) | :exit(_) | :assign(_, _) => true
-    :sequence(steps) => every step in steps { is_race_free(step) }
+    :sequence(steps) => every step in steps { is_clash_free(step) }
     :parallel(branches) => keep_apart(branches)
-      and every branch in branches { is_race_free(branch) }
+      and every branch in branches { is_clash_free(branch) }
     :race(contenders) => bodies_keep_apart(contenders) and every contender in contenders {
-      is_race_free(contender.body) and is_race_free(contender.follow_up)
+      is_clash_free(contender.body) and is_clash_free(contender.follow_up)
     }
-    :when(_, then, otherwise) => is_race_free(then) and is_race_free(otherwise)
-    :abort(abort) => is_race_free(abort.body) and is_race_free(abort.handler)
-    :forever(body, _) | :repeat(_, body) | :suspend(_, body) | :trap(_, body) => is_race_free(body)
-    :with_signals(_, body) | :with_variable(_, _, body) => is_race_free(body)
+    :when(_, then, otherwise) => is_clash_free(then) and is_clash_free(otherwise)
+    :abort(abort) => is_clash_free(abort.body) and is_clash_free(abort.handler)
+    :forever(body, _) | :repeat(_, body) | :suspend(_, body) | :trap(_, body) => is_clash_free(body)
+    :with_signals(_, body) | :with_variable(_, _, body) => is_clash_free(body)
   }
 }
 
