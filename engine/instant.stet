@@ -8,7 +8,7 @@
 // control.stet unfolds the statements, signals.stet wires up their signals, and values.stet calls
 // the user's functions as their arguments become known. The passes of a `repeat` may be too many to
 // unfold at first, so repeats.stet adds them as the circuit settles.
-part control, instant_terms, repeats, signals, values
+part control, instant_terms, races, repeats, signals, values
 
 import ../lockstep { Cause, Refusal, Rules, Signal }
 import ./circuit { Circuit, Level, Wire, is_at, is_known, off, on }
