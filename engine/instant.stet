@@ -5,10 +5,11 @@
 // any of its emitters is reached, and off when the last of them is ruled out. If wires are left
 // unknown, going on would take a guess.
 //
-// control.stet unfolds the statements, signals.stet wires up their signals, and values.stet calls
-// the user's functions as their arguments become known. The passes of a `repeat` may be too many to
-// unfold at first, so repeats.stet adds them as the circuit settles.
-part control, instant_terms, races, repeats, signals, values
+// control.stet and races.stet unfold the statements, signals.stet wires up their signals, and
+// values.stet works out their values. Work that has to wait for a wire is scheduled by jobs.stet.
+// The passes of a `repeat` may be too many to unfold at first, so repeats.stet adds them as the
+// circuit settles.
+part control, instant_terms, jobs, races, repeats, signals, values
 
 import ../lockstep { Cause, Refusal, Rules, Signal }
 import ./circuit { Circuit, Level, Wire, is_at, is_known, off, on }
@@ -196,29 +197,6 @@ fn Instant.connect_loose_wires(edit self) {
 
   for at in 0..@nets.size {
     if @nets[at].is_open { @close_net(NetId(at)) }
-  }
-}
-
-fn Instant.answer_questions(edit self) {
-  proved require @has_dealt_with_all()
-  claim @has_dealt_with_all() and @circuit.is_settled()
-
-  while @circuit.next_question() is some(question) {
-    invariant @has_dealt_with_all()
-
-    job = @jobs.swap_remove(question) else panic("each question is asked once, for a job")
-    @answer(question, job)
-  }
-}
-
-fn Instant.answer(edit self, question: Wire, job: Job<A>) {
-  proved require @may_do(job, @circuit.levels)
-  claim @has_dealt_with(question)
-
-  if @perform(job) is some(answer) {
-    @circuit.answer(question, answer)
-  } else if job is :start_pass(repeat) {
-    @passes.hold(repeat, question)
   }
 }
 

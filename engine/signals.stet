@@ -129,6 +129,14 @@ fn Instant.review_net(edit self, id: NetId) {
   }
 }
 
+fn Instant.check_initial_values(edit self) {
+  for signal in @code.signals {
+    if signal is :valued(name, value) and not @rules.fits(name, value) {
+      @add_fault(on, :wrong_type(name))
+    }
+  }
+}
+
 // The program can't emit an input, so these nets are closed before it's unfolded. Code that the
 // inputs rule out is then never unfolded at all.
 fn Instant.receive(edit self, inputs: [Signal<S, V>]) {

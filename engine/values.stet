@@ -1,5 +1,5 @@
-// Works out values. Each call of the user's functions is a job, which is done when control
-// has reached it and its arguments are known. So those functions never see a guess.
+// Works out values. A variable is read or assigned, and the user's functions are called, by a job
+// that waits until control has reached it and its arguments are known. So they never see a guess.
 part of instant
 
 // Where a value is, or will be once a job has worked it out.
@@ -7,18 +7,6 @@ type Source = slot(Slot) | signal(NetId)
 
 // The wire goes on once the value is there.
 type Operand { source: Source, ready: Wire }
-
-type Job<A> =
-  | check_type(SignalId, Source)
-  | merge(NetId)
-  | compute(A, arguments: List<Source>, into: Slot)
-  | decide(A, arguments: List<Source>)
-  | read_variable(VariableId, into: Slot)
-  | assign(VariableId, Source)
-  | start_pass(repeat: NodeId)
-  | remind(Chore)
-  | forbidden
-  | check_tie(race: NodeId, finished: List<Wire>)
 
 // Returns a term's value, which is ready only if control gets here.
 fn Instant.evaluate_alone(edit self, term: Term<V, A>, go: Wire) -> Operand {
@@ -93,87 +81,30 @@ fn Instant.arguments(edit self, sources: [Source]) -> List<V> {
   sources.map(source => @use_up(source).into_owned())
 }
 
-// Arranges to do a job if the trigger goes on, and returns a wire for its answer. The wire is off
-// if the trigger is. If the job has no answer, the wire stays unknown, and so does all that depends
-// on it.
-fn Instant.schedule(edit self, trigger: Wire, take job: Job<A>) -> Wire {
-  proved require @may_follow(job, trigger)
-  claim if job is :forbidden { @forbids(trigger) }
+// The rest of this file does the jobs that `perform` hands it.
 
-  match @circuit.level(trigger) {
-    :low => off
-    :high => match @perform(job) {
-      some(true) => on
-      some(false) => off
-      none => @circuit.loose()
-    }
-    :unknown => {
-      question = @circuit.question(trigger)
-      @jobs[question] = job
-      question
-    }
-  }
+fn Instant.read_variable(edit self, variable: VariableId, into: Slot) {
+  @slots.fill(into, match @assigned.get(variable) {
+    some(value) => value
+    none => @memory.variables[variable] else panic("a variable is set when its scope starts")
+  })
 }
 
-fn Instant.remind(edit self, trigger: Wire, chore: Chore) { _ = @schedule(trigger, :remind(chore)) }
-
-fn Instant.forbid(edit self, go: Wire) {
-  claim @forbids(go)
-
-  _ = @schedule(go, :forbidden)
+fn Instant.compute(edit self, action: A, sources: [Source], into: Slot) -> Bool? {
+  arguments = @arguments(sources)
+  value = @rules.compute(action, arguments) else return @refuse_job(:action_refused(action))
+  @slots.fill(into, Frozen.of(value))
+  true
 }
 
-// Returns the job's answer, or records why it has none.
-fn Instant.perform(edit self, job: Job<A>) -> Bool? {
-  proved require @may_do(job, @circuit.levels)
-  claim if result is none and job is not :start_pass(_) { @has_refused_job() }
-
-  // It never returns from this one.
-  claim job is not :forbidden
-
-  match job {
-    :check_type(signal, source) => {
-      name = @code.signals[signal].id()
-      if @rules.fits(name, @content(source)) { true } else { @refuse_job(:wrong_type(name)) }
-    }
-    :merge(net) => @merge(net)
-    :compute(action, sources, into) => {
-      arguments = @arguments(sources)
-      value = @rules.compute(action, arguments) else return @refuse_job(:action_refused(action))
-      @slots.fill(into, Frozen.of(value))
-      true
-    }
-    :decide(action, sources) => {
-      arguments = @arguments(sources)
-      @rules.decide(action, arguments) else @refuse_job(:action_refused(action))
-    }
-    :read_variable(variable, into) => {
-      @slots.fill(into, match @assigned.get(variable) {
-        some(value) => value
-        none => @memory.variables[variable] else panic("a variable is set when its scope starts")
-      })
-
-      true
-    }
-    :assign(variable, source) => {
-      @assigned[variable] = @use_up(source)
-      true
-    }
-    :start_pass(repeat) => if @passes.start(repeat) { true } else { none }
-    :remind(chore) => {
-      @chores.push(chore)
-      true
-    }
-    :forbidden => panic("no emitter is reached after its net has been closed")
-    :check_tie(race, finished) => @check_tie(race, finished)
-  }
+fn Instant.decide(edit self, action: A, sources: [Source]) -> Bool? {
+  arguments = @arguments(sources)
+  @rules.decide(action, arguments) else @refuse_job(:action_refused(action))
 }
 
-fn Instant.refuse_job(edit self, take cause: Cause<S, A>) -> Bool? {
-  claim @has_refused_job()
-
-  @add_fault(on, cause)
-  none
+fn Instant.check_type(edit self, signal: SignalId, source: Source) -> Bool? {
+  name = @code.signals[signal].id()
+  if @rules.fits(name, @content(source)) { true } else { @refuse_job(:wrong_type(name)) }
 }
 
 // Gives a net its value, once each of its senders has either sent a value or been ruled out.
@@ -207,7 +138,7 @@ fn Instant.merge(edit self, id: NetId) -> Bool? {
 
   merged = @merge_all(name, sent) else return @refuse_job(:collision(name))
   @set_value(id, Frozen.of(merged))
-  @perform(:check_type(signal, :signal(id)))
+  @check_type(signal, :signal(id))
 }
 
 // Returns the values that were sent to a net, in the program's order.
@@ -242,12 +173,4 @@ fn Instant.merge_all(self, name: S, sent: [Sent]) -> V? {
 // have to prove that it can't.
 fn merge_pair<S, V: Owned, A>(rules: Rules<S, V, A>, name: S, a: V, b: V) -> V? {
   rules.merge(name, a, b)
-}
-
-fn Instant.check_initial_values(edit self) {
-  for signal in @code.signals {
-    if signal is :valued(name, value) and not @rules.fits(name, value) {
-      @add_fault(on, :wrong_type(name))
-    }
-  }
 }
