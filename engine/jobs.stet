@@ -19,6 +19,15 @@ type Job<A> =
   // This panics, since its trigger should never go on.
   | forbidden
 
+// What came of trying to do a job.
+type Reply =
+  | yes
+  | no
+  // Its cause has been noted as a fault, and it will never have an answer.
+  | refused
+  // It's a pass that can't start now. It's tried again if its repeat gets another turn.
+  | held(repeat: NodeId)
+
 // Arranges to do a job if the trigger goes on, and returns a wire for its answer. The wire is off
 // if the trigger is. If the job has no answer, the wire stays unknown, and so does all that depends
 // on it.
@@ -27,18 +36,19 @@ fn Instant.schedule(edit self, trigger: Wire, take job: Job<A>) -> Wire {
   claim if job is :forbidden { @forbids(trigger) }
 
   match @circuit.level(trigger) {
-    :low => off
+    :low => return off
     :high => match @perform(job) {
-      some(true) => on
-      some(false) => off
-      none => @circuit.loose()
+      :yes => return on
+      :no => return off
+      :refused => return @circuit.loose()
+      :held(_) => {}  // It's tried again as the circuit settles, and then waits for its turn.
     }
-    :unknown => {
-      question = @circuit.question(trigger)
-      @jobs[question] = job
-      question
-    }
+    :unknown => {}
   }
+
+  question = @circuit.question(trigger)
+  @jobs[question] = job
+  question
 }
 
 fn Instant.remind(edit self, trigger: Wire, chore: Chore) { _ = @schedule(trigger, :remind(chore)) }
@@ -65,17 +75,17 @@ fn Instant.answer(edit self, question: Wire, job: Job<A>) {
   proved require @may_do(job, @circuit.levels)
   claim @has_dealt_with(question)
 
-  if @perform(job) is some(answer) {
-    @circuit.answer(question, answer)
-  } else if job is :start_pass(repeat) {
-    @passes.hold(repeat, question)
+  match @perform(job) {
+    :yes => @circuit.answer(question, true)
+    :no => @circuit.answer(question, false)
+    :refused => {}
+    :held(repeat) => @passes.hold(repeat, question)
   }
 }
 
-// Returns the job's answer, or records why it has none.
-fn Instant.perform(edit self, job: Job<A>) -> Bool? {
+fn Instant.perform(edit self, job: Job<A>) -> Reply {
   proved require @may_do(job, @circuit.levels)
-  claim if result is none and job is not :start_pass(_) { @has_refused_job() }
+  claim if result is :refused { @has_refused_job() }
 
   // It never returns from this one.
   claim job is not :forbidden
@@ -87,25 +97,25 @@ fn Instant.perform(edit self, job: Job<A>) -> Bool? {
     :merge(net) => @merge(net)
     :read_variable(variable, into) => {
       @read_variable(variable, into)
-      true
+      :yes
     }
     :assign(variable, source) => {
       @assigned[variable] = @use_up(source)
-      true
+      :yes
     }
     :check_tie(race, finished) => @check_tie(race, finished)
-    :start_pass(repeat) => if @passes.start(repeat) { true } else { none }
+    :start_pass(repeat) => if @passes.start(repeat) { :yes } else { :held(repeat) }
     :remind(chore) => {
       @chores.push(chore)
-      true
+      :yes
     }
     :forbidden => panic("no emitter is reached after its net has been closed")
   }
 }
 
-fn Instant.refuse_job(edit self, take cause: Cause<S, A>) -> Bool? {
+fn Instant.refuse_job(edit self, take cause: Cause<S, A>) -> Reply {
   claim @has_refused_job()
 
   @add_fault(on, cause)
-  none
+  :refused
 }

@@ -28,14 +28,14 @@ fn Instant.run_race(edit self, node: NodeId, race: RaceNode, entry: Entry, go: W
 
 // Lets the winners' follow-ups start, unless their order would matter. Every body has ended the
 // instant by now, so it's known which have finished.
-fn Instant.check_tie(edit self, node: NodeId, finished: [Wire]) -> Bool? {
-  claim if result is none { @has_refused_job() }
+fn Instant.check_tie(edit self, node: NodeId, finished: [Wire]) -> Reply {
+  claim if result is :refused { @has_refused_job() }
 
   :race(race) = @code.nodes[node] else panic("only a race can be tied")
   winners = List.filled_by(finished.size, at => at).filter(at => @circuit.is_on(finished[at]))
   contested = @code.contested_variables(race, winners)
   for variable in contested { @add_fault(on, :tie_on_variable(@code.variables[variable])) }
-  if contested.is_empty() { true } else { none }
+  if contested.is_empty() { :yes } else { :refused }
 }
 
 // The winners' follow-ups are parallel branches, in which a loser's counts as finished.

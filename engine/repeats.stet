@@ -61,11 +61,8 @@ fn Instant.run_repeat(
 
 // Counts a pass if control reaches it, and returns the wire on which it starts.
 fn Instant.admit(edit self, repeat: NodeId, go: Wire) -> Wire {
-  if @circuit.is_off(go) { return off }
-  if @circuit.is_on(go) and @passes.start(repeat) { return on }
-  question = @circuit.question(go)
-  @jobs[question] = :start_pass(repeat)
-  question
+  // Most passes can start at once, and making a job of each would slow a long repeat by a fifth.
+  if @circuit.is_on(go) and @passes.start(repeat) { on } else { @schedule(go, :start_pass(repeat)) }
 }
 
 fn Instant.run_pass(edit self, body: NodeId, number: Size, go: Wire) -> Pass {

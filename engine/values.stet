@@ -90,28 +90,29 @@ fn Instant.read_variable(edit self, variable: VariableId, into: Slot) {
   })
 }
 
-fn Instant.compute(edit self, action: A, sources: [Source], into: Slot) -> Bool? {
+fn Instant.compute(edit self, action: A, sources: [Source], into: Slot) -> Reply {
   arguments = @arguments(sources)
   value = @rules.compute(action, arguments) else return @refuse_job(:action_refused(action))
   @slots.fill(into, Frozen.of(value))
-  true
+  :yes
 }
 
-fn Instant.decide(edit self, action: A, sources: [Source]) -> Bool? {
+fn Instant.decide(edit self, action: A, sources: [Source]) -> Reply {
   arguments = @arguments(sources)
-  @rules.decide(action, arguments) else @refuse_job(:action_refused(action))
+  is_true = @rules.decide(action, arguments) else return @refuse_job(:action_refused(action))
+  if is_true { :yes } else { :no }
 }
 
-fn Instant.check_type(edit self, signal: SignalId, source: Source) -> Bool? {
+fn Instant.check_type(edit self, signal: SignalId, source: Source) -> Reply {
   name = @code.signals[signal].id()
-  if @rules.fits(name, @content(source)) { true } else { @refuse_job(:wrong_type(name)) }
+  if @rules.fits(name, @content(source)) { :yes } else { @refuse_job(:wrong_type(name)) }
 }
 
 // Gives a net its value, once each of its senders has either sent a value or been ruled out.
-fn Instant.merge(edit self, id: NetId) -> Bool? {
+fn Instant.merge(edit self, id: NetId) -> Reply {
   require @values[Int(id)] is none
   proved require @may_do(:merge(id), @circuit.levels)
-  claim if result is none { @has_refused_job() }
+  claim if result is :refused { @has_refused_job() }
   spec net = (old @nets)[Int(id)]
   spec arrived = (old self).arrivals(id)
 
@@ -128,12 +129,12 @@ fn Instant.merge(edit self, id: NetId) -> Bool? {
   sent = @arrivals(id)
   if sent.is_empty() {
     @set_value(id, @previous_value(id))
-    return true
+    return :yes
   }
 
   if sent is [only] {
     @set_value(id, @use_up(only.source))
-    return true
+    return :yes
   }
 
   merged = @merge_all(name, sent) else return @refuse_job(:collision(name))
