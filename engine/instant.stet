@@ -5,11 +5,11 @@
 // any of its emitters is reached, and off when the last of them is ruled out. If wires are left
 // unknown, going on would take a guess.
 //
-// control.stet and races.stet unfold the statements, signals.stet wires up their signals, and
-// values.stet works out their values. Work that has to wait for a wire is scheduled by jobs.stet.
-// The passes of a `repeat` may be too many to unfold at first, so repeats.stet adds them as the
-// circuit settles.
-part control, instant_terms, jobs, races, repeats, signals, values
+// control.stet and races.stet unfold the statements, signals.stet and nets.stet wire up their
+// signals, and values.stet works out their values. Work that has to wait for a wire is scheduled by
+// jobs.stet. The passes of a `repeat` may be too many to unfold at first, so repeats.stet adds them
+// as the circuit settles.
+part control, instant_terms, jobs, nets, races, repeats, signals, values
 
 import ../lockstep { Cause, Refusal, Rules, Signal }
 import ./circuit { Circuit, Level, Wire, is_at, is_known, off, on }
@@ -142,7 +142,10 @@ fn Instant.settle(edit self) {
   @advance()
   @connect_loose_wires()
   @advance()
-  if @nets.any(net => net.is_open) { panic("nothing is unfolded once the wires are connected") }
+  if @nets.any(net => net.stage.is_open) {
+    panic("nothing is unfolded once the wires are connected")
+  }
+
   prove @circuit.allows(@circuit.levels)
   prove every wire: Wire {
     if @circuit.is_waiting(wire) { @has_dealt_with(wire) }
@@ -196,7 +199,7 @@ fn Instant.connect_loose_wires(edit self) {
   }
 
   for at in 0..@nets.size {
-    if @nets[at].is_open { @close_net(NetId(at)) }
+    if @nets[at].stage.is_open { @close_net(NetId(at)) }
   }
 }
 

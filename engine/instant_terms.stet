@@ -26,9 +26,8 @@ spec fn acts_as_any(circuit: Circuit, wire: Wire, sources: [Wire]) -> Bool {
 // A net's loose wire is connected when it's announced, which waits until it's closed or present.
 spec fn Net.is_wired(self, circuit: Circuit) -> Bool {
   acts_as_any(circuit, @emitted, @emitters)
-    and (@is_announced or @is_open)
-    and (not @is_announced or not @is_open or is_at(circuit.levels, @emitted, :high))
-    and if @is_announced and @awaited_presence is some(wire) {
+    and (@stage != :present or is_at(circuit.levels, @emitted, :high))
+    and if @stage.is_announced and @awaited_presence is some(wire) {
       acts_as_any(circuit, wire, @emitters)
     }
 }
@@ -42,7 +41,7 @@ spec fn Net.waits_for_senders(self, circuit: Circuit) -> Bool {
 }
 
 // An emitter that's unfolded after its net has been closed panics if it's reached.
-spec fn Net.counts(self, emitter: Wire) -> Bool { @emitters.has(emitter) or not @is_open }
+spec fn Net.counts(self, emitter: Wire) -> Bool { @emitters.has(emitter) or not @stage.is_open }
 
 // Whether a wire is off, or has a job that panics if it goes on.
 spec fn Instant.forbids(self, wire: Wire) -> Bool {
@@ -51,7 +50,7 @@ spec fn Instant.forbids(self, wire: Wire) -> Bool {
 }
 
 spec fn Net.is_tested_by(self, wire: Wire) -> Bool {
-  @awaited_presence == wire or (@is_announced and @emitted == wire)
+  @awaited_presence == wire or (@stage.is_announced and @emitted == wire)
 }
 
 spec fn keeps_nets(before: [Net], after: [Net]) -> Bool {
@@ -59,9 +58,10 @@ spec fn keeps_nets(before: [Net], after: [Net]) -> Bool {
 }
 
 spec fn keeps_net(before: Net, after: Net) -> Bool {
-  if not before.is_open { return identical(after, before) }
+  if not before.stage.is_open { return identical(after, before) }
   after.signal == before.signal
-    and (not before.is_announced or (after.is_announced and after.emitted == before.emitted))
+    and (not before.stage.is_announced
+      or (after.stage.is_announced and after.emitted == before.emitted))
     and before.emitters.is_prefix_of(after.emitters)
     and before.sent.is_prefix_of(after.sent)
     and (before.awaited_presence is none or after.awaited_presence == before.awaited_presence)
@@ -77,7 +77,7 @@ spec fn Instant.has_reached_emitter(self, signal: SignalId) -> Bool {
 }
 
 spec fn Net.is_complete(self, levels: [Level]) -> Bool {
-  not @is_open and every operand in @sent { is_known(levels, operand.ready) }
+  not @stage.is_open and every operand in @sent { is_known(levels, operand.ready) }
 }
 
 spec fn keeps_values<V>(before: [V?], after: [V?]) -> Bool {

@@ -1,38 +1,11 @@
-// Joins each signal's emitters to the code that tests it or reads its value.
+// Joins each signal's emitters to the code that tests it or reads its value, through the net that
+// the signal has in the current scope.
 part of instant
 
-type NetId = index of Instant.nets
 type ScopeId = index of Instant.scopes
 
 // One visit to a scope. Its nets have consecutive ids, as do the repeats that put off passes in it.
 type Scope { outer: ScopeId?, first_net: Size, net_count: Size, first_repeat: Size }
-
-// The wire goes on once the value has been sent.
-type Sent { source: Source, ready: Wire, position: Position }
-
-// A signal in one visit to its scope. It's open while more emitters may yet be unfolded.
-type Net {
-  signal: SignalId,
-  // How the scope was entered. A signal whose scope has just started has no past.
-  entry: Entry,
-  is_open: Bool = true,
-  // Whether it was left open after its scope had been unfolded, for passes that were put off.
-  is_watched: Bool = false,
-  // On if any of the emitters that have been unfolded so far is reached.
-  emitted: Wire = off,
-  emitters: ProofOnly<List<Wire>> = proof_only([]),
-  // Whether `emitted` is the signal's presence, which no later emitter could change.
-  is_announced: Bool = false,
-  sent: List<Sent> = [],
-  // On once each of those has been sent or ruled out.
-  all_sent: Wire = on,
-  // On once the signal has its value. It's set when the net is closed.
-  merged: Wire = off,
-  // The loose wires for those that tested the signal before it was announced, or read it before it
-  // was closed.
-  awaited_presence: Wire? = none,
-  awaited_value: Wire? = none,
-}
 
 fn Instant.enter_scope(edit self, signals: [SignalId], entry: Entry) -> ScopeId {
   id = ScopeId(@scopes.size)
@@ -50,9 +23,9 @@ fn Instant.enter_scope(edit self, signals: [SignalId], entry: Entry) -> ScopeId 
 
 fn Instant.leave_scope(edit self, id: ScopeId) {
   scope = @scopes[id]
-  is_complete = @repeats.size == scope.first_repeat
+  has_put_off_passes = @repeats.size > scope.first_repeat
   for at in 0..scope.net_count {
-    if is_complete { @close_net(scope.net(at)) } else { @watch_net(scope.net(at)) }
+    if has_put_off_passes { @watch_net(scope.net(at)) } else { @close_net(scope.net(at)) }
   }
 
   @scope = scope.outer
@@ -83,50 +56,6 @@ fn Scope.net(self, at: Size) -> NetId { NetId(@first_net + at) }
 
 fn Instant.net_of(self, signal: SignalId) -> NetId {
   @nets_in_scope.get(signal) else panic("a signal is only used inside its scope")
-}
-
-fn Instant.open_net(edit self, signal: SignalId, entry: Entry) {
-  @nets_in_scope[signal] = NetId(@nets.size)
-  @nets.push(Net { signal, entry })
-  @values.push(none)
-}
-
-fn Net.announce(edit self, edit circuit: Circuit) {
-  if not @is_announced and @awaited_presence is some(wire) { circuit.connect(wire, @emitted) }
-  @is_announced = true
-}
-
-fn Instant.close_net(edit self, id: NetId) {
-  require @nets[id].is_open
-  claim @nets.size == old @nets.size and not @nets[Int(id)].is_open
-
-  @nets[id].is_open = false
-  @nets[id].announce(edit @circuit)
-  if @code.signals[@nets[id].signal] is :valued(_, _) {
-    @nets[id].merged = @schedule(@nets[id].all_sent, :merge(id))
-  }
-
-  if @nets[id].awaited_value is some(wire) { @circuit.connect(wire, @nets[id].merged) }
-}
-
-fn Instant.watch_net(edit self, id: NetId) {
-  require @nets[id].is_open
-
-  @nets[id].is_watched = true
-  @remind(@circuit.decided(@nets[id].emitted), :review_net(id))
-  if not @nets[id].sent.is_empty() { @remind(@nets[id].all_sent, :review_net(id)) }
-}
-
-// A pass that has been put off can only emit what its stand-in might. So once the emitters so far
-// are settled, no more can be reached.
-fn Instant.review_net(edit self, id: NetId) {
-  net = @nets[id]
-  if not net.is_open { return }
-  if @circuit.is_off(net.emitted) or (not net.sent.is_empty() and @circuit.is_on(net.all_sent)) {
-    @close_net(id)
-  } else if @circuit.is_on(net.emitted) {
-    @nets[id].announce(edit @circuit)
-  }
 }
 
 fn Instant.check_initial_values(edit self) {
@@ -167,18 +96,10 @@ fn Instant.emit(edit self, signal: SignalId, go: Wire) {
   edit net = @nets[id]
 
   // This one's stand-in was ruled out, so it will be too, as the circuit settles.
-  if not net.is_open { return @forbid(go) }
-  was_present = @circuit.is_on(net.emitted)
+  if not net.stage.is_open { return @forbid(go) }
+  earlier = net.triggers()
   net.add_emitter(go, edit @circuit)
-  if net.is_watched and not was_present { @remind(@circuit.decided(net.emitted), :review_net(id)) }
-}
-
-fn Net.add_emitter(edit self, go: Wire, edit circuit: Circuit) {
-  proved require @is_open and @is_wired(circuit)
-  claim @is_wired(circuit) and circuit.narrows(old circuit) and keeps_net(old self, self)
-
-  @emitted = circuit.either(@emitted, go)
-  @emitters = proof_only(@emitters + [go])
+  @arrange_reviews(id, earlier)
 }
 
 // Returns the wire that goes on once the value has been sent. The signal is present as soon as
@@ -186,7 +107,7 @@ fn Net.add_emitter(edit self, go: Wire, edit circuit: Circuit) {
 fn Instant.send(edit self, signal: SignalId, value: Operand, go: Wire) -> Wire {
   claim @net_in_scope(signal) is some(net)
     and net.counts(go)
-    and if net.is_open {
+    and if net.stage.is_open {
       any sent in net.sent { sent.source == value.source and sent.ready == result }
     }
 
@@ -195,33 +116,24 @@ fn Instant.send(edit self, signal: SignalId, value: Operand, go: Wire) -> Wire {
   position = @next_position()
   id = @net_of(signal)
   edit net = @nets[id]
-  if not net.is_open { return done }
+  if not net.stage.is_open { return done }
+  earlier = net.triggers()
   net.add_sender(Sent { source: value.source, ready: done, position }, edit @circuit)
   spec place = net.sent.size - 1
-  if net.is_watched and not @circuit.is_on(done) { @remind(net.all_sent, :review_net(id)) }
+  @arrange_reviews(id, earlier)
 
-  // The reminder leaves it where it was put.
+  // Arranging a review leaves it where it was put.
   prove @nets[Int(id)].sent.get(place) is some(sent)
     and sent.source == value.source
     and sent.ready == done
   done
 }
 
-fn Net.add_sender(edit self, sent: Sent, edit circuit: Circuit) {
-  proved require @is_open and @is_wired(circuit) and @waits_for_senders(circuit)
-  claim @is_wired(circuit) and @waits_for_senders(circuit)
-  claim circuit.narrows(old circuit) and keeps_net(old self, self)
-  claim @sent == old @sent + [sent]
-
-  @sent.push(sent)
-  @all_sent = circuit.both(@all_sent, circuit.decided(sent.ready))
-}
-
 fn Instant.presence(edit self, signal: SignalId) -> Wire {
   claim @net_in_scope(signal) is some(net) and net.is_tested_by(result)
 
   edit net = @nets[@net_of(signal)]
-  if net.is_announced { return net.emitted }
+  if net.stage.is_announced { return net.emitted }
   wire = net.awaited_presence else @circuit.loose()
   net.awaited_presence = wire
   wire
@@ -231,7 +143,7 @@ fn Instant.value(edit self, id: NetId) -> Operand {
   claim result.source == :signal(id)
 
   edit net = @nets[id]
-  if not net.is_open { return Operand { source: :signal(id), ready: net.merged } }
+  if not net.stage.is_open { return Operand { source: :signal(id), ready: net.merged } }
   wire = net.awaited_value else @circuit.loose()
   net.awaited_value = wire
   Operand { source: :signal(id), ready: wire }
