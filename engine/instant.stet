@@ -9,7 +9,7 @@
 // signals, and values.stet works out their values. Work that has to wait for a wire is scheduled by
 // jobs.stet. The passes of a `repeat` may be too many to unfold at first, so repeats.stet adds them
 // as the circuit settles.
-part control, instant_terms, jobs, nets, races, repeats, signals, values
+part control, instant_terms, jobs, merge_order, nets, races, repeats, signals, values
 
 import ../lockstep { Cause, Refusal, Rules, Signal }
 import ./circuit { Circuit, Level, Wire, is_at, is_known, off, on }

@@ -154,28 +154,3 @@ fn Instant.join_passes(edit self, id: RepeatId) {
 
   @circuit.connect(repeat.last_go, go)
 }
-
-// Where a send or a repeat would have been unfolded, if no pass had been put off. Values are merged
-// in that order, so that a sum of floats doesn't depend on when the passes were unfolded.
-type Position { within: RepeatId? = none, serial: Size = 0 }
-
-fn Instant.next_position(edit self) -> Position {
-  @position.serial += 1
-  @position
-}
-
-fn comes_before(first: Position, second: Position, repeats: [Repeat]) -> Bool {
-  var a = first, b = second
-  while a.within != b.within {
-    // A repeat has a higher id than any that it's within, so the higher can't hold the other.
-    inner = max(a.repeat_index(), b.repeat_index())
-    edit moved = if inner == a.repeat_index() { a } else { b }
-    moved = repeats[inner].position
-  }
-
-  a.serial < b.serial
-}
-
-fn Position.repeat_index(self) -> Int {
-  if @within is some(id) { Int(id) } else { -1 }
-}

@@ -142,19 +142,6 @@ fn Instant.merge(edit self, id: NetId) -> Reply {
   @check_type(signal, :signal(id))
 }
 
-// Returns the values that were sent to a net, in the program's order.
-fn Instant.arrivals(self, id: NetId) -> List<Sent> {
-  claim Int(id) < @nets.size
-    and is_permutation(
-      result,
-      @nets[Int(id)].sent.filter(sent => is_at(@circuit.levels, sent.ready, :high)),
-    )
-
-  var arrived = @nets[id].sent.filter(sent => @circuit.is_on(sent.ready))
-  arrived.sort_with((a, b) => comes_before(a.position, b.position, @repeats))
-  arrived
-}
-
 fn Instant.merge_all(self, name: S, sent: [Sent]) -> V? {
   claim identical(result, @merge_of_operands(sent, name))
 
