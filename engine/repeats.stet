@@ -8,14 +8,19 @@ part of instant
 
 type RepeatId = index of Instant.repeats
 
-// A visit to a repeat that has put off some of its passes.
-type Repeat {
+// How far a visit to a repeat has got.
+type Progress {
   node: NodeId,
-  scope: ScopeId?,
-  position: Position,
   // The passes that haven't started, including the last, and whether the first of them does.
   passes_left: Size,
   next: Wire,
+}
+
+// A visit to a repeat that has put off some of its passes.
+type Repeat {
+  progress: Progress,
+  scope: ScopeId?,
+  position: Position,
   // The latest of the passes that were put off. Those before it have finished.
   latest: Pass = Pass {},
   last: Ends,
@@ -45,18 +50,35 @@ fn Instant.run_repeat(
     passes_left = max(count - @memory.passes_started[node], 0)
   }
 
-  while passes_left > 0 and not @circuit.is_off(ends.finished) {
-    next = @admit(node, ends.take_finished())
-    if passes_left > 1 and not @circuit.is_on(next) {
-      ends.include(@put_off_passes(node, passes_left, next), edit @circuit)
-      break
-    }
+  if passes_left == 0 or @circuit.is_off(ends.finished) { return ends }
+  var progress = Progress { node, passes_left, next: @admit(node, ends.take_finished()) }
+  if @run_certain_passes(edit progress) is some(latest) { ends.include(latest.ends, edit @circuit) }
+  if @circuit.is_off(progress.next) { return ends }
 
-    passes_left -= 1
-    ends.include(@run_pass(body, count - passes_left, next).ends, edit @circuit)
+  rest = if progress.passes_left == 1 {
+    @run_pass(body, count, progress.next).ends
+  } else {
+    @put_off_passes(progress)
   }
 
+  ends.include(rest, edit @circuit)
   ends
+}
+
+// Unfolds the passes that are certain to start, short of the last one, and returns the latest of
+// them. Those before it have finished, so they can't pause or exit. This is inline so that
+// nested repeats don't take another frame of the stack at each level.
+inline fn Instant.run_certain_passes(edit self, edit progress: Progress) -> Pass? {
+  :repeat(count, body) = @code.nodes[progress.node] else panic("only a repeat has passes")
+  var latest: Pass? = none
+  while progress.passes_left > 1 and @circuit.is_on(progress.next) {
+    progress.passes_left -= 1
+    var pass = @run_pass(body, count - progress.passes_left, on)
+    progress.next = @admit(progress.node, pass.ends.take_finished())
+    latest = pass
+  }
+
+  latest
 }
 
 // Counts a pass if control reaches it, and returns the wire on which it starts.
@@ -78,61 +100,46 @@ fn Instant.run_pass(edit self, body: NodeId, number: Size, go: Wire) -> Pass {
 }
 
 // Returns the ends of all the passes that are left.
-fn Instant.put_off_passes(edit self, node: NodeId, passes_left: Size, next: Wire) -> Ends {
-  :repeat(count, body) = @code.nodes[node] else panic("only a repeat has passes")
+fn Instant.put_off_passes(edit self, progress: Progress) -> Ends {
+  :repeat(count, body) = @code.nodes[progress.node] else panic("only a repeat has passes")
   position = @next_position()
   last_go = @circuit.loose()
   last = @run_pass(body, count, last_go)
 
   // If a pass can't finish in this instant, no other can follow it, so this one is the next.
   if @circuit.is_off(last.ends.finished) {
-    if last.visit is some(visit) { @visits[visit].pass_number = count - passes_left + 1 }
-    @circuit.connect(last_go, next)
+    if last.visit is some(visit) {
+      @visits[visit].pass_number = count - progress.passes_left + 1
+    }
+
+    @circuit.connect(last_go, progress.next)
     return last.ends
   }
 
   id = RepeatId(@repeats.size)
   promised = last.ends.promise(edit @circuit)
-  @repeats.push(Repeat {
-    node,
-    scope: @scope,
-    position,
-    passes_left,
-    next,
-    last: last.ends,
-    last_go,
-    promised,
-  })
+  @repeats.push(Repeat { progress, scope: @scope, position, last: last.ends, last_go, promised })
 
   if last.visit is some(visit) { @visits[visit].stands_in_for = id }
   for (promise, way) in promised.paired_with(last.ends) {
     @remind(@circuit.opposite(way), :rule_out(promise))
   }
 
-  @remind(@circuit.decided(next), :continue_repeat(id))
+  @remind(@circuit.decided(progress.next), :continue_repeat(id))
   promised
 }
 
-// Unfolds the passes that are now certain to start.
+// Goes on with a repeat that put off its passes, now that it's known whether the next one starts.
 fn Instant.continue_repeat(edit self, id: RepeatId) {
-  node = @repeats[id].node
-  :repeat(count, body) = @code.nodes[node] else panic("only a repeat has passes")
-  var passes_left = @repeats[id].passes_left, next = @repeats[id].next
-  if @circuit.is_on(next) { @return_to(@repeats[id].scope) }
+  var progress = @repeats[id].progress
+  if @circuit.is_on(progress.next) { @return_to(@repeats[id].scope) }
   @position.within = id
-  while passes_left > 1 and @circuit.is_on(next) {
-    passes_left -= 1
-    var pass = @run_pass(body, count - passes_left, on)
-    next = @admit(node, pass.ends.take_finished())
-    @repeats[id].latest = pass
-  }
-
-  @repeats[id].passes_left = passes_left
-  @repeats[id].next = next
-  if passes_left == 1 or @circuit.is_off(next) {
+  if @run_certain_passes(edit progress) is some(latest) { @repeats[id].latest = latest }
+  @repeats[id].progress = progress
+  if progress.passes_left == 1 or @circuit.is_off(progress.next) {
     @join_passes(id)
   } else {
-    @remind(@circuit.decided(next), :continue_repeat(id))
+    @remind(@circuit.decided(progress.next), :continue_repeat(id))
   }
 }
 
@@ -147,8 +154,8 @@ fn Instant.join_passes(edit self, id: RepeatId) {
 
   // If it's stuck, the last pass still stands in for several, each of which waits for the end of
   // another. So it waits for its own end, and a paradox is blamed as if they were all there.
-  var go = repeat.next
-  if repeat.passes_left > 1 and not @circuit.is_off(go) {
+  var go = repeat.progress.next
+  if repeat.progress.passes_left > 1 and not @circuit.is_off(go) {
     go = @circuit.either(go, repeat.last.finished)
   }
 
