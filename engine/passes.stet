@@ -26,8 +26,16 @@ pub type Passes {
 
 // A held repeat makes the step unfold all the code that might follow it, so ordinary ones should
 // fit in their first turn. But however many there are, that turn should leave most of the limit.
+//
+// An endless loop stops repeats at the end of their turn, so these also set the passes that
+// NOTES.md promises in such a step: 1,000 for each repeat, or an equal share of 100,000, and at
+// least one.
+const divisor_for_one_repeat = 1000
+const divisor_for_all_repeats = 10
+
 pub fn Passes.new(limit: Size, repeat_count: Size) -> Passes {
-  Passes { limit, first_allowance: max(limit / max(10 * repeat_count, 1000), 1) }
+  divisor = max(divisor_for_one_repeat, divisor_for_all_repeats * repeat_count)
+  Passes { limit, first_allowance: max(limit / divisor, 1) }
 }
 
 // Returns false if the pass has to wait for its turn, or would be one too many.
