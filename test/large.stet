@@ -2,8 +2,8 @@
 // need hours for them.
 import json { Json }
 import lockstep {
-  Machine, Program, Signal, abort, assign, contender, emit, exit, forever, parallel, pause, race,
-  repeat, restart_on, send, sequence, sustain, trap, wait_for, when, with_variable,
+  Machine, Program, Signal, abort, contender, emit, forever, parallel, pause, race, repeat,
+  restart_on, send, sequence, sustain, wait_for, when, with_variable,
 }
 
 type Large = Program<Int, Int, Text>
@@ -104,37 +104,6 @@ fn nests_deeply() -> Bool {
     and machine.step([:flag(0)]) == []
 }
 
-fn minus_one(_action: Text, arguments: [Int]) -> Int? { arguments[0] - 1 }
-fn is_zero(_action: Text, arguments: [Int]) -> Bool? { arguments[0] == 0 }
-
-// Runs the body a number of times, in a repeat that's only ended by an exit.
-fn count_down(from: Int, body: Large = sequence([])) -> Large {
-  pass: Large = sequence([
-    when(:decide("is zero", [:variable("left")]), exit("done"), body),
-    assign("left", :compute("minus one", [:variable("left")])),
-  ])
-
-  with_variable("left", :constant(from), trap("done", repeat(1_000_000_000_000, pass)))
-}
-
-fn emits_every_flag(branches: List<Large>, count: Size) -> Bool {
-  var machine = Machine.new(parallel(branches + [emit(0)]), [], flags(count))
-  machine.step([], lockstep.Rules { compute: minus_one, decide: is_zero }) == flags(count)
-}
-
-fn loops_beside_idle_loops() -> Bool {
-  idle: List<Large> = List.filled(1000, when(:absent(0), count_down(1)))
-  busy: Large = when(:present(0), sequence([count_down(2, count_down(size / 10)), emit(1)]))
-  emits_every_flag(idle + [busy], 2)
-}
-
-fn loops_one_after_another() -> Bool {
-  links: List<Large> =
-    List.filled_by(size / 10, at => when(:present(at), sequence([count_down(10), emit(at + 1)])))
-
-  emits_every_flag(links, links.size + 1)
-}
-
 fn steps_a_crowd() -> Bool {
   both: Large = parallel([wait_for(:present(0)), wait_for(:present(1))])
   program: Large = restart_on(:present(2), sequence([both, emit(3)]))
@@ -221,8 +190,6 @@ fn main() {
   timed("10 instants of 100,000 senders", merges_many_values)
   timed("100,000 instants of a sequence", walks_a_long_sequence)
   timed("1,000 nested aborts", nests_deeply)
-  timed("20,000 passes of a loop, beside 1,000 idle ones", loops_beside_idle_loops)
-  timed("a chain of 10,000 loops in one instant", loops_one_after_another)
   timed("300 instants of 1,000 small machines", steps_a_crowd)
   timed("a save halfway through 100,000 steps", saves_a_long_sequence)
   timed("a save inside 1,000 parallels", () => saves_a_nested_pause(1000))

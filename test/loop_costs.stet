@@ -47,15 +47,23 @@ fn take_off(amount: Expression<Name, Int, Action> = :constant(1)) -> Loops {
   assign("left", :compute(:minus, [:variable("left"), amount]))
 }
 
-// Runs the body a number of times, in a repeat that's ended by an exit.
-fn loop_of(passes: Int, take body: Loops = sequence([])) -> Loops {
+const trillion = 1_000_000_000_000
+
+// Runs the body a number of times, in a repeat that's only ended by an exit.
+fn count_down(from: Expression<Name, Int, Action>, take body: Loops = sequence([])) -> Loops {
   pass: Loops = sequence([when(is_zero, exit("done"), body), take_off()])
-  with_variable("left", :constant(passes), trap("done", repeat(1000, pass)))
+  with_variable("left", from, trap("done", repeat(trillion, pass)))
+}
+
+fn nest(depth: Int, passes: Int) -> Loops {
+  var program: Loops = sequence([])
+  for _ in 0..depth { program = count_down(:constant(passes), program) }
+  program
 }
 
 fn try_short_loops_beside_nested_ones(edit checks: Checks) {
-  busy: Loops = sequence(List.filled_by(13, at => loop_of(10 * (at + 1))))
-  nested = loop_of(2, loop_of(2, loop_of(2)))
+  busy: Loops = sequence(List.filled_by(13, at => count_down(:constant(10 * (at + 1)))))
+  nested = nest(3, passes: 2)
   loser: Loops = wait_for(:present(:silent), :this_instant)
   programs: List<(Text, Loops)> = [
     ("in place of", sequence([emit(:x), when(:present(:x), busy, nested)])),
@@ -70,6 +78,31 @@ fn try_short_loops_beside_nested_ones(edit checks: Checks) {
   }
 }
 
+// The emitter that starts these loops comes last, so none is certain to run as it's unfolded.
+fn emits_every_link(branches: List<Loops>, count: Size) -> Bool {
+  var machine = start(parallel(branches + [emit(:link(0))]), link_flags(count))
+  step(edit machine) == :finished(link_flags(count))
+}
+
+fn link_flags(count: Size) -> Signals { List.filled_by(count, at => :flag(:link(at))) }
+
+fn try_loops_that_wait_to_start(edit checks: Checks) {
+  idle: List<Loops> = List.filled(1000, when(:absent(:link(0)), count_down(:constant(1))))
+  nested = count_down(:constant(2), count_down(:constant(10_000)))
+  busy: Loops = when(:present(:link(0)), sequence([nested, emit(:link(1))]))
+  checks.run("20,000 passes of a loop, beside 1,000 idle ones", 2s, 100, () => {
+    emits_every_link(idle + [busy], 2)
+  })
+
+  links: List<Loops> = List.filled_by(10_000, at => {
+    when(:present(:link(at)), sequence([count_down(:constant(10)), emit(:link(at + 1))]))
+  })
+
+  checks.run("a chain of 10,000 loops, each started by the one before", 5s, 300, () => {
+    emits_every_link(links, links.size + 1)
+  })
+}
+
 // Makes some passes, and in one of them, counting from 1, waits for the link before it.
 fn link(at: Int, passes: Size, waiting_pass: Int, take extra: Loops = sequence([])) -> Loops {
   wait: Loops = wait_for(:present(:link(at)), :this_instant)
@@ -79,7 +112,7 @@ fn link(at: Int, passes: Size, waiting_pass: Int, take extra: Loops = sequence([
 }
 
 fn runs_chain(links: List<Loops>) -> Bool {
-  flags: Signals = List.filled_by(links.size + 1, at => :flag(:link(at)))
+  flags = link_flags(links.size + 1)
   var machine = start(sequence([emit(:link(0)), when(:present(:link(0)), parallel(links))]), flags)
   step(edit machine) == :finished(flags)
 }
@@ -135,12 +168,6 @@ fn try_passes_deep_in_any_piece(edit checks: Checks) {
   }
 }
 
-fn nest(depth: Int, passes: Int) -> Loops {
-  var program: Loops = sequence([])
-  for _ in 0..depth { program = loop_of(passes, program) }
-  program
-}
-
 // However loops are ordered, nested, left idle or made to wait, a step should only pay for its code
 // and the passes that run. Each of these makes some 20,000 passes.
 fn try_random_mixes(edit checks: Checks) {
@@ -150,7 +177,7 @@ fn try_random_mixes(edit checks: Checks) {
       extra: Loops = match rng.below(4) {
         0 => when(:present(:silent), nest(rng.below(12), passes: 2))
         1 => when(:absent(:silent), nest(rng.below(3), passes: 1))
-        2 => loop_of(rng.below(5))
+        2 => count_down(:constant(rng.below(5)))
         else => sequence([])
       }
 
@@ -163,13 +190,7 @@ fn try_random_mixes(edit checks: Checks) {
   }
 }
 
-const trillion = 1_000_000_000_000
 const too_many: Outcome = :refused([:too_many_passes])
-
-fn count_down(from: Expression<Name, Int, Action>) -> Loops {
-  pass: Loops = sequence([when(is_zero, exit("done")), take_off()])
-  with_variable("left", from, trap("done", repeat(trillion, pass)))
-}
 
 fn try_a_missed_exit(edit checks: Checks) {
   program: Loops = sequence([count_down(:value(:i)), emit(:x)])
@@ -299,7 +320,7 @@ fn try_endless_loops_beside_any_runaway(edit checks: Checks) {
   delays: List<Loops> = [
     sequence([]),
     when(:present(:silent), pause()),
-    sequence(List.filled(30, loop_of(100))),
+    sequence(List.filled(30, count_down(:constant(100)))),
     nest(3, passes: 4),
   ]
 
@@ -345,6 +366,7 @@ fn try_the_costliest_loops(edit checks: Checks) {
 fn main() {
   var checks = Checks.new()
   try_short_loops_beside_nested_ones(edit checks)
+  try_loops_that_wait_to_start(edit checks)
   try_loops_that_wait_for_each_other(edit checks)
   try_a_chain_of_scopes(edit checks)
   try_passes_deep_in_any_piece(edit checks)
