@@ -5,18 +5,11 @@ import lockstep {
   Machine, Program, Signal, abort, contender, emit, forever, parallel, pause, race, repeat,
   restart_on, send, sequence, sustain, wait_for, when, with_variable,
 }
+import ./budget { Checks }
 
 type Large = Program<Int, Int, Text>
 
 const size = 100_000
-
-data WrongAnswer { what: Text }
-
-fn timed<E>(what: Str, check: fn() -> Bool fails E) fails E | WrongAnswer {
-  start = Clock.monotonic()
-  if not check() { fail WrongAnswer { what } }
-  Console.print("{what}: {Clock.monotonic() - start}")
-}
 
 fn flags(count: Size) -> List<Signal<Int, Int>> { List.filled_by(count, at => :flag(at)) }
 
@@ -159,11 +152,6 @@ fn runs_a_crowded_race(count: Size) -> Bool {
   machine.step([]) == [] and machine.step([]) == [:valued(0, 1)] and machine.is_finished()
 }
 
-fn runs_a_race_within_a_second() -> Bool {
-  start = Clock.monotonic()
-  runs_a_crowded_race(10_000) and Clock.monotonic() - start < 1s
-}
-
 fn saves_a_large_tie() -> Bool {
   follow_up: Large = sequence([pause(), send(1, :variable("v")), emit(0)])
   tied: Large = race(List.filled(size, contender(pause(), follow_up)))
@@ -179,23 +167,38 @@ fn nests_races(depth: Size) -> Bool {
   machine.step([]) == [:flag(0)] and machine.is_finished()
 }
 
-fn main() {
-  timed("a chain of 100,000 signals in one instant", settles_a_chain)
-  timed("a paradox through 100,001 signals", blames_a_ring)
-  timed("1,000,000 bad inputs that print alike", refuses_inputs_that_print_alike)
-  for kind in 0..4 {
-    timed("300,000 other causes that print alike", () => blames_signals_that_print_alike(kind))
-  }
+fn try_large_steps(edit checks: Checks) {
+  checks.run("a chain of 100,000 signals in one instant", 10s, 300, settles_a_chain)
+  checks.run("10 instants of 100,000 senders", 10s, 300, merges_many_values)
+  checks.run("100,000 instants of a sequence", 10s, 100, walks_a_long_sequence)
+  checks.run("1,000 nested aborts", 1s, 100, nests_deeply)
+  checks.run("300 instants of 1,000 small machines", 10s, 100, steps_a_crowd)
+  checks.run("a race of 10,000", 1s, 100, () => runs_a_crowded_race(10_000))
+  checks.run("a race of 100,000", 10s, 300, () => runs_a_crowded_race(size))
+}
 
-  timed("10 instants of 100,000 senders", merges_many_values)
-  timed("100,000 instants of a sequence", walks_a_long_sequence)
-  timed("1,000 nested aborts", nests_deeply)
-  timed("300 instants of 1,000 small machines", steps_a_crowd)
-  timed("a save halfway through 100,000 steps", saves_a_long_sequence)
-  timed("a save inside 1,000 parallels", () => saves_a_nested_pause(1000))
-  timed("a save of 100,000 branches with live data", saves_many_branches)
-  timed("a race of 10,000, within a second", runs_a_race_within_a_second)
-  timed("a race of 100,000", () => runs_a_crowded_race(size))
-  timed("a save of 100,000 tied follow-ups", saves_a_large_tie)
-  timed("a save inside 30,000 races", () => nests_races(30_000))
+fn try_large_refusals(edit checks: Checks) {
+  checks.run("a paradox through 100,001 signals", 10s, 300, blames_a_ring)
+  checks.run("1,000,000 bad inputs that print alike", 20s, 1000, refuses_inputs_that_print_alike)
+  for kind in 0..4 {
+    checks.run("300,000 other causes that print alike", 20s, 1000, () => {
+      blames_signals_that_print_alike(kind)
+    })
+  }
+}
+
+fn try_large_saves(edit checks: Checks) {
+  checks.run("a save halfway through 100,000 steps", 10s, 300, saves_a_long_sequence)
+  checks.run("a save inside 1,000 parallels", 1s, 100, () => saves_a_nested_pause(1000))
+  checks.run("a save of 100,000 branches with live data", 10s, 1000, saves_many_branches)
+  checks.run("a save of 100,000 tied follow-ups", 10s, 1000, saves_a_large_tie)
+  checks.run("a save inside 30,000 races", 10s, 300, () => nests_races(30_000))
+}
+
+fn main() {
+  var checks = Checks.new()
+  try_large_steps(edit checks)
+  try_large_refusals(edit checks)
+  try_large_saves(edit checks)
+  checks.finish()
 }
