@@ -3,19 +3,12 @@
 # tests in this one, such as printing a type by its parts.
 set -eu
 
-package=$PWD
-work=$(mktemp -d)
-trap 'rm -rf "$work"' EXIT
-cd "$work"
-stet new app tool empty > /dev/null
-cd app
-stet add "$package" local/lockstep > /dev/null
+. test/new_project.sh
 
 # Runs the program on standard input, and compares what it prints with the argument.
 prints() {
   cat > src/main.stet
-  printed=$(stet run src/main.stet)
-  [ "$printed" = "$1" ] || { printf 'expected:\n%s\nprinted:\n%s\n' "$1" "$printed"; exit 1; }
+  expect_output "$1" stet run src/main.stet
 }
 
 # Writes out one of README.md's examples.

@@ -2,13 +2,7 @@
 # Saves the demo's oven from a project that imports the package, and restores it in other runs.
 set -eu
 
-package=$PWD
-work=$(mktemp -d)
-trap 'rm -rf "$work"' EXIT
-cd "$work"
-stet new app tool empty > /dev/null
-cd app
-stet add "$package" local/lockstep > /dev/null
+. test/new_project.sh
 
 # The program is the demo with another main.
 {
@@ -95,12 +89,6 @@ stet build -o oven > build.log 2>&1 || { cat build.log; exit 1; }
 
 saved=$(./oven)
 
-# Runs a job on the save, and compares what it prints with the second argument.
-prints() {
-  printed=$(./oven "$1" "$saved")
-  [ "$printed" = "$2" ] || { printf 'expected:\n%s\nprinted:\n%s\n' "$2" "$printed"; exit 1; }
-}
-
 resumed='heat lamp display=1s
 beep display=ready
 beep
@@ -108,17 +96,17 @@ beep
 -
 true'
 
-prints resume "$resumed"
+expect_output "$resumed" ./oven resume "$saved"
 
-prints crowd 'under a second
-true'
+expect_output 'under a second
+true' ./oven crowd "$saved"
 
-prints damage '20 more steps
+expect_output '20 more steps
 the saved or initial value of display is of the wrong type
 the saved or initial value of start is of the wrong type
 the snapshot is damaged
 the snapshot is from a different program
-unreadable'
+unreadable' ./oven damage "$saved"
 
 # This save was written before the package had races.
 saved='{"oven": {
@@ -141,4 +129,4 @@ saved='{"oven": {
   }}
 }}'
 
-prints resume "$resumed"
+expect_output "$resumed" ./oven resume "$saved"
