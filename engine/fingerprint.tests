@@ -2,6 +2,7 @@ import ../lockstep {
   abort, assign, contender, emit, exit, forever, nothing, parallel, pause, race, repeat, send,
   sequence, suspend, trap, weak_abort, when, with_signals, with_variable,
 }
+import ../tests/helpers { Motor }
 
 type Name = x | y
 type Sample = Program<Name, Int, Text>
@@ -112,12 +113,6 @@ fn tuned(number: Size, action: Text) -> Text {
 
 test "constants, initial values, actions and repeat counts don't" {
   expect tuned(0, "add") == tuned(5, "subtract")
-}
-
-type Motor { number: Int }
-
-Motor is Shown {
-  fn text(self) -> Text { "a motor" }
 }
 
 fn starting(number: Int) -> Text {

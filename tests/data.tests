@@ -5,20 +5,20 @@ import lockstep {
   sequence, when,
 }
 import ./generator { Generator }
-import ./helpers { Action, Name, Sample, start }
+import ./helpers { Action, Motor, Name, Sample, start }
 
-data Saved is Json { program: Sample }
+data SavedProgram is Json { program: Sample }
 
 test "a program can be written as JSON and read back" (seed: u32) {
   var generator = Generator.new(seed)
-  saved = Saved { program: generator.program() }
-  expect json.decode<Saved>(json.encode_deep(saved)) == saved
+  saved = SavedProgram { program: generator.program() }
+  expect json.decode<SavedProgram>(json.encode_deep(saved)) == saved
 }
 
-fn nested(depth: Size, wrap: fn(Sample) -> Sample) -> Saved {
+fn nested(depth: Size, wrap: fn(Sample) -> Sample) -> SavedProgram {
   var program: Sample = pause()
   for _ in 0..depth { program = wrap(program) }
-  Saved { program }
+  SavedProgram { program }
 }
 
 fn in_abort(body: Sample) -> Sample { abort(:present(:a), body) }
@@ -26,7 +26,7 @@ fn after_race(follow_up: Sample) -> Sample { race([contender(nothing(), follow_u
 
 test "JSON has room for 127 nested aborts or races" {
   deepest = each(nested(127, in_abort), nested(127, after_race))
-  expect json.decode<Saved>(json.encode_deep(deepest)) == deepest
+  expect json.decode<SavedProgram>(json.encode_deep(deepest)) == deepest
   expect json.encode_deep(nested(128, in_abort)) fails TooDeep { .. }
   expect json.encode_deep(nested(128, after_race)) fails TooDeep { .. }
 }
@@ -57,12 +57,6 @@ test "failures read as sentences" {
     "the snapshot is damaged",
     "the saved or initial value of m is of the wrong type",
   ]
-}
-
-type Motor { number: Int }
-
-Motor is Shown {
-  fn text(self) -> Text { "a motor" }
 }
 
 fn ask_about(number: Int) -> Program<Name, Int, Motor> {

@@ -1,6 +1,9 @@
-// The signals that the examples share, and a short way to write a run.
+// The signals and the pieces that the tests share, and a short way to write a run.
+import bytes { Bytes }
 import json { Json }
-import lockstep { Cause, Machine, Program, Rules, Signal, Snapshot }
+import lockstep {
+  Cause, Expression, Machine, Program, Rules, Signal, Snapshot, assign, forever, pause, sequence,
+}
 
 // Only a scope can declare s. The last three are for generated programs to report what they see.
 pub type Name = a | b | c | i | x | y | z | m | n | single | s | saw_x | missed_x | read_m
@@ -44,6 +47,20 @@ fn merge(name: Name, a: Int, b: Int) -> Int? {
     :read_m => if a == b { a } else { none }
     else => a + b
   }
+}
+
+pub fn each_instant(body: Sample) -> Sample { forever(sequence([body, pause()])) }
+
+// Adds to the variable "count".
+pub fn increase(amount: Expression<Name, Int, Action> = :constant(1)) -> Sample {
+  assign("count", :compute(:add, [:variable("count"), amount]))
+}
+
+// A name or an action that prints like any other, so that only `==` tells two apart.
+pub data Motor { number: Int }
+
+pub Motor is Shown {
+  fn text(self) -> Text { "a motor" }
 }
 
 pub fn start(program: Sample) -> Machine<Name, Int, Action> {
@@ -93,11 +110,15 @@ fn format_signal(signal: Signal<Name, Int>) -> Text {
 
 pub type Outcome = emitted(List<Signal<Name, Int>>) | refused(List<Cause<Name, Action>>)
 
-pub fn attempt(edit machine: Machine<Name, Int, Action>, supplied: [Signal<Name, Int>]) -> Outcome {
-  :emitted(machine.step(supplied, rules()) catch refusal { return :refused(refusal.causes) })
+pub fn attempt(
+  edit machine: Machine<Name, Int, Action>,
+  supplied: [Signal<Name, Int>],
+  step_rules: Rules<Name, Int, Action> = rules(),
+) -> Outcome {
+  :emitted(machine.step(supplied, step_rules) catch refusal { return :refused(refusal.causes) })
 }
 
-data Saved is Json { snapshot: Snapshot<Name, Int> }
+pub data Saved is Json, Bytes { snapshot: Snapshot<Name, Int> }
 
 // Returns a machine's snapshot, once it has been written and read back.
 pub fn through_json(machine: Machine<Name, Int, Action>) -> Snapshot<Name, Int> {

@@ -1,16 +1,12 @@
 // A `repeat` with a very large count is how a program loops on data within one instant, so the
 // passes that never run mustn't cost anything.
 import lockstep {
-  Condition, Refusal, assign, emit, exit, forever, nothing, parallel, pause, repeat, send, sequence,
-  trap, wait_for, when, with_variable,
+  Condition, Refusal, emit, exit, forever, nothing, parallel, pause, repeat, send, sequence, trap,
+  wait_for, when, with_variable,
 }
-import ./helpers { Action, Name, Sample, play }
+import ./helpers { Action, Name, Sample, increase, play }
 
 const plenty = 1_000_000_000_000
-
-fn increase() -> Sample {
-  assign("count", :compute(:add, [:variable("count"), :constant(1)]))
-}
 
 fn is_above(limit: Int) -> Condition<Name, Int, Action> {
   :decide(:above(limit), [:variable("count")])

@@ -1,9 +1,9 @@
 // Restoring a snapshot into the program that it came from.
 import lockstep {
-  Machine, Program, emit, forever, parallel, pause, send, sequence, suspend, when, with_signals,
+  Machine, Program, emit, forever, pause, send, sequence, suspend, when, with_signals,
 }
 import ./generator { Generator }
-import ./helpers { Sample, after, attempt, play_on, restored, resume, rules, start }
+import ./helpers { Motor, Sample, after, attempt, play_on, restored, resume, rules, start }
 
 test "inputs keep their previous instant" {
   body: Sample =
@@ -59,12 +59,6 @@ test "a restored machine does just what the saved one would have" (seed: u32) {
       expect used.snapshot() == saved.snapshot() and fresh.snapshot() == saved.snapshot()
     }
   }
-}
-
-type Motor { number: Int }
-
-Motor is Shown {
-  fn text(self) -> Text { "a motor" }
 }
 
 fn motors(first: Int, second: Int, local: Int) -> Machine<Motor, Int, Text> {

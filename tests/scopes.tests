@@ -1,10 +1,9 @@
 import lockstep {
   Refusal, emit, forever, parallel, pause, sequence, suspend, sustain, when, with_signals,
 }
-import ./helpers { Sample, play, start }
+import ./helpers { Sample, each_instant, play, start }
 
 fn with_s(body: Sample) -> Sample { with_signals([:flag(:s)], body) }
-fn each_instant(body: Sample) -> Sample { forever(sequence([body, pause()])) }
 
 test "a local signal joins branches, and isn't an output" {
   expect play(with_s(parallel([when(:present(:s), emit(:x)), emit(:s)])), "-") == "x end"

@@ -1,14 +1,12 @@
 // What a snapshot holds, and what it leaves out.
-import bytes { Bytes }
-import json { Json }
+import bytes
+import json
 import lockstep {
-  Machine, Snapshot, abort, assign, contender, emit, halt, parallel, pause, race, repeat, send,
-  sequence, suspend, wait_for, when, with_signals, with_variable,
+  Machine, abort, assign, contender, emit, halt, parallel, pause, race, repeat, send, sequence,
+  suspend, wait_for, when, with_signals, with_variable,
 }
 import ./generator { Generator }
-import ./helpers { Name, Sample, after, attempt, play_on, start }
-
-data Saved is Json, Bytes { snapshot: Snapshot<Name, Int> }
+import ./helpers { Sample, Saved, after, attempt, play_on, start }
 
 test "any machine's snapshot can be written as JSON or bytes, and read back" (seed: u32) {
   var generator = Generator.new(seed)

@@ -1,7 +1,7 @@
 // However a step gets to a repeat's passes, they have to do just what they would if written out.
-import lockstep { Abort, Contender, Machine, Rules, Signal }
+import lockstep { Abort, Contender, Rules }
 import ./generator { Generator }
-import ./helpers { Action, Name, Outcome, Sample, rules, start }
+import ./helpers { Name, Sample, attempt, rules, start }
 
 fn unrolled(program: Sample) -> Sample {
   match program {
@@ -26,22 +26,15 @@ fn unrolled(program: Sample) -> Sample {
 // The order of the values shows in the result, as it can in a sum of floats.
 fn merge_in_order(_name: Name, a: Int, b: Int) -> Int? { (3 * a + b) % 97 }
 
-fn step(edit machine: Machine<Name, Int, Action>, inputs: [Signal<Name, Int>]) -> Outcome {
-  outputs = machine.step(inputs, Rules { ..rules(), merge: merge_in_order }) catch refusal {
-    return :refused(refusal.causes)
-  }
-
-  :emitted(outputs)
-}
-
 test "a repeat does what its passes would in a sequence, down to the order of a merge" (seed: u32) {
   var generator = Generator.new(seed)
+  in_order = Rules { ..rules(), merge: merge_in_order }
   for _ in 0..20 {
     program = generator.looping_program()
     var looping = start(program), written_out = start(unrolled(program))
     for _ in 0..4 {
       inputs = generator.inputs()
-      expect step(edit looping, inputs) == step(edit written_out, inputs)
+      expect attempt(edit looping, inputs, in_order) == attempt(edit written_out, inputs, in_order)
     }
   }
 }

@@ -1,9 +1,7 @@
 import lockstep {
   Refusal, emit, forever, halt, parallel, pause, send, sequence, when, with_signals,
 }
-import ./helpers { Sample, play, start }
-
-fn each_instant(body: Sample) -> Sample { forever(sequence([body, pause()])) }
+import ./helpers { Sample, each_instant, play, start }
 
 test "a signal has its initial value until it's sent, and then keeps the last one" {
   expect play(each_instant(send(:m, :value(:i))), "- i=3 - i=4") == "m=0 m=3 m=3 m=4"

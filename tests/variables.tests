@@ -2,14 +2,10 @@ import lockstep {
   Expression, assign, emit, exit, forever, halt, parallel, pause, repeat, send, sequence, trap,
   weak_abort, when, with_variable,
 }
-import ./helpers { Action, Name, Sample, play, start }
+import ./helpers { Action, Name, Sample, increase, play, start }
 
 fn with_count(body: Sample) -> Sample { with_variable("count", :constant(0), body) }
 fn show_count() -> Sample { send(:m, :variable("count")) }
-
-fn increase(amount: Expression<Name, Int, Action> = :constant(1)) -> Sample {
-  assign("count", :compute(:add, [:variable("count"), amount]))
-}
 
 test "a variable changes at once, and lasts from one instant to the next" {
   body: Sample = forever(sequence([increase(), increase(), show_count(), pause()]))
