@@ -4,6 +4,7 @@ import lockstep { Abort, Condition, Contender, Expression, From, Signal }
 import random
 import ./helpers { Action, Name, Sample }
 import ./longhand
+import ./rewriting { map_parts }
 
 pub type Generator {
   rng: random.Rng,
@@ -298,21 +299,8 @@ fn Generator.expression(edit self, depth: Int, scope: Scope) -> Expression<Name,
 
 // Returns the same program with the branches of every parallel and race in a random order.
 pub fn Generator.shuffled(edit self, program: Sample) -> Sample {
-  match program {
-    :pause | :emit(_) | :send(_, _) | :exit(_) | :assign(_, _) => program
-    :sequence(steps) => :sequence(steps.map(step => @shuffled(step)))
-    :parallel(branches) => :parallel(@shuffled_items(branches.map(branch => @shuffled(branch))))
-    :race(contenders) => :race(@shuffled_items(contenders.map(it => {
-      Contender { body: @shuffled(it.body), follow_up: @shuffled(it.follow_up) }
-    })))
-    :when(condition, then, otherwise) => :when(condition, @shuffled(then), @shuffled(otherwise))
-    :forever(body, name) => :forever(@shuffled(body), name)
-    :repeat(count, body) => :repeat(count, @shuffled(body))
-    :abort(abort) =>
-      :abort(Abort { ..abort, body: @shuffled(abort.body), handler: @shuffled(abort.handler) })
-    :suspend(condition, body) => :suspend(condition, @shuffled(body))
-    :trap(label, body) => :trap(label, @shuffled(body))
-    :with_signals(signals, body) => :with_signals(signals, @shuffled(body))
-    :with_variable(name, initial, body) => :with_variable(name, initial, @shuffled(body))
-  }
+  var piece = map_parts(program, part => @shuffled(part))
+  if edit piece is :parallel(branches) { @rng.shuffle(edit branches) }
+  if edit piece is :race(contenders) { @rng.shuffle(edit contenders) }
+  piece
 }

@@ -1,6 +1,7 @@
 // Retunes a program, or what remains of one in the model, as a patch to a game might.
-import lockstep { Abort, Condition, Contender, Expression, Signal }
+import lockstep { Condition, Expression, Signal }
 import ./helpers { Action, Name, Sample }
+import ./rewriting { map_parts }
 
 // Marks what remains of a scope's body, so that a patch can tell live data from initial values.
 pub fn under_way(rest: Sample) -> Sample {
@@ -12,41 +13,30 @@ fn is_under_way(body: Sample) -> Bool { body is :trap("under way", _) }
 // Raises each constant and initial value, changes the actions, and adds to each repeat's count. In
 // the model, a repeat that's under way has the passes that it hasn't started as its count.
 pub fn patched(program: Sample, passes: Int) -> Sample {
-  match program {
-    :pause | :emit(_) | :exit(_) => program
-    :send(name, value) => :send(name, patched_value(value))
-    :assign(name, value) => :assign(name, patched_value(value))
-    :sequence(steps) => :sequence(steps.map(step => patched(step, passes)))
-    :parallel(branches) => :parallel(branches.map(branch => patched(branch, passes)))
-    :race(contenders) => :race(contenders.map(it => {
-      Contender { body: patched(it.body, passes), follow_up: patched(it.follow_up, passes) }
-    }))
-    :when(condition, then, otherwise) => {
-      :when(patched_condition(condition), patched(then, passes), patched(otherwise, passes))
+  var piece = map_parts(program, part => patched(part, passes))
+  match edit piece {
+    :pause
+      | :emit(_)
+      | :exit(_)
+      | :sequence(_)
+      | :parallel(_)
+      | :race(_)
+      | :forever(_, _)
+      | :trap(_, _) => {}
+    :send(_, value) | :assign(_, value) => value = patched_value(value)
+    :when(condition, _, _) | :suspend(condition, _) => condition = patched_condition(condition)
+    :abort(abort) => abort.trigger = patched_condition(abort.trigger)
+    // A loop on data keeps its count, which has to stay out of reach in longhand too.
+    :repeat(count, body) => if not (body is :sequence([:assign("pass", _), ..])) {
+      count = max(count + passes, 0)
     }
-    :forever(body, name) => :forever(patched(body, passes), name)
-    :repeat(count, body) => {
-      // A loop on data keeps its count, which has to stay out of reach in longhand too.
-      is_loop_on_data = body is :sequence([:assign("pass", _), ..])
-      :repeat(if is_loop_on_data { count } else { max(count + passes, 0) }, patched(body, passes))
-    }
-    :abort(abort) => :abort(Abort {
-      ..abort,
-      trigger: patched_condition(abort.trigger),
-      body: patched(abort.body, passes),
-      handler: patched(abort.handler, passes),
-    })
-    :suspend(condition, body) => :suspend(patched_condition(condition), patched(body, passes))
-    :trap(label, body) => :trap(label, patched(body, passes))
-    :with_signals(signals, body) => {
-      kept = if is_under_way(body) { copy signals } else { patched_signals(signals) }
-      :with_signals(kept, patched(body, passes))
-    }
-    :with_variable(name, initial, body) => {
-      kept = if is_under_way(body) { copy initial } else { patched_value(initial) }
-      :with_variable(name, kept, patched(body, passes))
+    :with_signals(signals, body) => if not is_under_way(body) { signals = patched_signals(signals) }
+    :with_variable(_, initial, body) => if not is_under_way(body) {
+      initial = patched_value(initial)
     }
   }
+
+  piece
 }
 
 pub fn patched_signals(signals: [Signal<Name, Int>]) -> List<Signal<Name, Int>> {

@@ -1,26 +1,12 @@
 // However a step gets to a repeat's passes, they have to do just what they would if written out.
-import lockstep { Abort, Contender, Rules }
+import lockstep { Rules }
 import ./generator { Generator }
 import ./helpers { Name, Sample, attempt, rules, start }
+import ./rewriting { map_parts }
 
 fn unrolled(program: Sample) -> Sample {
-  match program {
-    :repeat(count, body) => :sequence(List.filled(count, unrolled(body)))
-    :pause | :emit(_) | :send(_, _) | :exit(_) | :assign(_, _) => program
-    :sequence(steps) => :sequence(steps.map(unrolled))
-    :parallel(branches) => :parallel(branches.map(unrolled))
-    :race(contenders) => :race(contenders.map(it => {
-      Contender { body: unrolled(it.body), follow_up: unrolled(it.follow_up) }
-    }))
-    :when(condition, then, otherwise) => :when(condition, unrolled(then), unrolled(otherwise))
-    :forever(body, name) => :forever(unrolled(body), name)
-    :abort(abort) =>
-      :abort(Abort { ..abort, body: unrolled(abort.body), handler: unrolled(abort.handler) })
-    :suspend(condition, body) => :suspend(condition, unrolled(body))
-    :trap(label, body) => :trap(label, unrolled(body))
-    :with_signals(signals, body) => :with_signals(signals, unrolled(body))
-    :with_variable(name, initial, body) => :with_variable(name, initial, unrolled(body))
-  }
+  piece = map_parts(program, unrolled)
+  if piece is :repeat(count, body) { :sequence(List.filled(count, body)) } else { piece }
 }
 
 // The order of the values shows in the result, as it can in a sum of floats.
