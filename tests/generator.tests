@@ -193,12 +193,19 @@ fn Generator.repeat(edit self, depth: Int, scope: Scope) -> Sample {
   body = @statement(depth, scope)
   if @one_in(2) { return :repeat(passes, body) }
   counted: Sample = :sequence([
-    :assign("pass", :compute(:add, [:variable("pass"), :constant(1)])),
-    :when(:decide(:above(passes), [:variable("pass")]), :exit("enough"), body),
+    :assign(pass_counter, :compute(:add, [:variable(pass_counter), :constant(1)])),
+    :when(:decide(:above(passes), [:variable(pass_counter)]), :exit("enough"), body),
   ])
 
   count: Size = if @is_longhand { passes + 3 } else { 1_000_000_000_000 }
-  :with_variable("pass", :constant(0), :trap("enough", :repeat(count, counted)))
+  :with_variable(pass_counter, :constant(0), :trap("enough", :repeat(count, counted)))
+}
+
+const pass_counter = "pass"
+
+// Whether a repeat's body is that of one of those loops on data.
+pub fn is_counted_pass(body: Sample) -> Bool {
+  body is :sequence([:assign(name, _), ..]) and name == pass_counter
 }
 
 // Uses one of the combinators that are made of other pieces.

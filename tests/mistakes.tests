@@ -114,9 +114,9 @@ fn Scope.signal(self, name: Name, use: Use) -> Findings {
   }
 }
 
-// The variables from outside that some programs couldn't share as parallel branches.
-pub fn shared_variables(programs: [Sample]) -> List<Text> {
-  scope = Scope { signals: inputs + outputs, variables: ["v", "w", "pass"] }
+// Returns those of the variables in scope that some programs couldn't share as parallel branches.
+pub fn shared_variables(programs: [Sample], take variables: List<Text>) -> List<Text> {
+  scope = Scope { signals: inputs + outputs, variables }
   side_by_side(programs.map(program => scope.search(program))).mistakes
     .filter_map(mistake => if mistake is :shared_variable(name) { copy name } else { none })
 }

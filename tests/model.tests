@@ -205,7 +205,8 @@ fn Walk.run_race(edit self, contenders: [Contender<Name, Int, Action>], place: P
   var won: Needs = all.ways.get(finished) else return all
   if won.is_empty() {
     winners = List.filled_by(count, at => at).filter(at => bodies[at].ways.has(finished))
-    for name in shared_variables(winners.map(at => contenders[at].follow_up)) {
+    in_scope = @variables.map(((name, _)) => name)
+    for name in shared_variables(winners.map(at => contenders[at].follow_up), in_scope) {
       won = @refuse<Bool>(:tie_on_variable(name)).needs
     }
   }

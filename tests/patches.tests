@@ -1,5 +1,6 @@
 // Retunes a program, or what remains of one in the model, as a patch to a game might.
 import lockstep { Condition, Expression, Signal }
+import ./generator { is_counted_pass }
 import ./helpers { Action, Name, Sample }
 import ./rewriting { map_parts }
 
@@ -27,9 +28,7 @@ pub fn patched(program: Sample, passes: Int) -> Sample {
     :when(condition, _, _) | :suspend(condition, _) => condition = patched_condition(condition)
     :abort(abort) => abort.trigger = patched_condition(abort.trigger)
     // A loop on data keeps its count, which has to stay out of reach in longhand too.
-    :repeat(count, body) => if not (body is :sequence([:assign("pass", _), ..])) {
-      count = max(count + passes, 0)
-    }
+    :repeat(count, body) => if not is_counted_pass(body) { count = max(count + passes, 0) }
     :with_signals(signals, body) => if not is_under_way(body) { signals = patched_signals(signals) }
     :with_variable(_, initial, body) => if not is_under_way(body) {
       initial = patched_value(initial)
