@@ -1,14 +1,11 @@
 // A slow, plain interpreter that's written from the specification, and shares no code with the
 // engine. It walks the whole program again and again, learning a few facts about the signals each
 // time, until a walk teaches it nothing. Its state is the program that remains to be run.
-import lockstep { Abort, Cause, Condition, Contender, Expression, Machine, Signal }
-import ../engine/code { Code }
-import ../engine/instant as engine
-import ../engine/memory { Memory }
-import ./generator { Generator }
-import ./helpers { Action, Name, Outcome, Sample, attempt, inputs, outputs, rules, start }
+//
+// agreement.tests and pass_limit.tests compare the engine with it.
+import lockstep { Abort, Cause, Condition, Contender, Expression, Signal }
+import ./helpers { Action, Name, Outcome, Sample, inputs, outputs, rules }
 import ./mistakes { shared_variables }
-import ./patches { patched, patched_signals, under_way }
 
 // The ways for a program to end an instant. The exits follow these two, innermost first.
 const finished = 0
@@ -284,6 +281,13 @@ fn Walk.run_scope(edit self, signals: [Signal<Name, Int>], body: Sample, place: 
   ending.wrapped(rest => :with_signals(remembered, under_way(rest)))
 }
 
+// Marks what remains of a scope's body, so that a patch can tell live data from initial values.
+pub fn under_way(rest: Sample) -> Sample {
+  if is_under_way(rest) { rest } else { :trap("under way", rest) }
+}
+
+pub fn is_under_way(body: Sample) -> Bool { body is :trap("under way", _) }
+
 fn Facts.signal(self, id: Id) -> Signal<Name, Int> {
   if @values.get(id) is some(value) { :valued(id.1, value) } else { :flag(id.1) }
 }
@@ -438,13 +442,13 @@ fn settle(program: Sample) -> (Walk, Ending) {
 }
 
 // The interface is the outermost scope of what remains, until the program finishes.
-type Model { remaining: Sample, pass_limit: Size, is_finished: Bool = false }
+pub data Model { remaining: Sample, pass_limit: Size, is_finished: Bool = false }
 
-fn Model.new(program: Sample, pass_limit: Size = 1_000_000) -> Model {
+pub fn Model.new(program: Sample, pass_limit: Size = 1_000_000) -> Model {
   Model { remaining: :with_signals(inputs + outputs, program), pass_limit }
 }
 
-fn Model.step(edit self, supplied: [Signal<Name, Int>]) -> Outcome {
+pub fn Model.step(edit self, supplied: [Signal<Name, Int>]) -> Outcome {
   :with_signals(interface, program) = @remaining else panic("the interface is the outermost scope")
   var emitters = List<Sample>(), misuses = Set<Cause<Name, Action>>()
   for input in supplied {
@@ -470,88 +474,4 @@ fn Model.step(edit self, supplied: [Signal<Name, Int>]) -> Outcome {
   @remaining = if @is_finished { Model.new(nothing).remaining } else { rest }
   present = outputs.filter(output => walk.facts.presence.get(("", output.id())) == true)
   :emitted(present.map(output => walk.facts.signal(("", output.id()))))
-}
-
-test "the engine agrees with the model on random programs" (seed: u32) {
-  var generator = Generator.new(seed)
-  for _ in 0..10 {
-    (program, longhand) = generator.program_in_both_forms()
-    var machine = start(program), model = Model.new(longhand)
-    for _ in 0..8 {
-      supplied = generator.inputs()
-      expect attempt(edit machine, supplied) == model.step(supplied)
-      expect machine.is_finished() == model.is_finished
-    }
-  }
-}
-
-// The model needs no snapshot, since a patch applies to the program that remains.
-test "they agree after a save is restored into a retuned program" (seed: u32) {
-  var generator = Generator.new(seed)
-  for round in 0..10 {
-    (program, longhand) = generator.program_in_both_forms()
-    var machine = start(program), model = Model.new(longhand)
-    for instant in 0..8 {
-      if instant == round / 2 {
-        passes = round % 5 - 2
-        snapshot = machine.snapshot()
-        machine =
-          Machine.new(patched(program, passes), patched_signals(inputs), patched_signals(outputs))
-        machine.restore(snapshot, rules())
-        model.remaining = patched(model.remaining, passes)
-      }
-
-      supplied = generator.inputs()
-      expect attempt(edit machine, supplied) == model.step(supplied)
-      expect machine.is_finished() == model.is_finished
-    }
-  }
-}
-
-// A machine whose limit on passes is low enough for small programs to reach.
-type Limited { code: Code<Name, Int, Action>, memory: Memory<Int>, pass_limit: Size }
-
-fn Limited.new(program: Sample, pass_limit: Size) -> Limited {
-  compiled = Code.new(program, inputs, outputs)
-  Limited { code: compiled, memory: Memory<Int>.new(compiled), pass_limit }
-}
-
-fn Limited.step(edit self, supplied: [Signal<Name, Int>]) -> Outcome {
-  reaction = engine.react(@code, @memory, supplied, rules(), @pass_limit) catch refusal {
-    return :refused(refusal.causes)
-  }
-
-  for change in reaction.changes { @memory.apply(change) }
-  :emitted(reaction.outputs)
-}
-
-// At so low a limit, a step with an endless loop stops its repeats after a pass or two.
-fn is_cut_short(outcome: Outcome, in_full: Outcome) -> Bool {
-  outcome is :refused(causes)
-    and in_full is :refused(all)
-    and causes.any(cause => cause is :instant_loop(_))
-    and causes.all(cause => all.has(cause))
-}
-
-test "they agree on which steps have too many passes, in any order of the branches" (seed: u32) {
-  var generator = Generator.new(seed)
-  for round in 0..24 {
-    // The highest limit is seldom reached, but still has the repeats take turns.
-    pass_limit = if round < 16 { round } else { 999 }
-    program = if round < 20 {
-      generator.looping_program()
-    } else {
-      generator.program_in_both_forms().1
-    }
-
-    var machine = Limited.new(program, pass_limit), model = Model.new(program, pass_limit)
-    var reordered = Limited.new(generator.shuffled(program), pass_limit)
-    for _ in 0..3 {
-      supplied = generator.inputs()
-      outcome = machine.step(supplied)
-      expect reordered.step(supplied) == outcome
-      var unlimited = Model { ..model, pass_limit: 1_000_000 }
-      if outcome != model.step(supplied) { expect is_cut_short(outcome, unlimited.step(supplied)) }
-    }
-  }
 }

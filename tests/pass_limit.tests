@@ -1,9 +1,16 @@
 // Which passes count toward a step's limit, and what a refusal for too many of them hides.
 import lockstep {
-  Refusal, abort, contender, emit, nothing, parallel, pause, race, repeat, send, sequence,
+  Refusal, Signal, abort, contender, emit, nothing, parallel, pause, race, repeat, send, sequence,
   weak_abort, when,
 }
-import ./helpers { Sample, after, play, play_on, restored, resume }
+import ../engine/code { Code }
+import ../engine/instant as engine
+import ../engine/memory { Memory }
+import ./generator { Generator }
+import ./helpers {
+  Action, Name, Outcome, Sample, after, inputs, outputs, play, play_on, restored, resume, rules,
+}
+import ./model { Model }
 
 fn empty_repeat(count: Size) -> Sample { repeat(count, nothing()) }
 
@@ -50,5 +57,53 @@ test "too many passes hide the program's other causes, and a bad input hides the
   expect play(within, "-") fails Refusal { causes: [:wrong_type(:m), :presence_paradox(:x)] }
   for program in [beyond, within] {
     expect play(program, "y") fails Refusal { causes: [:not_an_input(:y)] }
+  }
+}
+
+// A machine whose limit on passes is low enough for small programs to reach.
+type Limited { code: Code<Name, Int, Action>, memory: Memory<Int>, pass_limit: Size }
+
+fn Limited.new(program: Sample, pass_limit: Size) -> Limited {
+  compiled = Code.new(program, inputs, outputs)
+  Limited { code: compiled, memory: Memory<Int>.new(compiled), pass_limit }
+}
+
+fn Limited.step(edit self, supplied: [Signal<Name, Int>]) -> Outcome {
+  reaction = engine.react(@code, @memory, supplied, rules(), @pass_limit) catch refusal {
+    return :refused(refusal.causes)
+  }
+
+  for change in reaction.changes { @memory.apply(change) }
+  :emitted(reaction.outputs)
+}
+
+// At so low a limit, a step with an endless loop stops its repeats after a pass or two.
+fn is_cut_short(outcome: Outcome, in_full: Outcome) -> Bool {
+  outcome is :refused(causes)
+    and in_full is :refused(all)
+    and causes.any(cause => cause is :instant_loop(_))
+    and causes.all(cause => all.has(cause))
+}
+
+test "the model agrees on which steps have too many passes, in any order of branches" (seed: u32) {
+  var generator = Generator.new(seed)
+  for round in 0..24 {
+    // The highest limit is seldom reached, but still has the repeats take turns.
+    pass_limit = if round < 16 { round } else { 999 }
+    program = if round < 20 {
+      generator.looping_program()
+    } else {
+      generator.program_in_both_forms().1
+    }
+
+    var machine = Limited.new(program, pass_limit), model = Model.new(program, pass_limit)
+    var reordered = Limited.new(generator.shuffled(program), pass_limit)
+    for _ in 0..3 {
+      supplied = generator.inputs()
+      outcome = machine.step(supplied)
+      expect reordered.step(supplied) == outcome
+      var unlimited = Model { ..model, pass_limit: 1_000_000 }
+      if outcome != model.step(supplied) { expect is_cut_short(outcome, unlimited.step(supplied)) }
+    }
   }
 }

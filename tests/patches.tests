@@ -2,14 +2,8 @@
 import lockstep { Condition, Expression, Signal }
 import ./generator { is_counted_pass }
 import ./helpers { Action, Name, Sample }
+import ./model { is_under_way }
 import ./rewriting { map_parts }
-
-// Marks what remains of a scope's body, so that a patch can tell live data from initial values.
-pub fn under_way(rest: Sample) -> Sample {
-  if is_under_way(rest) { rest } else { :trap("under way", rest) }
-}
-
-fn is_under_way(body: Sample) -> Bool { body is :trap("under way", _) }
 
 // Raises each constant and initial value, changes the actions, and adds to each repeat's count. In
 // the model, a repeat that's under way has the passes that it hasn't started as its count.
