@@ -10,14 +10,8 @@ import ./rewriting { map_parts }
 pub fn patched(program: Sample, passes: Int) -> Sample {
   var piece = map_parts(program, part => patched(part, passes))
   match edit piece {
-    :pause
-      | :emit(_)
-      | :exit(_)
-      | :sequence(_)
-      | :parallel(_)
-      | :race(_)
-      | :forever(_, _)
-      | :trap(_, _) => {}
+    :pause | :emit(_) | :exit(_) => {}
+    :sequence(_) | :parallel(_) | :race(_) | :forever(_, _) | :trap(_, _) => {}
     :send(_, value) | :assign(_, value) => value = patched_value(value)
     :when(condition, _, _) | :suspend(condition, _) => condition = patched_condition(condition)
     :abort(abort) => abort.trigger = patched_condition(abort.trigger)
