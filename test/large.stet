@@ -2,7 +2,7 @@
 // need hours for them.
 import json { Json }
 import lockstep {
-  Machine, Program, Signal, abort, contender, emit, forever, parallel, pause, race, repeat,
+  Machine, Program, Signal, abort, assign, contender, emit, forever, parallel, pause, race, repeat,
   restart_on, send, sequence, sustain, wait_for, when, with_variable,
 }
 import ./budget { Checks }
@@ -97,6 +97,23 @@ fn nests_deeply() -> Bool {
     and machine.step([:flag(0)]) == []
 }
 
+// Each level starts all those inside it again, in case its trigger turns out to be present.
+fn nests_restarts(depth: Size) -> Bool {
+  var program: Large = sustain(1)
+  for _ in 0..depth { program = restart_on(:present(0), program) }
+  var machine = Machine.new(program, [], flags(2))
+  machine.step([]) == [:flag(1)] and machine.step([]) == [:flag(1)]
+}
+
+// Each level checks the variables of all those inside it for a clash.
+fn nests_variables(depth: Size) -> Bool {
+  own: Large = with_variable("v", :constant(0), assign("v", :constant(1)))
+  var program: Large = emit(0)
+  for _ in 0..depth { program = parallel([own, program]) }
+  var machine = Machine.new(program, [], flags(1))
+  machine.step([]) == [:flag(0)]
+}
+
 fn steps_a_crowd() -> Bool {
   both: Large = parallel([wait_for(:present(0)), wait_for(:present(1))])
   program: Large = restart_on(:present(2), sequence([both, emit(3)]))
@@ -177,6 +194,12 @@ fn try_large_steps(edit checks: Checks) {
   checks.run("a race of 100,000", 10s, 300, () => runs_a_crowded_race(size))
 }
 
+// These are the exceptions, which README.md gives as costing the square of their depth.
+fn try_the_costliest_nests(edit checks: Checks) {
+  checks.run("3,000 nested restarts that watch an output", 30s, 1000, () => nests_restarts(3000))
+  checks.run("10,000 nested parallels with variables", 30s, 100, () => nests_variables(10_000))
+}
+
 fn try_large_refusals(edit checks: Checks) {
   checks.run("a paradox through 100,001 signals", 10s, 300, blames_a_ring)
   checks.run("1,000,000 bad inputs that print alike", 20s, 1000, refuses_inputs_that_print_alike)
@@ -198,6 +221,7 @@ fn try_large_saves(edit checks: Checks) {
 fn main() {
   var checks = Checks.new()
   try_large_steps(edit checks)
+  try_the_costliest_nests(edit checks)
   try_large_refusals(edit checks)
   try_large_saves(edit checks)
   checks.finish()
