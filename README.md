@@ -1,11 +1,18 @@
 # lockstep
 
-Synchronous reactive programs for Stet, in the style of Esterel. You assemble a program from small
-pieces, and advance it one *instant* at a time, giving it inputs and getting its outputs. Within an
-instant all its branches see the same signals, whatever order they're in. It suits an appliance's
-controller or a game's enemies.
+This Stet package is for programs that wait for things, do several at once and get interrupted, such
+as an appliance's controller or a game's enemies. They're synchronous reactive programs, in the
+style of Esterel.
 
-Add it to your project with `stet add PATH/TO/THIS/FOLDER local/lockstep`.
+You assemble a program from small pieces, and advance it one *instant* at a time. Its branches talk
+to you and to each other by *signals*, each of which is present or absent for a whole instant. All
+the branches see the same signals, so their order makes no difference. If an instant can't be worked
+out without guessing, you're told why, and nothing changes.
+
+## A first program
+
+Add the package to your project with `stet add PATH/TO/THIS/FOLDER local/lockstep`. This vending
+machine waits for a coin and a button, in either order, and then dispenses. A reset starts it over.
 
 ```stet
 import local/lockstep { Machine, Program, emit, parallel, restart_on, sequence, wait_for }
@@ -27,10 +34,15 @@ fn main() {
 }
 ```
 
-demo/main.stet is a larger example, a microwave oven. A program is plain data, which you can
-compare or keep in a JSON record, up to JSON's limit of some 250 levels. To print one, or a signal
-that holds a string or a list, call its `text()`. A machine is a value too, so you can copy one to
-make many, or to go back to an earlier instant.
+`Machine.new` checks the program against its inputs and outputs. Each `step` then runs one instant.
+It takes the inputs that are present, and returns the outputs that were emitted. Here the first step
+starts the two waits, and the next two end them. `is_finished()` says whether a program has run to
+its end. There's a larger example, a microwave oven, in demo/main.stet.
+
+A program is plain data, which you can compare or keep in a JSON record. JSON has room for some 250
+levels of nesting, but only for 127 nested aborts or races. To print a program, or a signal that
+holds a string or a list, call its `text()`. A machine is a value too, so you can copy one to make
+many, or to go back to an earlier instant.
 
 ## The pieces
 
@@ -53,19 +65,20 @@ make many, or to go back to an earlier instant.
 | `with_signals(signals, body)` | Declares local signals, which are new at each entry |
 | `with_variable(name, initial, body)`, `assign(name, value)` | Keeps data. If one branch assigns a variable, the branches beside it can't use it |
 
-`follow_up`, `otherwise`, `name` and `handler` can be left out. Waits, aborts and `suspend` ignore
-the instant in which they start, unless you pass `from: :this_instant`. program.stet has the details
-of each.
+You can leave out `follow_up`, `otherwise`, `name` and `handler`. Waits, aborts and `suspend` ignore
+the instant in which they start, unless you pass `from: :this_instant`. The comments in program.stet
+give the details of each piece.
 
 - **A condition** is `:present(s)`, `:absent(s)`, `:was_present(s)`, `:decide(action, values)`,
   `:negated(c)`, `:all_of(cs)` or `:any_of(cs)`.
 - **A value** is `:constant(v)`, `:value(s)`, `:previous_value(s)`, `:variable(name)` or
   `:compute(action, values)`.
 
-**To loop on data** within an instant, give a `repeat` a large count, and leave it by an `exit`. A
-step may start at most **1,000,000 passes** (`max_passes`), counting those of all its repeats, inner
-and outer alike. One that would start more is refused with `too_many_passes`. The pass that exits
-counts, but not those that only might have run, or that started in an earlier instant.
+A `repeat` may make many passes in one instant. So **to loop on data,** give one a large count, and
+leave it by an `exit`. A step may start at most **1,000,000 passes** (`max_passes`), counting those
+of all its repeats, inner and outer alike. One that would start more is refused with
+`too_many_passes`. The pass that exits counts, but not those that only might have run, or that
+started in an earlier instant.
 
 ## Races
 
@@ -74,9 +87,18 @@ work and are then stopped. The winner's follow-up starts in the same instant, an
 bodies assigned. If a body exits from the race, no follow-up starts. A race without contenders never
 finishes.
 
+A follow-up waits until every body has ended the instant. So **it can't emit a signal that a losing
+body is waiting for in that instant.** The step would be refused as a paradox.
+
 **Bodies that finish in the same instant all win,** since their order makes no difference. Their
-follow-ups run as parallel branches, and the step is refused if one of those could assign a variable
-that another uses. To favor one contender, have the other give way, as the timer does here.
+follow-ups run as parallel branches, which can surprise you in two ways.
+- If they send the same signal, their values are merged. So sending the winner's number can name a
+  winner that doesn't exist. With a `merge` that adds, a tie between 1 and 2 gives 3.
+- If one could assign a variable that another uses, the step is refused with `tie_on_variable`. That
+  changes nothing, so bodies that only count instants will tie again, which can leave the machine
+  refused at every later step.
+
+To avoid a tie, have one contender give way to the other, as the timer does here.
 
 ```stet
 import local/lockstep {
@@ -108,6 +130,11 @@ it's absent. Your own functions give values their meaning, and you pass them to 
 `Rules`. `compute` and `decide` interpret actions, `fits` says which values each signal may have,
 and `merge` combines those that are sent in one instant. They're never called on a path that isn't
 taken, apart from `fits` on initial values.
+
+**Have your functions refuse a value that they can't use, and not panic.** In a step that's refused
+for an endless loop, what the loop would have gone on to emit counts as absent. So they may be given
+a signal's old value, such as an initial 0 to divide by. To refuse, return `none`, or `false` from
+`fits`.
 
 ```stet
 import local/lockstep { Machine, Program, Rules, emit, parallel, send, when }
@@ -174,7 +201,8 @@ The receiving program may have other constants, initial values, actions and repe
 - Live signals and variables keep their saved values. New initial values apply to scopes that are
   entered later, and throughout if the saved machine hadn't started.
 - A repeat that's under way counts the passes that it has started toward its new count. If those are
-  already enough, the current pass is its last.
+  already enough, the current pass is its last. So **lower counts can cause a tie** in a race that
+  never had one, and a tie on a variable can leave the machine refused at every later step.
 - Any other difference is refused: in the pieces, their names, or the inputs and outputs and their
   order. The fingerprint takes signals' names as they print, so keep that the same too.
 - **Branches are matched by position, so a patch can't reorder them.** That's refused, unless they
@@ -190,8 +218,8 @@ The receiving program may have other constants, initial values, actions and repe
 | `wrong_type(s)` | Your `fits` rejected the signal's saved value or its initial one. For an unstarted snapshot, the first step checks instead |
 
 Damage that leaves a well-formed snapshot isn't noticed, such as another value in a variable, and
-your own functions and loops are then given that value. **If you don't trust a save, keep a checksum
-with it,** and check that before you restore it.
+your own functions and loops are then given that value. It might make them panic, or start too many
+passes. **If you don't trust a save, keep a checksum with it,** and check that before restoring it.
 
 A snapshot takes time for what's live, and a restore for the whole program, as copying a machine
 does.
@@ -217,9 +245,9 @@ so it leaves out the causes that only their further passes would have led to.
 
 ## What a step costs
 
-A step turns the code that might run in its instant into a circuit, and lets that settle. Its time
-and memory grow with that code, and with the number of inputs and outputs. A small program steps in
-about a microsecond, and a chain of 100,000 dependent signals in about a tenth of a second.
+A step's time and memory grow with the code that might run in its instant, and with the number of
+inputs and outputs. A small program steps in about a microsecond, and a chain of 100,000 dependent
+signals in about a tenth of a second.
 
 - **A `repeat`** takes time for the passes that start and at most one more, however large its count,
   and whatever it waits for. A count down of a million takes about a quarter of a second. Going from
@@ -230,6 +258,9 @@ about a microsecond, and a chain of 100,000 dependent signals in about a tenth o
 - **Nested repeats** multiply their passes. Each level may also pay for one more pass of all that's
   inside it, so a very deep nest can cost the square of its depth, even in a step that only waits.
   Twelve levels take under a millisecond, and 1,000 take about a second and 400 MB.
+- **Some other deep nests** cost the square of their depth too. Steps of 3,000 nested `restart_on`s
+  that watch an output take about 520 MB. Making a machine of 10,000 nested parallels with variables
+  takes about 2.5 seconds.
 - **A value** is shared by all that read it, so reading it again takes no more memory. But `compute`
   and `decide` are given copies for the length of the call, so each call takes time for its
   arguments' size. A value that your functions make is dropped after its last use, unless it goes to
@@ -237,89 +268,63 @@ about a microsecond, and a chain of 100,000 dependent signals in about a tenth o
 
 ## What's proved and what's tested
 
-**Proved, of signals** (engine/instant.stet and its parts):
-- A signal has one presence in an instant. It's present only if one of its emitters is reached, and
-  absent only once all are ruled out. Every `:present` test gets that answer, and the caller is told
-  of just the outputs that are present. The other conditions, such as `:absent`, are only tested.
-  This is about the emitters that are in the circuit by then. A repeat's passes may be added later,
-  and it's checked at run time that none of them emits a signal that's already settled.
-- A signal has no value until each of its senders has sent one or been ruled out. If any were sent,
-  its value is the merge of them all. That `:value` and the step's outputs give you this value is
-  only tested.
-- The order of the emitters doesn't affect a presence. Nor does the order of the values affect their
-  merge, if your `merge` is associative and commutative (engine/merging.stet, checked for Ints).
+The compiler checks what's *proved* for every input. What's *tested* is tried on examples, and
+mostly on random programs too, which are compared with a separate, plain interpreter. What's
+*checked at run time* would panic if the package had a bug.
 
-**Proved, of a pair of branches** (engine/ends.stet):
-- Two parallel branches are done with an instant once both are. Their order doesn't affect whether
-  the pair finishes, pauses or exits.
-- Two racing bodies have a winner exactly when one finishes and the other finishes or pauses. They
-  race on exactly when both pause.
+- **A refused step or restore leaves the machine exactly as it was.** This is proved.
+- **Every branch sees the same signals.** It's proved that a signal has one presence in an instant,
+  that every `:present` test gets that answer, and that you're told of just the outputs that are
+  present. It's checked at run time that a value never changes once it's known. The other
+  conditions, such as `:absent`, are only tested. So is that `:value` and the outputs give you that
+  value.
+- **A step never guesses.** It's proved that a signal is present only if one of its emitters is
+  reached, and absent only once all are ruled out. It's also proved that its value waits for every
+  sender, and is the merge of all that was sent. All the proofs about signals cover the emitters
+  that the step has found so far. It's checked at run time that no other, such as one in a repeat's
+  later pass, emits a signal that's already settled.
+- **The order of branches makes no difference.** For a whole program this is only tested. It's
+  proved that the order of a signal's emitters doesn't affect its presence. For Ints, it's proved
+  that the order of its values doesn't affect their merge, if your `merge` is associative and
+  commutative. Nothing checks that it is.
+- **Branches can't clash over a variable.** It's proved that `Machine.new` never accepts a program
+  in which a parallel's branch, or a race's body, assigns a variable that one beside it uses.
+  Refusing tied follow-ups that do so is only tested. So is that `Machine.new` refuses just the
+  programs that have a mistake.
+- **A step that can't go on is refused, and says why.** It's proved that a step never succeeds with
+  work left undone, or after it reaches a fault that it has noted, such as a loop that didn't pause.
+  Noting the faults, finding paradoxes and listing the causes are only tested.
+- **Every step ends.** This is only tested, as are the costs above. It's proved that a step never
+  succeeds with more passes counted than its limit, and only finds too many once it has counted that
+  many. That it counts just the passes that start is only tested.
+- **Each piece does what this page says.** This is only tested, for scopes, variables, loops,
+  preemption and races alike. Two rules for a pair of branches are proved. In parallel, they're done
+  with an instant once both are, and end it the same way in either order. In a race, they have a
+  winner exactly when one finishes and the other finishes or pauses. That a whole `parallel` or
+  `race` follows these rules is only tested.
+- **A restored machine does what the saved one would have.** This is only tested, as is retuning.
+  It's proved that a restore keeps the machine's program, and leaves it finished just when the
+  snapshot says so.
+- **A bad snapshot is refused, or gives a machine that doesn't crash or hang.** This is only tested.
+  It's proved that a snapshot with another fingerprint is refused, but only tested which programs
+  share one. It's also proved that a restore only succeeds if `fits` accepts each saved signal's
+  value and, unless the snapshot is unstarted, each initial one.
 
-That a whole `parallel` or `race` follows these rules is only tested, even if it has just two
-branches. So is what happens after a win: which follow-ups start, and that the losers stop.
-
-**Proved, of the circuit** (engine/circuit.stet), whose gates stand for facts such as "this `emit`
-is reached":
-- It never guesses. A gate is decided only when its inputs force it, or by work that's due, such as
-  a call of your `decide`. Gates on a cycle can't justify each other, and no decision ever changes.
-- Leaving out a gate whose answer is already known makes no difference.
-- It settles as far as it can. A step only stops settling once no gate is forced and all the work
-  that's due has been done, unless the step is refused.
-- Two circuits with the same gates, and the same answers from that work, reach the same decisions,
-  in whatever order the gates were added and visited.
-
-**Proved, of a machine** (lockstep.stet and engine/instant.stet):
-- `Machine.new` never accepts a program in which a parallel's branch, or a race's body, assigns a
-  variable that one beside it uses. Refusing tied follow-ups that do so is only tested.
-- A step never succeeds while work is still due, or if it reaches a fault that the engine has noted,
-  such as a loop that didn't pause. Noting the faults, and finding paradoxes, are only tested.
-- A step never succeeds with more passes counted than its limit, and only finds that there are too
-  many once it has counted that many. That it counts just the passes that start is only tested.
-- A refused step leaves the machine exactly as it was.
-
-**Proved, of a restore** (lockstep.stet and engine/restoring.stet):
-- A refused restore leaves the machine exactly as it was, and no restore changes its program.
-- A snapshot whose fingerprint isn't the machine's is refused as from a different program. Which
-  programs have the same fingerprint is only tested.
-- A restore only succeeds if `fits` accepts each signal's value in the snapshot and, unless the
-  snapshot is unstarted, each signal's initial value.
-- The machine is then finished if the snapshot says so, and not otherwise.
+The proofs about signals and steps start from the engine's own picture of an instant. They don't say
+that it's the right picture of your program: which code is reached or ruled out, which declaration a
+name stands for, or what's remembered for the next instant. Those are only tested.
 
 Stet proves generic code for the types and rules that it's given. Here those are the demo's, Ints,
 and in proved.stet, recursive values that hold floats and Maps, with rules that answer from any
 table. For all other types, the compiler checks that working out an instant or a restore can only
-read the machine, which is changed afterward. To have the claim proved for your own types, write
-`claim if fails { identical(machine, old machine) }` on a function that calls `step` or `restore`.
+read the machine, which is changed afterward. To have the first promise proved for your own types,
+write `claim if fails { identical(machine, old machine) }` on a function that calls `step` or
+`restore`.
 
-**Where the proofs stop.** They don't say that a program is turned into the right circuit: which
-code is reached or ruled out, which declaration of a signal a name stands for, what's remembered for
-the next instant, or what a refusal lists. Nor do they say that a whole step ends, or that two
-orders of a whole program give the same result. So these are **only tested,** by examples and on
-random programs, which use every kind of piece, can finish, and get bad and repeated inputs:
-- Outputs, refusals and finishing match those of a separate, plain interpreter (tests/model.tests),
-  down to which signals a paradox is blamed on. That covers scopes, variables, preemption, races and
-  their ties, and the counting of passes, for which the limit is lowered.
-- A `repeat` does what its passes would if they were written out (tests/unrolling.tests).
-- The time and memory that loops and large values take, the limit on passes at its real size, and
-  that an endless loop is named beside a runaway repeat (test/loop_costs.stet and
-  test/large_values.stet, which have their own programs).
-- Every branch sees the presence and the value that the caller is told.
-- Reordering branches, contenders or inputs changes neither the outputs nor the refusals.
-- A strong abort or a suspension silences its body, and a weak abort or an exit changes none of the
-  instant's work.
-- A race starts just the follow-ups of the bodies that have finished, and its bodies do nothing in
-  later instants.
-- `Machine.new` refuses just those programs that have a mistake, and names one that they have
-  (tests/mistakes.tests).
-- A snapshot is accepted by its own program, and the restored machine then does just what the saved
-  one would have (tests/restoring.tests). In a retuned program, it does what the interpreter does.
-- A damaged snapshot is refused, or gives a machine whose steps don't crash or hang
-  (tests/damage.tests and test/saved_oven.sh).
+## Working on the package
 
-**Checked at run time,** on every step, where a bug in the engine would panic:
-- A signal's value never changes once it's known, so every reader gets the same one.
-- No emitter is reached after its signal has been found absent or given its value, and every signal
-  is wired up before the step ends. The proofs about signals rest on this check and the one above.
-- Nothing is read before it's known, and the engine's indexes are in range.
-
-Nothing checks that your `merge` is associative and commutative.
+Start with the comment at the top of engine/instant.stet, which says how a step is worked out. The
+claims stand beside the code that they're about. The examples and random programs are in tests/,
+with the interpreter in tests/model.tests. The scripts in test/ check the costs, and run this page's
+examples from another project. NOTES.md has the rules that must always hold, and the finer ones that
+this page leaves out. To check a change, run `stet prove` and `stet test --scripts`.
