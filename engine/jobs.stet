@@ -87,6 +87,9 @@ fn Instant.perform(edit self, job: Job<A>) -> Reply {
   proved require @may_do(job, @circuit.levels)
   claim if result is :refused { @has_refused_job() }
 
+  // A repeat's turn only starts its pass, so any other job that was held would never be done.
+  claim if result is :held(_) { job is :start_pass(_) }
+
   // It never returns from this one.
   claim job is not :forbidden
 
